@@ -1,0 +1,21 @@
+# Notes
+
+## Open questions
+SPEC.md is silent on these, so each has a working answer that the owner may want to change.
+- **Is blank stock or a roll change dearer?** A job takes the fewest print files that can hold it.
+  Within those, a line's labels are spread over free lanes to shorten the sheet, so a small job for
+  one line comes on several short rolls.
+- **Does a price change need a divider when it falls on a roll change?** It gets one, so that a
+  packer never meets a new price unwarned. A roll can therefore begin or end with a divider.
+- **Where do the spares go?** Straight after their order's stickers, which they look the same as.
+
+## Rules that must always hold
+1. Each order gets exactly the stickers that it asked for, plus its spares.
+2. A packing line's rolls unwind in the order that the line packs.
+3. There's a divider wherever the price changes, and nowhere else.
+4. Stickers for different packing lines never share a roll.
+5. No roll is longer than the roll capacity, counting its dividers and blanks.
+6. The old decoder reads every print file, and the roll list says what's really on each roll.
+7. The press never gets half a job, a mix of two jobs, or a job that failed its check.
+
+## Other rules
