@@ -19,3 +19,7 @@ SPEC.md is silent on these, so each has a working answer that the owner may want
 7. The press never gets half a job, a mix of two jobs, or a job that failed its check.
 
 ## Other rules
+- An order may appear only once in the order file, so that a row pasted twice isn't printed twice.
+- Spaces around a cell are dropped. Otherwise names are compared exactly, so `North` and `north`
+  are two packing lines.
+- A price with three decimals is refused, since `1.500` may mean 1500.
