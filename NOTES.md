@@ -23,3 +23,5 @@ SPEC.md is silent on these, so each has a working answer that the owner may want
 - Spaces around a cell are dropped. Otherwise names are compared exactly, so `North` and `north`
   are two packing lines.
 - A price with three decimals is refused, since `1.500` may mean 1500.
+- The same amount in another currency is a different price. An order with no stickers and no
+  spares prints nothing, and causes no divider.
