@@ -35,7 +35,7 @@ spec fn fits(run: [Cut], press: Press, line_count: Int) -> Bool {
     and every cut in run { cut.length <= press.capacity and cut.line < line_count }
 }
 
-spec fn labels_for(run: [Cut], line: Int) -> Int {
+pub spec fn labels_for(run: [Cut], line: Int) -> Int {
   run.sum(cut => if cut.line == line { cut.length } else { 0 })
 }
 
