@@ -25,3 +25,5 @@ SPEC.md is silent on these, so each has a working answer that the owner may want
 - A price with three decimals is refused, since `1.500` may mean 1500.
 - The same amount in another currency is a different price. An order with no stickers and no
   spares prints nothing, and causes no divider.
+- A roll that's shorter than its neighbors is filled up with blanks at the core, so it begins with
+  a label that's needed. A lane that's all blanks isn't in the roll list.
