@@ -1,0 +1,30 @@
+import ./samples { order }
+
+test "the roll list says where each roll goes and what's on it" {
+  orders = [
+    order("a", "north", 499, 4, spares: 1),
+    order("c", "south", 499, 3),
+    order("b", "north", 299, 2),
+  ]
+
+  job = make_job(orders, Press { lanes: 2, capacity: 4 })
+  expect job.print_files.keys() == ["run-001.lrn", "run-002.lrn"]
+  expect job.roll_list.lines() == [
+    "file,lane,line,roll,of,stickers,dividers,blanks,first_order,last_order",
+    "run-001.lrn,1,north,1,3,3,0,0,a,a",
+    "run-001.lrn,2,north,2,3,2,1,0,a,a",
+    "run-002.lrn,1,north,3,3,2,0,1,b,b",
+    "run-002.lrn,2,south,1,1,3,0,0,c,c",
+  ]
+}
+
+test "a thousand print files still sort in the order of printing" {
+  names =
+    make_job([order("a", "north", 499, 1000)], Press { lanes: 1, capacity: 1 }).print_files.keys()
+  expect names.size == 1000 and names.is_sorted()
+}
+
+test "with nothing to print, there are no print files" {
+  job = make_job([order("a", "north", 499, 0)], Press { lanes: 2, capacity: 4 })
+  expect job.print_files.is_empty() and job.roll_list.lines().size == 1
+}
