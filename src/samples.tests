@@ -23,3 +23,17 @@ pub fn sketch(label: Label) -> Text {
     :sticker(sticker) => sticker.order
   }
 }
+
+type Few = Int where 0 <= it <= 2
+type Count = u32 where it <= 12
+
+// A generated order. There are few lines and prices, so that orders often share them.
+pub data Drawn { line: Few, cents: Few, is_sterling: Bool, stickers: Count, spares: Few }
+
+pub fn orders_of(drawn: [Drawn]) -> List<Order> {
+  List.filled_by(drawn.size, at => {
+    one = drawn[at]
+    currency = if one.is_sterling { "GBP" } else { "EUR" }
+    order("o{at}", "line {one.line}", u32(one.cents), one.stickers, u32(one.spares), currency)
+  })
+}
