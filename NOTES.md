@@ -27,3 +27,8 @@ SPEC.md is silent on these, so each has a working answer that the owner may want
   spares prints nothing, and causes no divider.
 - A roll that's shorter than its neighbors is filled up with blanks at the core, so it begins with
   a label that's needed. A lane that's all blanks isn't in the roll list.
+- `write` unwinds a job twice: before saving it, so that a bad job never reaches the disk, and then
+  from the saved files.
+- `check` reads every `.lrn` file in the folder, in the order of their names, and ignores other
+  files apart from `rolls.csv`.
+- With nothing to print, a job has a roll list with no rolls, and no print files.

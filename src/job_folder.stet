@@ -1,0 +1,32 @@
+// Keeps a job in a folder of its own.
+import file_trees
+import io
+import system
+import ./job { Job, print_file_suffix }
+import ./roll_list
+
+// The folder appears whole or not at all. It mustn't hold anything yet, since the press may be
+// working from an earlier job there.
+pub fn save(folder: Path, job: Job) {
+  options = system.TreeOptions {
+    max_total_bytes: Size.largest(),
+    max_entries: Size.largest(),
+    mode: 0o666,
+    allow_empty_target: true,
+  }
+
+  file_trees.save_tree_with(folder, options, (edit tree) => {
+    for name, bytes in job.print_files { tree.add_file(name, fill: add => add(bytes)) }
+    tree.add_file(roll_list.file_name, fill: add => add(job.roll_list))
+  })
+}
+
+// Reads every print file that's there, so that a stray one is checked too.
+pub fn load(folder: Path) -> Job {
+  var print_files = Map<Text, List<u8>>()
+  for name in io.list_names(folder) {
+    if name.ends_with(print_file_suffix) { print_files[name] = io.read("{folder}/{name}") }
+  }
+
+  Job { print_files, roll_list: io.read_text("{folder}/{roll_list.file_name}") }
+}
