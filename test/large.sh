@@ -1,0 +1,40 @@
+#!/bin/sh
+# Runs the built program, $PROGRAM, on far more than a day's orders, and at each limit.
+set -eu
+
+header=order,line,supermarket,product,currency,price,stickers,spares
+
+# Writes a job, and compares each line's stickers in the roll list with the order file.
+expect_job() {
+  rm -rf job
+  "$PROGRAM" write orders.csv job --lanes "$1" --capacity "$2" > out
+  grep -q "every roll unwinds in packing order" out
+  awk -F, 'NR > 1 { n[$2] += $7 + $8 } END { for (l in n) printf "%s %.0f\n", l, n[l] }' \
+    orders.csv | sort > ordered
+  awk -F, 'NR > 1 { n[$3] += $6 } END { for (l in n) printf "%s %.0f\n", l, n[l] }' \
+    job/rolls.csv | sort > listed
+  diff ordered listed
+}
+
+# 100,000 orders for 201 packing lines, with about 50 million stickers.
+awk -v header="$header" 'BEGIN {
+  print header
+  for (i = 0; i < 100000; i++)
+    printf "o%d,line%d,Spar,Roses,EUR,%d.99,%d,%d\n", i, i * i % 401, i % 7, 1 + i * 37 % 1000, i % 9
+}' > orders.csv
+expect_job 8 20000
+expect_job 255 4294967295
+
+# The largest counts and price.
+printf '%s\n' "$header" \
+  a,north,Spar,Roses,EUR,42949672.95,4294967295,4294967295 \
+  b,north,Spar,Roses,EUR,0,4294967295,4294967295 > orders.csv
+expect_job 1 4294967295
+expect_job 255 1000000
+
+# A damaged print file fails the check.
+printf x >> job/run-001.lrn
+code=0
+"$PROGRAM" check orders.csv job --lanes 255 --capacity 1000000 2> err || code=$?
+test "$code" = 1
+grep -q "run-001.lrn: the checksum is wrong" err
