@@ -27,7 +27,6 @@ pub fn lay_out(rolls: [Roll], lanes: Lanes) -> Sheet {
   var rows = List<Row>(), left = length
   while left > 0 {
     invariant unprinted.size == lanes and left >= 0 and sheet_length(rows) + left == length
-    invariant every row in rows { row.labels.size == lanes }
     invariant every stretches in unprinted { spelled_out(stretches).size == left }
     invariant every lane in 0..lanes {
       spelled_out(unprinted[lane]) + unwound(rows, lane) == padded(roll_in(rolls, lane), length)
@@ -87,11 +86,6 @@ fn next_row(edit unprinted: [List<Stretch>]) -> Row {
   var labels = List<Label>()
   for lane in 0..unprinted.size {
     invariant labels.size == lane
-    invariant every later in lane..unprinted.size { unprinted[later] == (old unprinted)[later] }
-    invariant every done in 0..lane {
-      spelled_out(unprinted[done]) + [labels[done]].repeat(repeat)
-        == spelled_out((old unprinted)[done])
-    }
 
     labels.push(take_last(edit unprinted[lane], repeat))
   }

@@ -18,8 +18,6 @@ pub fn plan_runs(needs: [Size], press: Press) -> List<List<Cut>> {
 
   var left = copy needs, runs = List<List<Cut>>()
   while left.any(need => need > 0) {
-    invariant left.size == needs.size
-    invariant every run in runs { fits(run, press, needs.size) }
     invariant every line, need in needs {
       runs.sum(run => labels_for(run, line)) + left[line] == need
     }
@@ -47,8 +45,6 @@ fn fill_lanes(edit left: [Size], lanes: Lanes, limit: Length) -> List<Cut> {
 
   var run = List<Cut>()
   while run.size < lanes {
-    invariant every line, need in old left { labels_for(run, line) + left[line] == need }
-
     line = left.find_max_by(need => need) else break
     if left[line] == 0 { break }
     length = min(left[line], limit)

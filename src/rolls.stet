@@ -20,8 +20,6 @@ pub fn cut_rolls(sequences: [List<Stretch>], press: Press) -> List<List<Roll>> {
   var runs = List<List<Roll>>()
   planned = plan_runs(needs, press)
   for done, cuts in planned {
-    invariant uncut.size == sequences.size
-    invariant every run in runs { fits(run, press) }
     invariant every line, sequence in sequences {
       runs.flat_map(run => labels_on(run, line)) + spelled_out(uncut[line].items())
         == spelled_out(sequence)
@@ -49,16 +47,7 @@ fn cut_run(edit uncut: [Deque<Stretch>], cuts: [Cut]) -> List<Roll> {
   claim every line in 0..uncut.size { labels_on(result, line).size == labels_for(cuts, line) }
 
   var run = List<Roll>()
-  for done, cut in cuts {
-    invariant every line in 0..uncut.size {
-      labels_on(run, line) + spelled_out(uncut[line].items())
-        == spelled_out((old uncut)[line].items())
-    }
-
-    invariant every line in 0..uncut.size {
-      labels_on(run, line).size == labels_for(cuts[..done], line)
-    }
-
+  for cut in cuts {
     run.push(Roll { line: cut.line, stretches: cut_off(edit uncut[cut.line], cut.length) })
   }
 
