@@ -18,7 +18,7 @@ pub data Entry {
   last_order: Text,
 }
 
-pub Entry is csv.Csv
+pub Entry is csv.Csv { is_saved = true }
 
 // People open the list in a spreadsheet, so a name that could run as a formula is escaped.
 pub fn encode(entries: [Entry]) -> Text {
