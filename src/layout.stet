@@ -1,8 +1,8 @@
 // Lays a run's rolls side by side on the sheet. A roll unwinds last label first, so each is printed
 // backwards. Its blanks are printed first, which puts them at the core, out of the packers' way.
 import ./labels { Label, Lanes, Length, Row, Sheet }
-import ./rolls { Roll, label_count, spelled_out }
-import ./sequence { Stretch }
+import ./rolls { Roll, label_count }
+import ./sequence { Stretch, spelled_out }
 
 pub fn lay_out(rolls: [Roll], lanes: Lanes) -> Sheet {
   require 1 <= rolls.size <= lanes

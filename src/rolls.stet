@@ -1,7 +1,7 @@
 // Cuts the lines' packing sequences into the rolls that the plan calls for.
 import ./labels { Label, Length }
 import ./plan { Cut, Press, labels_for, plan_runs }
-import ./sequence { Stretch }
+import ./sequence { Stretch, spelled_out }
 
 // Its stretches are in the order that they unwind.
 pub data Roll { line: Size, stretches: List<Stretch> }
@@ -81,11 +81,6 @@ pub fn label_count(stretches: [Stretch]) -> Int {
   claim result == spelled_out(stretches).size
 
   stretches.sum(stretch => stretch.count)
-}
-
-// Every label, one by one.
-pub spec fn spelled_out(stretches: [Stretch]) -> [Label] {
-  stretches.flat_map(stretch => [stretch.label].repeat(stretch.count))
 }
 
 spec fn labels_on(run: [Roll], line: Int) -> [Label] {

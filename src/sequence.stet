@@ -1,12 +1,15 @@
 // The labels that one packing line needs, in the order that it uses them.
 import ./labels { Label, Price }
 import ./orders { Order }
+import ./rules { needed_for, prices_differ }
 
 // `count` equal labels, one after another.
 pub data Stretch { label: Label, count: Int } where count >= 1
 
 // `orders` are the line's own, in packing order.
 pub fn packing_sequence(orders: [Order]) -> List<Stretch> {
+  claim spelled_out(result) == needed_for(orders)
+
   // Without its dividers, it's each order's stickers and spares, order by order.
   claim result.filter(stretch => stretch.label != :divider).size == to_print(orders).size
   claim every at, stretch in result.filter(stretch => stretch.label != :divider) {
@@ -26,7 +29,10 @@ pub fn packing_sequence(orders: [Order]) -> List<Stretch> {
   }
 
   var sequence = List<Stretch>()
-  for order in orders {
+  for done, order in orders {
+    invariant spelled_out(sequence) == needed_for(orders[..done])
+    invariant sequence.last()?.label == needed_for(orders[..done]).last()
+
     count = Int(order.stickers) + order.spares
     if count == 0 { continue }
     if sequence.last()?.label is some(:sticker(previous))
@@ -40,6 +46,11 @@ pub fn packing_sequence(orders: [Order]) -> List<Stretch> {
   sequence
 }
 
+// Every label, one by one.
+pub spec fn spelled_out(stretches: [Stretch]) -> [Label] {
+  stretches.flat_map(stretch => [stretch.label].repeat(stretch.count))
+}
+
 spec fn to_print(orders: [Order]) -> [Order] {
   orders.filter(order => order.stickers > 0 or order.spares > 0)
 }
@@ -48,8 +59,4 @@ spec fn fills(stretch: Stretch, order: Order) -> Bool {
   stretch.label is :sticker(sticker)
     and sticker.value == order.sticker
     and stretch.count == order.stickers + order.spares
-}
-
-spec fn prices_differ(a: Label, b: Label) -> Bool {
-  a is :sticker(first) and b is :sticker(second) and first.price != second.price
 }
