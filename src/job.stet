@@ -1,12 +1,16 @@
 // Turns the orders into a job: its print files and its roll list.
-import ./labels { Label }
-import ./layout { lay_out }
+import ./layout { lay_out, roll_in }
+import ./listing { Numbers, labels_to, list_rolls, rolls_to }
 import ./orders { Order }
 import ./plan { Press }
 import ./print_file
 import ./roll_list { Entry }
-import ./rolls { Roll, cut_rolls, label_count }
-import ./sequence { packing_sequence }
+import ./rolls { Roll, cut_rolls, labels_on }
+import ./rules {
+  Printed, Printout, entries_of, is_listed_truly, is_numbered_in_turn, is_right, needed_for,
+  received, rolls_for, sheet_length, slit_roll,
+}
+import ./sequence { packing_sequence, spelled_out }
 
 pub const print_file_suffix = ".lrn"
 
@@ -14,49 +18,135 @@ pub const print_file_suffix = ".lrn"
 pub data Job { print_files: Map<Text, List<u8>>, roll_list: Text }
 
 pub fn make_job(orders: [Order], press: Press) -> Job {
+  // The job is the encoding of sheets and a roll list that keep every rule.
+  claim any printout: Printout {
+    is_right(printout, orders, press) and encodes(result, printout)
+  }
+
+  (lines, runs) = rolls_by_line(orders, press)
+  var numbers = Numbers(runs, lines)
+  var print_files = Map<Text, List<u8>>(), entries = List<Entry>()
+  spec var files = List<Printed>()
+  for done, run in runs {
+    invariant files.size == done
+      and encodes_files(print_files, files)
+      and entries == entries_of(files)
+    invariant every at, printed in files { printed.file == print_file_name(at + 1, runs.size) }
+    invariant every printed in files {
+      rules.fits(printed.sheet, press) and is_listed_truly(printed)
+    }
+
+    invariant every line: Text {
+      received(files, line) == runs[..done].flat_map(one => labels_to(line, one, lines))
+    }
+
+    invariant numbers.given == entries and every line: Text {
+      (numbers.totals.get(line) else 0) == runs.sum(one => rolls_to(line, one, lines))
+    }
+
+    invariant every line: Text {
+      rolls_for(entries, line) == runs[..done].sum(one => rolls_to(line, one, lines))
+    }
+
+    file = print_file_name(done + 1, runs.size)
+    sheet = lay_out(run, press.lanes)
+    prove every lane in 1..=press.lanes { slit_roll(sheet, lane) == roll_in(run, lane - 1) } by {
+      rules.core_comes_off(
+        roll_in(run, lane - 1),
+        max(sheet_length(sheet.rows) - roll_in(run, lane - 1).size, 0),
+      )
+    }
+
+    prove not print_files.has(file)
+    print_files[file] = print_file.encode(sheet)
+    listed = list_rolls(file, sheet, run, lines, edit numbers)
+    spec files = files + [Printed { file, sheet, entries: listed }]
+    entries.append(listed)
+  }
+
+  job = Job { print_files, roll_list: roll_list.encode(entries) }
+  prove is_numbered_in_turn(entries)
+  prove is_right(Printout { files }, orders, press)
+  prove encodes(job, Printout { files })
+  job
+}
+
+spec fn encodes(job: Job, printout: Printout) -> Bool {
+  encodes_files(job.print_files, printout.files) and any entries: List<Entry> {
+    entries == entries_of(printout.files)
+      and roll_list.encode(entries) returns _
+      and roll_list.encode(entries) == job.roll_list
+  }
+}
+
+spec fn encodes_files(print_files: Map<Text, List<u8>>, files: [Printed]) -> Bool {
+  print_files.size == files.size and every at, file in print_files.entry_list() {
+    file.key == files[at].file
+      and print_file.encode(files[at].sheet) returns _
+      and print_file.encode(files[at].sheet) == file.value
+  }
+}
+
+// Returns the lines' names, which a roll's `line` indexes, and the runs of the press.
+fn rolls_by_line(orders: [Order], press: Press) -> (List<Text>, List<List<Roll>>) {
+  claim every line: Text {
+    result.1.flat_map(run => labels_to(line, run, result.0))
+      == needed_for(orders.filter(order => order.line == line))
+  }
+
+  claim every run in result.1 { rolls.fits(run, press) and has_no_blanks(run) }
+
   by_line = orders.group_by(order => order.line)
   lines = by_line.keys()
   runs = cut_rolls(by_line.map((_, own) => packing_sequence(own)), press)
-
-  var roll_counts = List.filled(lines.size, 0), rolls_listed = List.filled(lines.size, 0)
-  for run in runs {
-    for roll in run { roll_counts[roll.line] += 1 }
+  prove every n, line in lines {
+    runs.flat_map(run => labels_on(run, n))
+      == needed_for(orders.filter(order => order.line == line))
   }
 
-  var print_files = Map<Text, List<u8>>(), entries = List<Entry>()
-  for run_index, run in runs {
-    file = print_file_name(run_index + 1, runs.size)
-    sheet = lay_out(run, press.lanes)
-    print_files[file] = print_file.encode(sheet)
-    length = sheet.rows.sum(row => Int(row.repeat))
-    for lane, roll in run {
-      rolls_listed[roll.line] += 1
-      ids = roll.stretches.filter_map(stretch => order_of(stretch.label))
-      labels = label_count(roll.stretches)
-      dividers = roll.stretches.count(stretch => stretch.label is :divider)
-      entries.push(Entry {
-        file,
-        lane: lane + 1,
-        line: lines[roll.line],
-        roll: rolls_listed[roll.line],
-        of: roll_counts[roll.line],
-        stickers: labels - dividers,
-        dividers,
-        blanks: length - labels,
-        first_order: ids.first() else "",
-        last_order: ids.last() else "",
-      })
+  prove every j in 0..lines.size {
+    every i in 0..j { lines[i] != lines[j] }
+  }
+
+  prove every n, line in lines {
+    every run in runs { labels_to(line, run, lines) == labels_on(run, n) }
+  }
+
+  prove every n, line in lines {
+    runs.flat_map(run => labels_to(line, run, lines)) == runs.flat_map(run => labels_on(run, n))
+  }
+
+  prove every line: Text {
+    if not lines.has(line) { runs.flat_map(run => labels_to(line, run, lines)).is_empty() }
+  }
+
+  prove every line: Text {
+    if not lines.has(line) { orders.filter(order => order.line == line).is_empty() }
+  }
+
+  prove every n in 0..lines.size { not runs.flat_map(run => labels_on(run, n)).has(:blank) }
+  prove every run in runs { has_no_blanks(run) } by {
+    prove every roll in run { not spelled_out(roll.stretches).has(:blank) } by {
+      if spelled_out(roll.stretches).has(:blank) { part_has_no_blank(runs, run, roll) }
     }
   }
 
-  Job { print_files, roll_list: roll_list.encode(entries) }
+  (lines, runs)
+}
+
+spec fn has_no_blanks(run: [Roll]) -> Bool {
+  every roll in run { not spelled_out(roll.stretches).has(:blank) }
+}
+
+proof fn part_has_no_blank(runs: [List<Roll>], run: List<Roll>, roll: Roll) {
+  require runs.has(run), run.has(roll), spelled_out(roll.stretches).has(:blank)
+
+  claim runs.flat_map(one => labels_on(one, roll.line)).has(:blank)
+
+  prove labels_on(run, roll.line).has(:blank)
 }
 
 // All of a job's names are equally long, so that they sort in the order of printing.
 fn print_file_name(number: Int, count: Int) -> Text {
   "run-{number.zero_pad(max(3, "{count}".size))}{print_file_suffix}"
-}
-
-fn order_of(label: Label) -> Text? {
-  if label is :sticker(sticker) { sticker.order } else { none }
 }

@@ -1,4 +1,4 @@
-import ./labels { Price }
+import ./labels { Label, Price }
 import ./samples { Drawn, order, orders_of }
 
 test "the roll list says where each roll goes and what's on it" {

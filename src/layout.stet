@@ -2,6 +2,7 @@
 // backwards. Its blanks are printed first, which puts them at the core, out of the packers' way.
 import ./labels { Label, Lanes, Length, Row, Sheet }
 import ./rolls { Roll, label_count }
+import ./rules { sheet_length, unwound }
 import ./sequence { Stretch, spelled_out }
 
 pub fn lay_out(rolls: [Roll], lanes: Lanes) -> Sheet {
@@ -40,15 +41,7 @@ pub fn lay_out(rolls: [Roll], lanes: Lanes) -> Sheet {
   Sheet { lanes, rows }
 }
 
-// What comes off a lane's roll once it has been slit and rewound: the last row printed comes first.
-spec fn unwound(rows: [Row], lane: Int) -> [Label] {
-  last = rows.last() else return []
-  [last.labels.get(lane) else :blank].repeat(last.repeat) + unwound(rows[..rows.size - 1], lane)
-}
-
-spec fn sheet_length(rows: [Row]) -> Int { rows.sum(row => row.repeat) }
-
-spec fn roll_in(rolls: [Roll], lane: Int) -> [Label] {
+pub spec fn roll_in(rolls: [Roll], lane: Int) -> [Label] {
   if rolls.get(lane) is some(roll) { spelled_out(roll.stretches) } else { [] }
 }
 

@@ -14,6 +14,9 @@ pub fn cut_rolls(sequences: [List<Stretch>], press: Press) -> List<List<Roll>> {
   }
 
   claim every run in result { fits(run, press) }
+  claim every run in result {
+    every roll in run { roll.line < sequences.size }
+  }
 
   var uncut = sequences.map(sequence => Deque.of(sequence))
   needs = sequences.map(sequence => Size(label_count(sequence)))
@@ -38,7 +41,10 @@ pub fn cut_rolls(sequences: [List<Stretch>], press: Press) -> List<List<Roll>> {
 
 fn cut_run(edit uncut: [Deque<Stretch>], cuts: [Cut]) -> List<Roll> {
   claim result.size == cuts.size
-  claim every at, roll in result { spelled_out(roll.stretches).size == cuts[at].length }
+  claim every at, roll in result {
+    roll.line == cuts[at].line and spelled_out(roll.stretches).size == cuts[at].length
+  }
+
   claim every line in 0..uncut.size {
     labels_on(result, line) + spelled_out(uncut[line].items())
       == spelled_out((old uncut)[line].items())
@@ -83,11 +89,11 @@ pub fn label_count(stretches: [Stretch]) -> Int {
   stretches.sum(stretch => stretch.count)
 }
 
-spec fn labels_on(run: [Roll], line: Int) -> [Label] {
+pub spec fn labels_on(run: [Roll], line: Int) -> [Label] {
   run.flat_map(roll => if roll.line == line { spelled_out(roll.stretches) } else { [] })
 }
 
-spec fn fits(run: [Roll], press: Press) -> Bool {
+pub spec fn fits(run: [Roll], press: Press) -> Bool {
   1 <= run.size <= press.lanes
     and every roll in run { 1 <= spelled_out(roll.stretches).size <= press.capacity }
 }

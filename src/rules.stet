@@ -1,7 +1,101 @@
 // The rules of SPEC.md, one label at a time, for claims to use. None of this runs, and it calls
 // none of the code that it judges.
-import ./labels { Label }
+import ./labels { Label, Row, Sheet }
 import ./orders { Order }
+import ./plan { Press }
+import ./roll_list { Entry }
+
+// A print file's name, the sheet that it prints, and its entries in the roll list.
+pub spec data Printed { file: Text, sheet: Sheet, entries: List<Entry> }
+
+// A job's print files, in the order of printing.
+pub spec data Printout { files: List<Printed> }
+
+pub spec fn is_right(printout: Printout, orders: [Order], press: Press) -> Bool {
+  (every printed in printout.files { fits(printed.sheet, press) and is_listed_truly(printed) })
+    and is_numbered_in_turn(entries_of(printout.files))
+    and every line: Text {
+      received(printout.files, line) == needed_for(orders.filter(order => order.line == line))
+    }
+}
+
+// A roll is as long as its sheet, counting its dividers and blanks.
+pub spec fn fits(sheet: Sheet, press: Press) -> Bool {
+  sheet.lanes == press.lanes and sheet_length(sheet.rows) <= press.capacity
+}
+
+// Each entry describes a lane of its own, and the other lanes are blank.
+pub spec fn is_listed_truly(printed: Printed) -> Bool {
+  (every entry in printed.entries {
+    entry.file == printed.file and describes(entry, printed.sheet)
+  })
+    and (every at in 1..printed.entries.size {
+      printed.entries[at - 1].lane < printed.entries[at].lane
+    })
+    and every lane in 1..=printed.sheet.lanes {
+      printed.entries.any(entry => entry.lane == lane) or slit_roll(printed.sheet, lane).is_empty()
+    }
+}
+
+pub spec fn describes(entry: Entry, sheet: Sheet) -> Bool {
+  roll = slit_roll(sheet, entry.lane)
+  1 <= entry.lane <= sheet.lanes
+    and not roll.is_empty()
+    and entry.blanks == sheet_length(sheet.rows) - roll.size
+    and sums_up(entry, roll)
+}
+
+pub spec fn sums_up(entry: Entry, roll: [Label]) -> Bool {
+  entry.stickers == orders_on(roll).size
+    and entry.dividers == roll.count(label => label is :divider)
+    and entry.first_order == (orders_on(roll).first() else "")
+    and entry.last_order == (orders_on(roll).last() else "")
+}
+
+// Each sticker's order.
+pub spec fn orders_on(roll: [Label]) -> [Text] {
+  roll.flat_map(label => if label is :sticker(sticker) { [sticker.order] } else { [] })
+}
+
+pub spec fn entries_of(files: [Printed]) -> [Entry] { files.flat_map(printed => printed.entries) }
+
+// A line that uses its rolls by their numbers gets them in the order of `entries`.
+pub spec fn is_numbered_in_turn(entries: [Entry]) -> Bool {
+  every at, entry in entries {
+    entry.roll == rolls_for(entries[..at], entry.line) + 1
+      and entry.of == rolls_for(entries, entry.line)
+  }
+}
+
+pub spec fn rolls_for(entries: [Entry], line: Text) -> Int {
+  entries.count(entry => entry.line == line)
+}
+
+// All that comes off the rolls that the roll list sends to a line.
+pub spec fn received(files: [Printed], line: Text) -> [Label] {
+  files.flat_map(printed => received_from(printed.sheet, printed.entries, line))
+}
+
+pub spec fn received_from(sheet: Sheet, entries: [Entry], line: Text) -> [Label] {
+  entries.flat_map(entry => if entry.line == line { slit_roll(sheet, entry.lane) } else { [] })
+}
+
+// The labels that a lane's roll gives, apart from the blanks at its core. Lanes count from 1.
+pub spec fn slit_roll(sheet: Sheet, lane: Int) -> [Label] {
+  without_core(unwound(sheet.rows, lane - 1))
+}
+
+pub spec fn without_core(labels: [Label]) -> [Label] {
+  if labels.last() is some(:blank) { without_core(labels[..labels.size - 1]) } else { labels }
+}
+
+// What comes off a lane's roll once it has been slit and rewound: the last row printed comes first.
+pub spec fn unwound(rows: [Row], lane: Int) -> [Label] {
+  last = rows.last() else return []
+  [last.labels.get(lane) else :blank].repeat(last.repeat) + unwound(rows[..rows.size - 1], lane)
+}
+
+pub spec fn sheet_length(rows: [Row]) -> Int { rows.sum(row => row.repeat) }
 
 // What a packing line has to get, given its own orders in packing order.
 pub spec fn needed_for(orders: [Order]) -> [Label] {
@@ -43,4 +137,22 @@ pub proof fn dividers_mark_price_changes(orders: [Order]) {
       0 < at < labels.size - 1 and prices_differ(labels[at - 1], labels[at + 1])
     }
   }
+}
+
+// How `count` more labels change what the roll list has to say of a roll.
+pub proof fn adding_labels(roll: [Label], label: Label, count: Int) {
+  require count >= 1
+
+  spec longer = roll + [label].repeat(count)
+  claim orders_on(longer)
+    == orders_on(roll) + if label is :sticker(sticker) { [sticker.order].repeat(count) } else { [] }
+
+  claim longer.count(one => one is :divider)
+    == roll.count(one => one is :divider) + if label is :divider { count } else { 0 }
+}
+
+pub proof fn core_comes_off(roll: [Label], blanks: Int) {
+  require blanks >= 0, roll.last() is not some(:blank)
+
+  claim without_core(roll + [Label.blank].repeat(blanks)) == roll
 }
