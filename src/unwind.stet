@@ -2,7 +2,7 @@
 // roll is unwound on the packing line that the roll list sends it to. None of the code that made
 // the sheets is used.
 import ./job { Job }
-import ./labels { Label, Sheet }
+import ./labels { Label, Length, Sheet }
 import ./orders { Order }
 import ./packer { Objection, Packer }
 import ./plan { Press }
@@ -87,12 +87,12 @@ fn read_sheet(file: Str, bytes: [u8], press: Press) -> Sheet {
 }
 
 // Returns a lane's labels and their repeats as they're wound up, from the core outward.
-fn slit(sheet: Sheet, lane: Int) -> List<(Label, Int)> {
-  sheet.rows.map(row => (row.labels[lane - 1], Int(row.repeat)))
+fn slit(sheet: Sheet, lane: Int) -> List<(Label, Length)> {
+  sheet.rows.map(row => (row.labels[lane - 1], row.repeat))
 }
 
 // Unwinds a roll on the line that its entry names, and compares what came off with the entry.
-fn deliver(roll: [(Label, Int)], entry: (read Entry)?, edit lines: Map<Text, Line>) {
+fn deliver(roll: [(Label, Length)], entry: (read Entry)?, edit lines: Map<Text, Line>) {
   core = roll.find_where(((label, _)) => label != :blank) else roll.size
   listed = entry else {
     if core < roll.size {
@@ -115,7 +115,7 @@ fn deliver(roll: [(Label, Int)], entry: (read Entry)?, edit lines: Map<Text, Lin
     of: line.listed_rolls,
     stickers: 0,
     dividers: 0,
-    blanks: roll[..core].sum(((_, count)) => count),
+    blanks: roll[..core].sum(((_, count)) => Int(count)),
     first_order: "",
     last_order: "",
   }
