@@ -1,6 +1,8 @@
 // Checks a job by acting it out. The old decoder reads each print file, the sheet is slit, and each
 // roll is unwound on the packing line that the roll list sends it to. None of the code that made
 // the sheets is used.
+part floor, proofs/unwind
+
 import ./job { Job }
 import ./labels { Label, Length, Sheet }
 import ./orders { Order }
@@ -8,6 +10,11 @@ import ./packer { Objection, Packer }
 import ./plan { Press }
 import ./print_file
 import ./roll_list { Entry }
+import ./rules {
+  Printed, Printout, describes, entries_of, fits, is_listed_truly, is_numbered_in_turn, is_right,
+  needed_for, orders_on, received, received_from, rolls_for, sheet_length, slit_roll, sums_up,
+  unwound,
+}
 
 // `place` is a file, a lane or a packing line.
 pub data Mismatch { place: Text, problem: Text }
@@ -19,37 +26,102 @@ pub Mismatch is Shown {
 // What a packing line received.
 pub data Tally { rolls: Int = 0, stickers: Int = 0, dividers: Int = 0 }
 
-type Line { packer: Packer, listed_rolls: Int, tally: Tally = Tally {} }
+// The roll list's entries by their file and lane.
+type Places = Map<(Text, Int), Entry>
 
 // Returns what each packing line received, or fails with the first thing that's wrong.
 pub fn verify(job: Job, orders: [Order], press: Press) -> Map<Text, Tally> {
-  entries = read_entries(job, press)
-  var lines = Map<Text, Line>()
-  listed = entries.values().group_by(entry => entry.line)
-  for name, own in orders.group_by(order => order.line) {
-    lines[name] = Line { packer: Packer(own), listed_rolls: listed.get(name)?.size else 0 }
-  }
-
-  for file, bytes in job.print_files {
-    sheet = read_sheet(file, bytes, press)
-    for lane in 1..=sheet.lanes {
-      deliver(slit(sheet, lane), entries.get((file, lane)), edit lines) catch e {
-        fail Mismatch { place: "{file}, lane {lane}", problem: e.problem }
-      }
+  // A job only passes if the sheets and the roll list that were read from it keep every rule.
+  claim if succeeds {
+    any printout: Printout {
+      is_right(printout, orders, press) and was_read(job, printout)
     }
   }
 
-  var tallies = Map<Text, Tally>()
-  for name, line in lines {
-    line.packer.finish() catch e { fail Mismatch { place: "line {name}", problem: e.problem } }
-    tallies[name] = line.tally
+  // The tallies count the stickers and dividers that the orders call for.
+  claim if succeeds {
+    every line, tally in result {
+      counts(tally, needed_for(orders.filter(order => order.line == line)))
+    }
   }
 
+  entries = read_entries(job, press)
+  spec listed = entries.values()
+  var floor = Floor(orders, entries.values())
+  spec var files = List<Printed>()
+  for file, bytes in job.print_files {
+    invariant files.size + _rest.size() == job.print_files.size
+    invariant _rest.entry_list() == job.print_files.entry_list()[files.size..]
+    invariant were_decoded(job, files)
+    invariant every printed in files { fits(printed.sheet, press) and is_listed_truly(printed) }
+    invariant floor.delivered == entries_of(files)
+      and floor.listed == listed
+      and floor.orders == orders
+    invariant every line: Text { floor.peeled(line) == received(files, line) }
+    invariant every entry: Entry {
+      floor.delivered.count_of(entry)
+        == if _rest.has(entry.file) { 0 } else { listed.count_of(entry) }
+    }
+
+    sheet = read_sheet(file, bytes, press)
+    floor.deliver_sheet(file, sheet, entries)
+    prove every entry: Entry {
+      entries_on(file, sheet.lanes, entries).count_of(entry)
+        == if entry.file == file { listed.count_of(entry) } else { 0 }
+    } by {
+      each_is_on_one_lane(entry, file, sheet.lanes, entries)
+    }
+
+    spec files = files + [Printed { file, sheet, entries: entries_on(file, sheet.lanes, entries) }]
+  }
+
+  prove is_permutation(floor.delivered, listed)
+  tallies = floor.finish()
+  prove every line: Text { rolls_for(floor.delivered, line) == rolls_for(listed, line) }
+  prove is_numbered_in_turn(entries_of(files))
+  prove is_right(Printout { files }, orders, press)
+  prove was_read(job, Printout { files })
   tallies
 }
 
-// Returns the roll list's entries by their file and lane.
-fn read_entries(job: Job, press: Press) -> Map<(Text, Int), Entry> {
+// The roll list's rows may be in any order, since a line goes by the rolls' numbers.
+spec fn was_read(job: Job, printout: Printout) -> Bool {
+  printout.files.size == job.print_files.size
+    and were_decoded(job, printout.files)
+    and roll_list.decode(job.roll_list) returns listed
+    and is_permutation(entries_of(printout.files), listed)
+}
+
+spec fn were_decoded(job: Job, files: [Printed]) -> Bool {
+  every at, printed in files {
+    job.print_files.entry_list().get(at) is some(file)
+      and file.key == printed.file
+      and any print_file.decode(bytes) returned sheet {
+        bytes == file.value and sheet == printed.sheet
+      }
+  }
+}
+
+fn read_entries(job: Job, press: Press) -> Places {
+  claim if succeeds {
+    roll_list.decode(job.roll_list) returns listed
+      and listed == result.values()
+      and is_by_place(result)
+  }
+
+  claim if succeeds {
+    every _, entry in result {
+      job.print_files.has(entry.file) and 1 <= entry.lane <= press.lanes
+    }
+  }
+
+  claim if succeeds {
+    every entry: Entry {
+      result.values().count_of(entry)
+        == if result.get((entry.file, entry.lane)) == entry { 1 } else { 0 }
+    }
+  }
+
   place = roll_list.file_name
   listed = roll_list.decode(job.roll_list) catch e { fail Mismatch { place, problem: "{e}" } }
   var entries = Map<(Text, Int), Entry>()
@@ -72,7 +144,23 @@ fn read_entries(job: Job, press: Press) -> Map<(Text, Int), Entry> {
   entries
 }
 
+spec fn is_by_place(entries: Places) -> Bool {
+  every place, entry in entries { place == (entry.file, entry.lane) }
+}
+
+// The entries for a file's first `lanes` lanes, from left to right.
+spec fn entries_on(file: Text, lanes: Int, entries: Places) -> [Entry] {
+  if lanes <= 0 { return [] }
+  entries_on(file, lanes - 1, entries)
+    + if lanes <= 255 and entries.get((file, lanes)) is some(entry) { [entry] } else { [] }
+}
+
 fn read_sheet(file: Str, bytes: [u8], press: Press) -> Sheet {
+  claim if succeeds {
+    fits(result, press)
+      and any print_file.decode(given) returned sheet { given == bytes and sheet == result }
+  }
+
   sheet = print_file.decode(bytes) catch e { fail Mismatch { place: file, problem: e.reason } }
   if sheet.lanes != press.lanes {
     fail Mismatch { place: file, problem: "it has {sheet.lanes} lanes, not {press.lanes}" }
@@ -84,58 +172,4 @@ fn read_sheet(file: Str, bytes: [u8], press: Press) -> Sheet {
   }
 
   sheet
-}
-
-// Returns a lane's labels and their repeats as they're wound up, from the core outward.
-fn slit(sheet: Sheet, lane: Int) -> List<(Label, Length)> {
-  sheet.rows.map(row => (row.labels[lane - 1], row.repeat))
-}
-
-// Unwinds a roll on the line that its entry names, and compares what came off with the entry.
-fn deliver(roll: [(Label, Length)], entry: (read Entry)?, edit lines: Map<Text, Line>) {
-  core = roll.find_where(((label, _)) => label != :blank) else roll.size
-  listed = entry else {
-    if core < roll.size {
-      fail Objection { problem: "the roll isn't in the roll list" }
-    }
-
-    return
-  }
-
-  if core == roll.size {
-    fail Objection { problem: "the lane is listed, but is all blanks" }
-  }
-
-  edit line = lines.get(listed.line)
-    else fail Objection { problem: "line {listed.line} has no orders" }
-
-  var seen = Entry {
-    ..listed,
-    roll: line.tally.rolls + 1,
-    of: line.listed_rolls,
-    stickers: 0,
-    dividers: 0,
-    blanks: roll[..core].sum(((_, count)) => Int(count)),
-    first_order: "",
-    last_order: "",
-  }
-
-  for _, (label, count) in reverse roll[core..] {
-    line.packer.peel(label, count)
-    if label is :sticker(sticker) {
-      if seen.stickers == 0 { seen.first_order = sticker.order }
-      seen.last_order = sticker.order
-      seen.stickers += count
-    } else {
-      seen.dividers += count
-    }
-  }
-
-  if seen != listed {
-    fail Objection { problem: "the roll list describes another roll" }
-  }
-
-  line.tally.rolls += 1
-  line.tally.stickers += seen.stickers
-  line.tally.dividers += seen.dividers
 }

@@ -1,0 +1,218 @@
+// The simulated packing floor, where each roll is unwound on the line that it's sent to.
+part of unwind
+
+type Line { packer: Packer, listed_rolls: Int, tally: Tally = Tally {} }
+  claim counts(@tally, @packer.peeled)
+
+spec fn counts(tally: Tally, labels: [Label]) -> Bool {
+  tally.stickers == orders_on(labels).size
+    and tally.dividers == labels.count(label => label is :divider)
+}
+
+// The packing lines, and the entries of the rolls that they've been sent.
+type Floor {
+  lines: Map<Text, Line>,
+  orders: ProofOnly<List<Order>>,
+  listed: ProofOnly<List<Entry>>,
+  delivered: ProofOnly<List<Entry>> = proof_only([]),
+}
+  claim every order in @orders { @lines.has(order.line) }
+  claim every name, line in @lines {
+    line.packer.needs() == needed_for(@orders.filter(order => order.line == name))
+      and line.listed_rolls == rolls_for(@listed, name)
+      and line.tally.rolls == rolls_for(@delivered, name)
+  }
+  claim every at, entry in @delivered {
+    entry.roll == rolls_for(@delivered[..at], entry.line) + 1
+      and entry.of == rolls_for(@listed, entry.line)
+  }
+
+spec fn Floor.peeled(self, name: Text) -> [Label] {
+  if @lines.get(name) is some(line) { line.packer.peeled } else { [] }
+}
+
+fn Floor.new(orders: [Order], listed: [Entry]) -> Floor {
+  claim result.orders == orders and result.listed == listed and result.delivered.is_empty()
+  claim every name: Text { result.peeled(name).is_empty() }
+
+  var lines = Map<Text, Line>()
+  by_line = listed.group_by(entry => entry.line)
+  groups = orders.group_by(order => order.line)
+  prove every name: Text { (by_line.get(name)?.size else 0) == rolls_for(listed, name) }
+  prove every name, own in groups { own == orders.filter(order => order.line == name) }
+  for name, own in groups {
+    invariant every other, line in lines {
+      line.packer.needs() == needed_for(orders.filter(order => order.line == other))
+        and line.packer.peeled.is_empty()
+        and line.listed_rolls == rolls_for(listed, other)
+        and line.tally.rolls == 0
+    }
+
+    lines[name] = Line { packer: Packer(own), listed_rolls: by_line.get(name)?.size else 0 }
+  }
+
+  Floor { lines, orders: proof_only(orders), listed: proof_only(listed) }
+}
+
+fn Floor.deliver_sheet(edit self, file: Text, sheet: Sheet, entries: Places) {
+  proved require is_by_place(entries)
+
+  spec own = entries_on(file, sheet.lanes, entries)
+  claim @orders == old @orders and @listed == old @listed
+  claim if succeeds {
+    @delivered == old @delivered + own and is_listed_truly(Printed { file, sheet, entries: own })
+  }
+
+  claim if succeeds {
+    every name: Text {
+      @peeled(name) == (old self).peeled(name) + received_from(sheet, own, name)
+    }
+  }
+
+  for done in 0..sheet.lanes {
+    invariant @orders == old @orders and @listed == old @listed
+    invariant @delivered == old @delivered + entries_on(file, done, entries)
+    invariant every name: Text {
+      @peeled(name)
+        == (old self).peeled(name) + received_from(sheet, entries_on(file, done, entries), name)
+    }
+
+    invariant every lane in 1..=done {
+      if entries.get((file, lane)) is some(entry) {
+        describes(entry, sheet)
+      } else {
+        slit_roll(sheet, lane).is_empty()
+      }
+    }
+
+    lane = done + 1
+    @deliver(slit(sheet, lane), entries.get((file, lane))) catch e {
+      fail Mismatch { place: "{file}, lane {lane}", problem: e.problem }
+    }
+  }
+
+  proof entries_go_by_lane(file, sheet.lanes, entries)
+}
+
+// Unwinds a roll on the line that its entry names.
+fn Floor.deliver(edit self, roll: [(Label, Length)], entry: (read Entry)?) {
+  spec labels = rules.without_core(off_the_top(roll))
+  claim @orders == old @orders and @listed == old @listed
+  claim if succeeds {
+    if entry is some(listed) {
+      not labels.is_empty()
+        and sums_up(listed, labels)
+        and listed.blanks == off_the_top(roll).size - labels.size
+        and @delivered == old @delivered + [listed]
+        and every name: Text {
+          @peeled(name) == (old self).peeled(name) + if name == listed.line { labels } else { [] }
+        }
+    } else {
+      labels.is_empty() and identical(self, old self)
+    }
+  }
+
+  core = roll.find_where(((label, _)) => label != :blank) else roll.size
+  proof core_is_first(roll, core)
+  listed = entry else {
+    if core < roll.size {
+      fail Objection { problem: "the roll isn't in the roll list" }
+    }
+
+    return
+  }
+
+  if core == roll.size {
+    fail Objection { problem: "the lane is listed, but is all blanks" }
+  }
+
+  edit line = @lines.get(listed.line)
+    else fail Objection { problem: "line {listed.line} has no orders" }
+
+  line.use_roll(roll[core..], roll[..core].sum(((_, count)) => Int(count)), listed)
+  @delivered = proof_only(@delivered + [listed])
+}
+
+// Peels every label off a roll, and compares what came off with its entry.
+fn Line.use_roll(edit self, roll: [(Label, Length)], blanks: Int, listed: Entry) {
+  claim @packer.needs() == old @packer.needs() and @listed_rolls == old @listed_rolls
+  claim @tally.rolls == old @tally.rolls + if succeeds { 1 } else { 0 }
+  claim if succeeds {
+    @packer.peeled == old @packer.peeled + off_the_top(roll)
+      and sums_up(listed, off_the_top(roll))
+      and listed.blanks == blanks
+      and listed.roll == @tally.rolls
+      and listed.of == @listed_rolls
+  }
+
+  var seen = Entry {
+    ..listed,
+    roll: @tally.rolls + 1,
+    of: @listed_rolls,
+    stickers: 0,
+    dividers: 0,
+    blanks,
+    first_order: "",
+    last_order: "",
+  }
+
+  for at, (label, count) in reverse roll {
+    invariant @packer.peeled == old @packer.peeled + off_the_top(roll[at..])
+    invariant sums_up(seen, off_the_top(roll[at..]))
+    invariant counts(@tally, @packer.peeled)
+
+    proof going_deeper(roll, at)
+    proof rules.adding_labels(off_the_top(roll[at + 1..]), label, count)
+    proof rules.adding_labels(@packer.peeled, label, count)
+    @packer.peel(label, count)
+    if label is :sticker(sticker) {
+      if seen.stickers == 0 { seen.first_order = sticker.order }
+      seen.last_order = sticker.order
+      seen.stickers += count
+      @tally.stickers += count
+    } else {
+      seen.dividers += count
+      @tally.dividers += count
+    }
+  }
+
+  if seen != listed {
+    fail Objection { problem: "the roll list describes another roll" }
+  }
+
+  @tally.rolls += 1
+}
+
+fn Floor.finish(self) -> Map<Text, Tally> {
+  claim if succeeds {
+    every name: Text {
+      @peeled(name) == needed_for(@orders.filter(order => order.line == name))
+    }
+  }
+
+  claim if succeeds {
+    every name, tally in result { counts(tally, @peeled(name)) }
+  }
+
+  var tallies = Map<Text, Tally>()
+  for name, line in @lines {
+    line.packer.finish() catch e { fail Mismatch { place: "line {name}", problem: e.problem } }
+    tallies[name] = line.tally
+  }
+
+  tallies
+}
+
+// Returns a lane's labels and their repeats as they're wound up, from the core outward.
+fn slit(sheet: Sheet, lane: Int) -> List<(Label, Length)> {
+  claim off_the_top(result) == unwound(sheet.rows, lane - 1)
+  claim off_the_top(result).size == sheet_length(sheet.rows)
+
+  sheet.rows.map(row => (row.labels[lane - 1], row.repeat))
+}
+
+// A wound roll's labels, one by one, from the outside in.
+spec fn off_the_top(roll: [(Label, Length)]) -> [Label] {
+  (label, count) = roll.last() else return []
+  [label].repeat(count) + off_the_top(roll[..roll.size - 1])
+}
