@@ -23,8 +23,21 @@ pub fn save(folder: Path, job: Job) {
 
 // Reads every print file that's there, so that a stray one is checked too.
 pub fn load(folder: Path) -> Job {
+  claim if succeeds {
+    any io.list_names(path) returned names {
+      path == folder and every name: Text {
+        result.print_files.has(name) == (names.has(name) and name.ends_with(print_file_suffix))
+      }
+    }
+  }
+
   var print_files = Map<Text, List<u8>>()
-  for name in io.list_names(folder) {
+  listing = io.list_names(folder)
+  for done, name in listing {
+    invariant every other: Text {
+      print_files.has(other) == (listing[..done].has(other) and other.ends_with(print_file_suffix))
+    }
+
     if name.ends_with(print_file_suffix) { print_files[name] = io.read("{folder}/{name}") }
   }
 

@@ -10,9 +10,43 @@ import ./orders { Order }
 import ./plan { Press }
 import ./unwind { Mismatch, Tally, verify }
 
-// Nothing is saved but a job that has passed its check.
-claim before job_folder.save(_, saved) { verify(job: saved) returned _ }
+// Only `write` saves, to the folder that it was given, and only a job that has passed its check
+// against the order file and the press that the command line names.
+claim before job_folder.save(path, saved) {
+  any cli.read<Options>(_, _, _, _, _) returned options {
+    options.command is :write(file, folder, given)
+      and path == folder.path()
+      and has_passed(saved, file, given)
+  }
+}
+
 claim never uses files except [files.read, job_folder.save]
+
+spec fn has_passed(job: Job, file: cli.File, given: PressOptions) -> Bool {
+  any verify(checked, wanted, press) returned _ {
+    identical(checked, job)
+      and press.lanes == given.lanes
+      and press.capacity == given.capacity
+      and were_read(wanted, file)
+  }
+}
+
+spec fn were_read(wanted: [Order], file: cli.File) -> Bool {
+  any io.read_text(path, _) returned text {
+    path == file.path()
+      and any orders.parse(given) returned parsed { given == text and parsed == wanted }
+  }
+}
+
+spec fn folder_has_passed(command: Command) -> Bool {
+  match command {
+    :write(file, folder, given) | :check(file, folder, given) => any job_folder.load(
+      path
+    ) returned job {
+      path == folder.path() and has_passed(job, file, given)
+    }
+  }
+}
 
 // Arranges price stickers in lanes, so that each roll unwinds in its packing line's order.
 data Options { command: Command }
@@ -80,6 +114,11 @@ fn run(command: Command) {
 }
 
 fn main() -> u8 {
+  // Either command exits with 0 only if what it read from the folder has passed that same check.
+  claim if result == 0 {
+    any cli.read<Options>(_, _, _, _, _) returned options { folder_has_passed(options.command) }
+  }
+
   options = cli.read<Options>("stickers") catch e { return cli.report(e) }
   run(options.command) catch failure {
     return io.report(failure.exit_code, "stickers: {system.unquoted_line(failure.message)}")
