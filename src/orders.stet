@@ -22,12 +22,7 @@ pub fn parse(text: Str) -> List<Order> {
 }
 
 fn parse_rows(text: Str) -> List<Order> {
-  var reader = csv.named_reader(text, csv.guess_separator(text))
-  reader.rename_columns(name => name.trim().lower_ascii())
-  for column in columns {
-    if not reader.names.has(column) { fail problem(reader, "there's no column named {column}") }
-  }
-
+  var reader = read_header(text, separator_of(text))
   var orders = List<Order>(), seen_on = Map<Text, Int>()
   while reader.next() {
     // A spreadsheet saves a row that has been cleared as a row of empty cells.
@@ -42,6 +37,29 @@ fn parse_rows(text: Str) -> List<Order> {
   }
 
   orders
+}
+
+const separators: List<csv.Separator> = [',', ';', '\t', '|']
+
+// The header decides, since what's in the cells can mislead a guess. If no separator gives every
+// column, the guess is the best one to report a mistake with.
+fn separator_of(text: Str) -> csv.Separator {
+  for separator in separators {
+    _ = read_header(text, separator) catch _ { continue }
+    return separator
+  }
+
+  csv.guess_separator(text)
+}
+
+fn read_header(text: Str, separator: csv.Separator) -> csv.Reader {
+  var reader = csv.named_reader(text, separator)
+  reader.rename_columns(name => name.trim().lower_ascii())
+  for column in columns {
+    if not reader.names.has(column) { fail problem(reader, "there's no column named {column}") }
+  }
+
+  reader
 }
 
 fn read_order(reader: csv.Reader) -> Order {

@@ -1,3 +1,5 @@
+import random
+
 const header = "order,line,supermarket,product,currency,price,stickers,spares\n"
 
 fn roses() -> Order {
@@ -54,3 +56,168 @@ test "a decimal comma between commas isn't read as the next column" {
 
 expect complaint("") == "line 1: there's no column named order"
 expect complaint(header.replace("spares", "spare")) == "line 1: there's no column named spares"
+
+test "several orders are read from the top down, each from its own row" {
+  text = """
+    order,line,supermarket,product,currency,price,stickers,spares
+    Z9,south,Tesco,Tulips,GBP,3.05,900,10
+    ,,,,,,,
+
+    A1,north,Spar,Roses,EUR,12,0,0
+    M5,south,Lidl,Lilies,CHF,0.5,4294967295,7
+    """
+
+  expect parse(text).map(order => cells_of(order).join(" ")) == [
+    "Z9 south Tesco Tulips GBP 3.05 900 10",
+    "A1 north Spar Roses EUR 12.00 0 0",
+    "M5 south Lidl Lilies CHF 0.50 4294967295 7",
+  ]
+}
+
+test "a row with a single cell filled in is refused, and isn't skipped as a cleared one" {
+  var cells = List.filled(9, "")
+  cells[each(0..9)] = "1"
+  expect parse("note,{header}{cells.join(",")}\n") fails BadOrders { line_number: 2, .. }
+}
+
+test "an order that's repeated further down is refused" {
+  rows = ["A1", "A2", "A3", " A1 "].map(id => "{id},1,Spar,Roses,EUR,1,1,0\n")
+  expect complaint(header + rows.join("")) == "line 5: order A1 is already on line 2"
+}
+
+test "a second column of the same name is refused" {
+  expect parse("Price ,{header}1,A1,1,Spar,Roses,EUR,2,1,0\n") fails BadOrders { .. }
+}
+
+test "commas in the notes don't hide that a file has semicolons" {
+  text = """
+    order;line;supermarket;product;currency;price;stickers;spares;note
+    A1;1;Spar;Roses;EUR;4,50;120;3;"Deliver to:
+    Venlo, Breda, Gouda
+    Delft, Assen, Emmen
+    Ede, Tiel, Weert
+    Goes, Sneek, Hoorn"
+    """
+
+  expect parse(text).map(order => cells_of(order).join(" ")) == ["A1 1 Spar Roses EUR 4.50 120 3"]
+}
+
+test "tabs and bars are separators too" {
+  text = "{header}A1,1,Spar,Roses,EUR,4.50,120,3\n"
+  expect parse(text.replace(",", each("\t", "|"))) == parse(text)
+}
+
+expect complaint(header.replace(",", ";").replace("price", "cost"))
+  == "line 1: there's no column named price"
+
+// `write` and `check` share the reader, so the check can't notice its mistakes. The rest of this
+// file writes order files without it, and without the csv library.
+fn cells_of(order: Order, decimal_mark: Str = ".") -> List<Text> {
+  Sticker { order: id, supermarket, product, price } = order.sticker
+  amount = "{price.cents / 100}{decimal_mark}{(price.cents % 100).zero_pad(2)}"
+  [
+    id,
+    order.line,
+    supermarket,
+    product,
+    price.currency,
+    amount,
+    "{order.stickers}",
+    "{order.spares}",
+  ]
+}
+
+table Name   | text: Str {
+  plain      | "Roses"
+  lowercase  | "roses"
+  accented   | "Rosé  10 €"
+  commas     | "red, white, blue"
+  semicolons | "a;b;c"
+  bars       | "a|b|c"
+  quoted     | "\"12\" pot"
+  number     | "007"
+  comment    | "#1"
+  heading    | "order"
+}
+
+table Note  | text: Str {
+  empty     | ""
+  tabs      | "a\tb\tc"
+  like_rows | "rush\nX1,1,Spar,Roses,EUR,1,1,0,\r\nX2;1;Spar;Roses;EUR;1;1;0;"
+}
+
+type Gap = no_gap | empty_line | cleared_row
+type Currency = eur | gbp | chf
+
+data DrawnRow {
+  id: Name,
+  line: Name,
+  supermarket: Name,
+  product: Name,
+  currency: Currency,
+  cents: u32,
+  stickers: u32,
+  spares: u32,
+  note: Note,
+  gap: Gap,
+}
+
+data Style {
+  is_dutch: Bool,  // semicolons and decimal commas
+  has_crlf: Bool,
+  has_byte_order_mark: Bool,
+  has_last_newline: Bool,
+  quotes_all: Bool,
+  pads_cells: Bool,
+  column_seed: u8,
+}
+
+fn order_of(row: DrawnRow, at: Int) -> Order {
+  price = Price { currency: row.currency.name.upper_ascii(), cents: row.cents }
+  sticker = Sticker {
+    order: "{row.id.text}-{at}",
+    supermarket: row.supermarket.text,
+    product: row.product.text,
+    price,
+  }
+
+  Order { line: row.line.text, sticker, stickers: row.stickers, spares: row.spares }
+}
+
+fn Style.row(self, cells: [Text]) -> Text {
+  separator = if @is_dutch { ";" } else { "," }
+  var shuffled = copy cells, rng = random.new(@column_seed)
+  rng.shuffle(edit shuffled)
+  shuffled
+    .map(cell => {
+      padded = if @pads_cells { " {cell} " } else { cell }
+      needs_quotes = cell.contains(separator) or cell.has('"') or cell.has('\n')
+      if @quotes_all or needs_quotes { "\"{padded.replace("\"", "\"\"")}\"" } else { padded }
+    })
+    .join(separator)
+}
+
+fn Style.file(self, rows: [DrawnRow]) -> Text {
+  var lines: List<Text> = [@row("{header.trim()},note".split(',').map(name => "{name}"))]
+  for at, row in rows {
+    lines.push(
+      @row(cells_of(order_of(row, at), if @is_dutch { "," } else { "." }) + ["{row.note.text}"])
+    )
+    match row.gap {
+      :no_gap => {}
+      :empty_line => lines.push("")
+      :cleared_row => lines.push(@row(List.filled(9, "")))
+    }
+  }
+
+  if @has_last_newline { lines.push("") }
+  text = lines.join(if @has_crlf { "\r\n" } else { "\n" })
+  if @has_byte_order_mark { "\u{feff}{text}" } else { text }
+}
+
+test "every row is read, in its place, however the file was saved" (
+  rows: List<DrawnRow>,
+  style: Style,
+) {
+  expect parse(style.file(rows)) == List.filled_by(rows.size, at => order_of(rows[at], at))
+}
