@@ -1,5 +1,7 @@
 // The rules of SPEC.md, one label at a time, for claims to use. None of this runs, and it calls
 // none of the code that it judges.
+part proofs/rules
+
 import ./labels { Label, Row, Sheet }
 import ./orders { Order }
 import ./plan { Press }
@@ -11,6 +13,7 @@ pub spec data Printed { file: Text, sheet: Sheet, entries: List<Entry> }
 // A job's print files, in the order of printing.
 pub spec data Printout { files: List<Printed> }
 
+// The last part is rules 1 to 4 of NOTES.md, for every line, even one that has no orders.
 pub spec fn is_right(printout: Printout, orders: [Order], press: Press) -> Bool {
   (every printed in printout.files { fits(printed.sheet, press) and is_listed_truly(printed) })
     and is_numbered_in_turn(entries_of(printout.files))
@@ -139,20 +142,35 @@ pub proof fn dividers_mark_price_changes(orders: [Order]) {
   }
 }
 
-// How `count` more labels change what the roll list has to say of a roll.
-pub proof fn adding_labels(roll: [Label], label: Label, count: Int) {
-  require count >= 1
+// Whatever sticker the press prints in a lane, that lane's roll goes to a line that ordered it. So
+// no sticker is printed for nobody, and no roll has stickers for two lines.
+pub proof fn stickers_reach_their_line(
+  printout: Printout,
+  orders: [Order],
+  press: Press,
+  printed: Printed,
+  row: Row,
+  lane: Int,
+) {
+  require is_right(printout, orders, press)
+  require printout.files.has(printed), printed.sheet.rows.has(row), 1 <= lane <= row.labels.size
 
-  spec longer = roll + [label].repeat(count)
-  claim orders_on(longer)
-    == orders_on(roll) + if label is :sticker(sticker) { [sticker.order].repeat(count) } else { [] }
+  spec label = row.labels[lane - 1]
+  claim if label is :sticker(_) {
+    any entry in printed.entries {
+      entry.lane == lane
+        and any order in orders { order.line == entry.line and sticker_of(order) == label }
+    }
+  }
 
-  claim longer.count(one => one is :divider)
-    == roll.count(one => one is :divider) + if label is :divider { count } else { 0 }
-}
-
-pub proof fn core_comes_off(roll: [Label], blanks: Int) {
-  require blanks >= 0, roll.last() is not some(:blank)
-
-  claim without_core(roll + [Label.blank].repeat(blanks)) == roll
+  if label is :sticker(_) {
+    printed_label_unwinds(printed.sheet.rows, row, lane - 1)
+    core_is_blank(unwound(printed.sheet.rows, lane - 1), label)
+    prove slit_roll(printed.sheet, lane).has(label)
+    if printed.entries.first_where(entry => entry.lane == lane) is some(entry) {
+      prove received_from(printed.sheet, printed.entries, entry.line).has(label)
+      prove received(printout.files, entry.line).has(label)
+      needed_sticker_was_ordered(orders.filter(order => order.line == entry.line), label)
+    }
+  }
 }

@@ -1,0 +1,38 @@
+// Lemmas about the rules' terms.
+part of rules
+
+proof fn printed_label_unwinds(rows: [Row], row: Row, lane: Int) {
+  require rows.has(row), 0 <= lane < row.labels.size
+
+  claim unwound(rows, lane).has(row.labels[lane])
+}
+
+proof fn core_is_blank(labels: [Label], label: Label) {
+  require labels.has(label), label != :blank
+
+  claim without_core(labels).has(label)
+}
+
+proof fn needed_sticker_was_ordered(orders: [Order], label: Label) {
+  require needed_for(orders).has(label), label is :sticker(_)
+
+  claim any order in orders { sticker_of(order) == label }
+}
+
+// How `count` more labels change what the roll list has to say of a roll.
+pub proof fn adding_labels(roll: [Label], label: Label, count: Int) {
+  require count >= 1
+
+  spec longer = roll + [label].repeat(count)
+  claim orders_on(longer)
+    == orders_on(roll) + if label is :sticker(sticker) { [sticker.order].repeat(count) } else { [] }
+
+  claim longer.count(one => one is :divider)
+    == roll.count(one => one is :divider) + if label is :divider { count } else { 0 }
+}
+
+pub proof fn core_comes_off(roll: [Label], blanks: Int) {
+  require blanks >= 0, roll.last() is not some(:blank)
+
+  claim without_core(roll + [Label.blank].repeat(blanks)) == roll
+}
