@@ -1,4 +1,4 @@
-import ./labels { Label, Price }
+import ./model { keeps_the_rules }
 import ./samples { Drawn, order, orders_of }
 
 test "the roll list says where each roll goes and what's on it" {
@@ -30,52 +30,10 @@ test "with nothing to print, there are no print files" {
   expect job.print_files.is_empty() and job.roll_list.lines().size == 1
 }
 
-// SPEC.md's rules, one label at a time.
-fn labels_needed(orders: [Order], line: Str) -> List<Label> {
-  var labels = List<Label>()
-  var price: Price? = none
-  for one in orders.filter(one => one.line == line) {
-    for _ in 0..one.stickers + one.spares {
-      if price is not none and price != one.sticker.price { labels.push(:divider) }
-      labels.push(:sticker(Frozen.of(one.sticker)))
-      price = one.sticker.price
-    }
-  }
-
-  labels
-}
-
-// Prints a lane one label at a time onto a stack, and takes labels off until it meets a blank.
-fn unwind_slowly(file: [u8], lane: Int, capacity: Int) -> List<Label> {
-  var roll = List<Label>(), labels = List<Label>()
-  for row in print_file.decode(file).rows {
-    for _ in 0..row.repeat { roll.push(row.labels[lane - 1]) }
-  }
-
-  expect roll.size <= capacity
-  while roll.pop() is some(label) and label != :blank { labels.push(label) }
-  expect roll.all(label => label == :blank)
-  labels
-}
-
 type Small = Int where 1 <= it <= 9
 
 test "each line gets what a plain model says" (drawn: List<Drawn>, lanes: Small, capacity: Small) {
   orders = orders_of(drawn)
-  job = make_job(orders, Press { lanes, capacity })
-  entries = roll_list.decode(job.roll_list)
-  var received = Map<Text, List<Label>>()
-  for name, file in job.print_files {
-    for lane in 1..=lanes {
-      labels = unwind_slowly(file, lane, capacity)
-      match entries.filter(entry => entry.file == name and entry.lane == lane) {
-        [entry] => received.get_or_insert(entry.line, []).append(labels)
-        else => expect labels == []
-      }
-    }
-  }
-
-  for one in orders {
-    expect (received.get(one.line) else []) == labels_needed(orders, one.line)
-  }
+  press = Press { lanes, capacity }
+  expect keeps_the_rules(make_job(orders, press), orders, press)
 }

@@ -1,5 +1,6 @@
 import ./job { make_job }
 import ./labels { Row }
+import ./model { keeps_the_rules, true_entries }
 import ./samples { Drawn, order, orders_of }
 
 type Small = Int where 1 <= it <= 9
@@ -7,9 +8,11 @@ type Small = Int where 1 <= it <= 9
 test "every job that's made passes" (drawn: List<Drawn>, lanes: Small, capacity: Small) {
   orders = orders_of(drawn)
   press = Press { lanes, capacity }
-  for line, tally in verify(make_job(orders, press), orders, press) {
+  job = make_job(orders, press)
+  for line, tally in verify(job, orders, press) {
     own = orders.filter(one => one.line == line)
     expect tally.stickers == own.sum(one => Int(one.stickers) + one.spares)
+    expect tally.rolls == roll_list.decode(job.roll_list).count(entry => entry.line == line)
   }
 }
 
@@ -102,4 +105,125 @@ test "every column of the roll list is compared with the roll" {
 
   expect verdict(with_list("south,1,1,3,0,0,c,c", "south,{wrong}"))
     == "run-002.lrn, lane 2: the roll list describes another roll"
+}
+
+// A position, which is taken modulo the size of whatever it picks from.
+type Pick = Int where 0 <= it <= 11
+
+// Some of these leave a job right, which the check has to accept.
+type Edit =
+  | sheet(file: Pick, row: Pick, SheetEdit)
+  | entry(Pick, EntryEdit)
+  | drop_file(Pick)
+  | print_last(Pick)
+  | drop_order(Pick)
+  | swap_orders(Pick, Pick)
+
+type SheetEdit =
+  | blank(lane: Pick)
+  | divider(lane: Pick)
+  | sticker(lane: Pick, order: Pick)
+  | repeat(Small)
+  | drop_row
+  | split_row
+  | swap_rows(Pick)
+  | add_blank_row
+  | swap_lanes(Pick, Pick)
+
+type EntryEdit =
+  | drop
+  | repeat
+  | swap_with(Pick)
+  | send_to(order: Pick)
+  | number(Small)
+  | lane(Small)
+
+type Edits = List<Edit> where it.size <= 3
+type Orders = List<Drawn> where 1 <= it.size <= 6
+
+fn edit_sheet(file: [u8], row: Pick, change: SheetEdit, orders: [Order]) -> List<u8> {
+  var rows = print_file.decode(file).rows
+  lanes = print_file.decode(file).lanes
+  if rows.is_empty() { return copy file }
+  at = row % rows.size
+  match change {
+    :blank(lane) => rows[at].labels[lane % lanes] = :blank
+    :divider(lane) => rows[at].labels[lane % lanes] = :divider
+    :sticker(lane, order) =>
+      rows[at].labels[lane % lanes] = :sticker(Frozen.of(orders[order % orders.size].sticker))
+    :repeat(count) => rows[at].repeat = count
+    :drop_row => rows.remove(at)
+    :split_row => if rows[at].repeat > 1 {
+      rows[at].repeat -= 1
+      rows.insert(at, Row { ..rows[at], repeat: 1 })
+    }
+    :swap_rows(other) => rows.swap(at, other % rows.size)
+    :add_blank_row => rows.insert(at, Row { repeat: 1, labels: List.filled(lanes, Label.blank) })
+    :swap_lanes(a, b) => for edit one in rows { one.labels.swap(a % lanes, b % lanes) }
+  }
+
+  print_file.encode(Sheet { lanes, rows })
+}
+
+fn edit_list(list: Str, pick: Pick, change: EntryEdit, orders: [Order]) -> Text {
+  var entries = roll_list.decode(list)
+  if entries.is_empty() { return list }
+  at = pick % entries.size
+  match change {
+    :drop => entries.remove(at)
+    :repeat => entries.push(entries[at])
+    :swap_with(other) => entries.swap(at, other % entries.size)
+    :send_to(order) => entries[at].line = orders[order % orders.size].line
+    :number(roll) => entries[at].roll = roll
+    :lane(lane) => entries[at].lane = lane
+  }
+
+  roll_list.encode(entries)
+}
+
+fn apply(change: Edit, edit job: Job, edit orders: List<Order>) {
+  names = job.print_files.keys()
+  if names.is_empty() { return }
+  match change {
+    :sheet(file, row, how) => {
+      edit bytes = job.print_files.get(names[file % names.size]) else panic("it's in the job")
+      bytes = edit_sheet(bytes, row, how, orders)
+    }
+    :entry(pick, how) => job.roll_list = edit_list(job.roll_list, pick, how, orders)
+    :drop_file(file) => job.print_files.retain((name, _) => name != names[file % names.size])
+    :print_last(file) => {
+      name = names[file % names.size]
+      bytes = job.print_files.swap_remove(name) else panic("it's in the job")
+      job.print_files[name] = bytes
+    }
+    :drop_order(order) => if orders.size > 1 { orders.remove(order % orders.size) }
+    :swap_orders(a, b) => orders.swap(a % orders.size, b % orders.size)
+  }
+}
+
+test "an edited job passes just when a plain model says that it's right" (
+  drawn: Orders,
+  lanes: Small,
+  capacity: Small,
+  edits: Edits,
+  is_relisted: Bool,
+) {
+  press = Press { lanes, capacity }
+  var orders = orders_of(drawn)
+  var job = make_job(orders, press)
+  for change in edits { apply(change, edit job, edit orders) }
+
+  // With a list that matches the edited sheets, only the packing lines can object.
+  if is_relisted { job.roll_list = roll_list.encode(true_entries(job)) }
+  if keeps_the_rules(job, orders, press) {
+    expect verdict(job, orders, press) == "fine"
+  } else {
+    expect verdict(job, orders, press) != "fine"
+  }
+}
+
+test "a roll list that has been sorted another way still passes" {
+  job = sample_job()
+  entries = roll_list.decode(job.roll_list).reversed()
+  expect verdict(Job { ..job, roll_list: roll_list.encode(entries) }) == "fine"
 }
