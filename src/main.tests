@@ -1,7 +1,11 @@
 // These tests run the real main, and the real C decoder, on a simulated machine.
 import server/scenarios {
-  CommandResult, check_all_or_nothing, check_concurrent, read_file, run_command, write_file,
+  CommandResult, check_all_or_nothing, check_concurrent, read_file, read_file_bytes, run_command,
+  write_file,
 }
+import ./model { keeps_the_rules }
+import ./labels { Sticker }
+import ./samples { Drawn, orders_of }
 
 const sample = """
   order,line,supermarket,product,currency,price,stickers,spares
@@ -33,6 +37,73 @@ test "a job is written, and can be checked again" with scenarios {
   with_tool(() => {
     expect run_command(write) == CommandResult { stdout: report }
     expect run_command(check) == CommandResult { stdout: report }
+  })
+}
+
+type Small = Int where 1 <= it <= 9
+type Orders = List<Drawn> where it.size <= 8
+
+// The model gets the orders themselves, so a mistake in reading them can't cancel out here.
+test "the saved files give each line what was ordered" (
+  drawn: Orders,
+  lanes: Small,
+  capacity: Small,
+) with scenarios {
+  wanted = orders_of(drawn)
+  var text = "order,line,supermarket,product,currency,price,stickers,spares\n"
+  for order in wanted {
+    Sticker { order: id, supermarket, product, price } = order.sticker
+    amount = "{price.cents / 100}.{(price.cents % 100).zero_pad(2)}"
+    text.add("{id},{order.line},{supermarket},{product},{price.currency},{amount},")
+    text.add("{order.stickers},{order.spares}\n")
+  }
+
+  with_tool(() => {
+    write_file("orders.csv", text)
+    expect run_command("write orders.csv job --lanes {lanes} --capacity {capacity}").exit_code == 0
+    list = read_file("job/rolls.csv") else panic("every job has a roll list")
+    var print_files = Map<Text, List<u8>>()
+    while read_file_bytes("job/run-{(print_files.size + 1).zero_pad(3)}.lrn") is some(bytes) {
+      print_files["run-{(print_files.size + 1).zero_pad(3)}.lrn"] = bytes
+    }
+
+    expect keeps_the_rules(Job { print_files, roll_list: list }, wanted, Press { lanes, capacity })
+  })
+}
+
+test "a job no longer passes once an order is moved, dropped or added" with scenarios {
+  [header, a, c, b] = sample.lines() else panic("the sample has three orders")
+  with_tool(() => {
+    _ = run_command(write)
+    for (rows, problem) in [
+      (
+        [header, b, c, a].join("\n"),
+        "run-001.lrn, lane 1: order a comes while the line is packing order b",
+      ),
+      ([header, a, b].join("\n"), "run-002.lrn, lane 2: line south has no orders"),
+      (
+        "{sample}\nd,south,Tesco,Lilies,GBP,3.50,0,1",
+        "line south: order d has only 0 of its 1 stickers",
+      ),
+    ] {
+      write_file("orders.csv", rows)
+      expect run_command(check) == refusal(1, "don't print job: {problem}")
+    }
+
+    // Only the order within a line matters.
+    write_file("orders.csv", [header, a, b, c].join("\n"))
+    expect run_command(check) == CommandResult { stdout: report }
+  })
+}
+
+test "a job is checked against the press that's named" with scenarios {
+  with_tool(() => {
+    _ = run_command(write)
+    expect run_command("check orders.csv job --lanes 2 --capacity 2")
+      == refusal(1, "don't print job: run-001.lrn: its rolls have 3 labels, over 2")
+
+    expect run_command("check orders.csv job --lanes 3 --capacity 4")
+      == refusal(1, "don't print job: run-001.lrn: it has 2 lanes, not 3")
   })
 }
 
