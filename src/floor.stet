@@ -31,14 +31,14 @@ spec fn Floor.peeled(self, name: Text) -> [Label] {
   if @lines.get(name) is some(line) { line.packer.peeled } else { [] }
 }
 
-fn Floor.new(orders: [Order], listed: [Entry]) -> Floor {
+fn Floor.new(orders: [Order], entries: Places) -> Floor {
+  spec listed = entries.values()
   claim result.orders == orders and result.listed == listed and result.delivered.is_empty()
   claim every name: Text { result.peeled(name).is_empty() }
 
   var lines = Map<Text, Line>()
-  by_line = listed.group_by(entry => entry.line)
+  roll_counts = count_listed(entries.values())
   groups = orders.group_by(order => order.line)
-  prove every name: Text { (by_line.get(name)?.size else 0) == rolls_for(listed, name) }
   prove every name, own in groups { own == orders.filter(order => order.line == name) }
   for name, own in groups {
     invariant every other, line in lines {
@@ -48,10 +48,18 @@ fn Floor.new(orders: [Order], listed: [Entry]) -> Floor {
         and line.tally.rolls == 0
     }
 
-    lines[name] = Line { packer: Packer(own), listed_rolls: by_line.get(name)?.size else 0 }
+    lines[name] = Line { packer: Packer(own), listed_rolls: roll_counts.get(name) else 0 }
   }
 
   Floor { lines, orders: proof_only(orders), listed: proof_only(listed) }
+}
+
+fn count_listed(listed: [Entry]) -> Map<Text, Int> {
+  claim every line: Text { (result.get(line) else 0) == rolls_for(listed, line) }
+
+  var by_line = Map<Text, Int>()
+  for entry in listed { by_line.get_or_insert(entry.line, 0) += 1 }
+  by_line
 }
 
 fn Floor.deliver_sheet(edit self, file: Text, sheet: Sheet, entries: Places) {

@@ -47,7 +47,7 @@ pub fn verify(job: Job, orders: [Order], press: Press) -> Map<Text, Tally> {
 
   entries = read_entries(job, press)
   spec listed = entries.values()
-  var floor = Floor(orders, entries.values())
+  var floor = Floor(orders, entries)
   spec var files = List<Printed>()
   for file, bytes in job.print_files {
     invariant files.size + _rest.size() == job.print_files.size
