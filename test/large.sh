@@ -4,7 +4,8 @@ set -eu
 
 header=order,line,supermarket,product,currency,price,stickers,spares
 
-# Writes a job, and compares each line's stickers in the roll list with the order file.
+# Writes a job, and compares the roll list with the order file: each line's stickers, and that each
+# roll begins and ends with the orders that its line is packing by then.
 expect_job() {
   rm -rf job
   "$PROGRAM" write orders.csv job --lanes "$1" --capacity "$2" > out
@@ -14,6 +15,15 @@ expect_job() {
   awk -F, 'NR > 1 { n[$3] += $6 } END { for (l in n) printf "%s %.0f\n", l, n[l] }' \
     job/rolls.csv | sort > listed
   diff ordered listed
+  awk -F, '
+    FNR == 1 { next }
+    NR == FNR { line[$1] = $2; from[$1] = due[$2] + 0; to[$1] = due[$2] += $7 + $8; next }
+    $6 > 0 {
+      first = used[$3] + 1
+      last = used[$3] += $6
+      if (line[$9] != $3 || first <= from[$9] || first > to[$9]) { print; exit 1 }
+      if (line[$10] != $3 || last <= from[$10] || last > to[$10]) { print; exit 1 }
+    }' orders.csv job/rolls.csv
 }
 
 # 100,000 orders for 201 packing lines, with about 50 million stickers.
