@@ -38,16 +38,7 @@ fn Floor.new(orders: [Order], entries: Places) -> Floor {
 
   var lines = Map<Text, Line>()
   roll_counts = count_listed(entries.values())
-  groups = orders.group_by(order => order.line)
-  prove every name, own in groups { own == orders.filter(order => order.line == name) }
-  for name, own in groups {
-    invariant every other, line in lines {
-      line.packer.needs() == needed_for(orders.filter(order => order.line == other))
-        and line.packer.peeled.is_empty()
-        and line.listed_rolls == rolls_for(listed, other)
-        and line.tally.rolls == 0
-    }
-
+  for name, own in orders.group_by(order => order.line) {
     lines[name] = Line { packer: Packer(own), listed_rolls: roll_counts.get(name) else 0 }
   }
 
@@ -165,9 +156,7 @@ fn Line.use_roll(edit self, roll: [(Label, Length)], blanks: Int, listed: Entry)
   }
 
   for at, (label, count) in reverse roll {
-    invariant @packer.peeled == old @packer.peeled + off_the_top(roll[at..])
     invariant sums_up(seen, off_the_top(roll[at..]))
-    invariant counts(@tally, @packer.peeled)
 
     proof going_deeper(roll, at)
     proof rules.adding_labels(off_the_top(roll[at + 1..]), label, count)

@@ -99,6 +99,8 @@ fn rolls_by_line(orders: [Order], press: Press) -> (List<Text>, List<List<Roll>>
   by_line = orders.group_by(order => order.line)
   lines = by_line.keys()
   runs = cut_rolls(by_line.map((_, own) => packing_sequence(own)), press)
+
+  // `cut_rolls` knows the lines by position. These steps restate its claims by name.
   prove every n, line in lines {
     runs.flat_map(run => labels_on(run, n))
       == needed_for(orders.filter(order => order.line == line))
@@ -124,6 +126,7 @@ fn rolls_by_line(orders: [Order], press: Press) -> (List<Text>, List<List<Roll>>
     if not lines.has(line) { orders.filter(order => order.line == line).is_empty() }
   }
 
+  // A roll has no blanks of its own, so it can be told from those at its core.
   prove every n in 0..lines.size { not runs.flat_map(run => labels_on(run, n)).has(:blank) }
   prove every run in runs { has_no_blanks(run) } by {
     prove every roll in run { not spelled_out(roll.stretches).has(:blank) } by {
@@ -142,8 +145,6 @@ proof fn part_has_no_blank(runs: [List<Roll>], run: List<Roll>, roll: Roll) {
   require runs.has(run), run.has(roll), spelled_out(roll.stretches).has(:blank)
 
   claim runs.flat_map(one => labels_on(one, roll.line)).has(:blank)
-
-  prove labels_on(run, roll.line).has(:blank)
 }
 
 // All of a job's names are equally long, so that they sort in the order of printing.

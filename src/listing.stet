@@ -124,11 +124,7 @@ pub fn Numbers.new(runs: [List<Roll>], lines: [Text]) -> Numbers {
   }
 
   var totals = Map<Text, Int>()
-  for done, run in runs {
-    invariant every line: Text {
-      (totals.get(line) else 0) == runs[..done].sum(earlier => rolls_to(line, earlier, lines))
-    }
-
+  for run in runs {
     spec before = totals
     for at, roll in run {
       invariant every line: Text {

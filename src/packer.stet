@@ -95,7 +95,6 @@ fn Packer.use_stickers(edit self, sticker: Sticker, count: Length) {
   @used += count
   @peeled = proof_only(@peeled + [sticker_of(order)].repeat(count))
   if @used == due(order) {
-    proof adding_an_order(@orders, @finished)
     @finished += 1
     @used = 0
     @is_divider_due = @orders.get(@finished) is some(next) and next.sticker.price != sticker.price
@@ -115,13 +114,4 @@ pub fn Packer.finish(self) {
 
 proof fn empty_orders_need_nothing(orders: [Order]) {
   claim needed_for(orders.filter(order => ordered(order) > 0)) == needed_for(orders)
-}
-
-proof fn adding_an_order(orders: [Order], at: Int) {
-  require 0 <= at < orders.size, every order in orders { ordered(order) > 0 }
-
-  claim needed_for(orders[..at + 1])
-    == needed_for(orders[..at])
-      + (if changes_price(orders, at) { [Label.divider] } else { [] })
-      + [sticker_of(orders[at])].repeat(ordered(orders[at]))
 }

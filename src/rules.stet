@@ -166,7 +166,6 @@ pub proof fn stickers_reach_their_line(
   if label is :sticker(_) {
     printed_label_unwinds(printed.sheet.rows, row, lane - 1)
     core_is_blank(unwound(printed.sheet.rows, lane - 1), label)
-    prove slit_roll(printed.sheet, lane).has(label)
     if printed.entries.first_where(entry => entry.lane == lane) is some(entry) {
       prove received_from(printed.sheet, printed.entries, entry.line).has(label)
       prove received(printout.files, entry.line).has(label)

@@ -34,8 +34,6 @@ proof fn going_deeper(roll: [(Label, Length)], at: Int) {
   require 0 <= at < roll.size
 
   claim off_the_top(roll[at..]) == off_the_top(roll[at + 1..]) + [roll[at].0].repeat(roll[at].1)
-
-  off_the_top_of_both([roll[at]], roll[at + 1..])
 }
 
 proof fn all_blank(core: [(Label, Length)]) {
