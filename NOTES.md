@@ -20,6 +20,8 @@ SPEC.md is silent on these, so each has a working answer that the owner may want
 
 ## Other rules
 - An order may appear only once in the order file, so that a row pasted twice isn't printed twice.
+- The header decides the order file's separator, which may also be a tab or a bar.
+- A quoted cell in an ignored column may have line breaks, and nothing inside it is an order.
 - Spaces around a cell are dropped. Otherwise names are compared exactly, so `North` and `north`
   are two packing lines.
 - A price with three decimals is refused, since `1.500` may mean 1500.
@@ -31,4 +33,6 @@ SPEC.md is silent on these, so each has a working answer that the owner may want
   from the saved files.
 - `check` reads every `.lrn` file in the folder, in the order of their names, and ignores other
   files apart from `rolls.csv`.
+- The roll list's rows may be in any order for `check`, but a line's rolls have to be numbered in the
+  order that they're printed, and from left to right on a sheet.
 - With nothing to print, a job has a roll list with no rolls, and no print files.

@@ -40,18 +40,43 @@ The format allows 255 lanes, and 4,294,967,295 labels on a roll. A job is held i
 orders on 8 lanes take about a second and 100 MB.
 
 ## How sure it is
-**Proved,** for each stage by itself:
-- A line's sequence has exactly each order's stickers plus its spares, order by order, with one
-  divider between different prices and none elsewhere (src/sequence.stet).
-- A line's rolls, one after another, hold exactly its own sequence and nothing of another line's.
-  None is over capacity (src/plan.stet, src/rolls.stet).
-- Each lane of a sheet, read last label first, gives its roll and then only blanks. The sheet is as
-  long as its longest roll (src/layout.stet).
+src/rules.stet says what makes a job right, one label at a time:
+- The rolls that the roll list sends to a line, taken by their numbers and unwound last label first,
+  give exactly its orders' stickers and spares, in its packing order. There's one divider between
+  different prices, and none elsewhere. Blanks are only at the core.
+- So each sticker that's printed is on a roll that goes to a line that ordered it.
+- Every sheet has the press's lanes, and no roll is over capacity.
+- Each lane that isn't all blanks is in the roll list once, and every column there is true.
 
-**Checked on every run:** all of those rules and the roll list, by unwinding the old decoder's
-output on simulated packing lines. It's proved that no job is saved unless that check has passed.
+**Proved:**
+- Every job that's made is right for its orders and press (src/job.stet). The proof stops where the
+  sheets and the roll list's entries are handed over to be turned into bytes and CSV.
+- The check passes only a job that's right, and reports the true numbers of stickers and dividers
+  (src/unwind.stet). The proof starts from the sheets and entries that were decoded from the files.
+- A job is only saved by `write`, to the folder that it names, and after passing the check against
+  the order file, `--lanes` and `--capacity` on the command line. Either command exits with 0 only
+  if the job that it loaded from the folder has passed that check too (src/main.stet). Loading
+  leaves out no `.lrn` file that the folder lists.
+- If an order file is accepted, it was read to its end, and each row that isn't blank gave one
+  order, in its place. Each field comes from the cell under its heading, counts and prices are the
+  numbers written there, and no order appears twice (src/orders.stet). The proof starts from the
+  headings and rows that the csv library returns.
 
-**Only tested:** the check itself, reading the orders, grouping them by line and joining the stages,
-the roll list, the C module (which runs in a sandbox), that the new writer's bytes equal the old
-one's, that a job takes the fewest print files, and that a crash or a second run never leaves half a
-job. The number of blanks is kept low, but isn't always the least possible.
+These are about runs that finish. It isn't proved that the program never panics, or always ends.
+
+**Checked on every run:** that the job is still right once it has been encoded, read by the old
+decoder, and saved and loaded again. `write` and `check` read the orders by the same code, so this
+can't notice a mistake in splitting the order file into rows and cells.
+
+**Only tested:**
+- Finding the separator and the headings, splitting the rows, and that a valid order file is
+  accepted. The tests write files of many orders, in many styles, without the csv library.
+- That the check accepts every right job whose rolls are numbered in the order of printing. It's
+  compared with a plain model (src/model.tests) on generated jobs and edits, and so are the files
+  that the whole command saves.
+- Encoding and decoding print files and the roll list, the C module (which runs in a sandbox), and
+  that the new writer's bytes equal the old one's.
+- Saving and loading the files, that their names sort in the order of printing, and that a crash or
+  a second run never leaves half a job.
+- The printed report, and that a job takes the fewest print files. The number of blanks is kept
+  low, but isn't always the least possible.
