@@ -33,6 +33,6 @@ SPEC.md is silent on these, so each has a working answer that the owner may want
   from the saved files.
 - `check` reads every `.lrn` file in the folder, in the order of their names, and ignores other
   files apart from `rolls.csv`.
-- The roll list's rows may be in any order for `check`, but a line's rolls have to be numbered in the
-  order that they're printed, and from left to right on a sheet.
+- The roll list's rows may be in any order for `check`, but a line's rolls have to be numbered in
+  the order that they're printed, and from left to right on a sheet.
 - With nothing to print, a job has a roll list with no rolls, and no print files.

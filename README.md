@@ -54,9 +54,9 @@ src/rules.stet says what makes a job right, one label at a time:
 - The check passes only a job that's right, and reports the true numbers of stickers and dividers
   (src/unwind.stet). The proof starts from the sheets and entries that were decoded from the files.
 - A job is only saved by `write`, to the folder that it names, and after passing the check against
-  the order file, `--lanes` and `--capacity` on the command line. Either command exits with 0 only
-  if the job that it loaded from the folder has passed that check too (src/main.stet). Loading
-  leaves out no `.lrn` file that the folder lists.
+  the order file, `--lanes` and `--capacity` on the command line. Apart from `--help`, either
+  command exits with 0 only if the job that it loaded from the folder has passed that check too
+  (src/main.stet). Loading leaves out no `.lrn` file that the folder lists.
 - If an order file is accepted, it was read to its end, and each row that isn't blank gave one
   order, in its place. Each field comes from the cell under its heading, counts and prices are the
   numbers written there, and no order appears twice (src/orders.stet). The proof starts from the
