@@ -57,10 +57,10 @@ src/rules.stet says what makes a job right, one label at a time:
   the order file, `--lanes` and `--capacity` on the command line. Apart from `--help`, either
   command exits with 0 only if the job that it loaded from the folder has passed that check too
   (src/main.stet). Loading leaves out no `.lrn` file that the folder lists.
-- If an order file is accepted, it was read to its end, and each row that isn't blank gave one
-  order, in its place. Each field comes from the cell under its heading, counts and prices are the
-  numbers written there, and no order appears twice (src/orders.stet). The proof starts from the
-  headings and rows that the csv library returns.
+- If an order file is accepted, each row below the header that isn't blank gave one order, in its
+  place. Each field comes from the cell under its heading, counts and prices are the numbers written
+  there, and no order appears twice (src/orders.stet). The proof starts from the file's text, whose
+  rows and cells are as the csv library defines them.
 
 These are about runs that finish. It isn't proved that the program never panics, or always ends.
 
@@ -69,8 +69,8 @@ decoder, and saved and loaded again. `write` and `check` read the orders by the 
 can't notice a mistake in splitting the order file into rows and cells.
 
 **Only tested:**
-- Finding the separator and the headings, splitting the rows, and that a valid order file is
-  accepted. The tests write files of many orders, in many styles, without the csv library.
+- Finding the separator, and that a valid order file is accepted. The tests write files of many
+  orders, in many styles, without the csv library.
 - That the check accepts every right job whose rolls are numbered in the order of printing. It's
   compared with a plain model (src/model.tests) on generated jobs and edits, and so are the files
   that the whole command saves.

@@ -15,15 +15,14 @@ const columns: List<Text> = [
   "order", "line", "supermarket", "product", "currency", "price", "stickers", "spares",
 ]
 
-// A row's cells, which are in the order of the header's names.
 data Row { line_number: Int, cells: List<Text> }
 
 pub fn parse(text: Str) -> List<Order> {
-  // The file is read to its end, and each row that isn't blank gives one order, in its place.
-  claim if succeeds { last next_row returned none and next_row never failed }
+  // Each row of the text that's below the header, and isn't blank, gives one order, in its place.
   claim if succeeds {
-    last read_header returned reader
-      and are_stated(result, filled_rows(next_row.calls), reader.names)
+    any separator: csv.Separator, rows: List<Row> {
+      are_rows_of(rows, text, separator) and are_stated(result, rows)
+    }
   }
 
   // No order appears twice.
@@ -33,23 +32,31 @@ pub fn parse(text: Str) -> List<Order> {
     }
   }
 
-  parse_rows(text) catch csv.ParseError(e) {
+  rows = read_rows(text, separator_of(text)) catch e {
     fail BadOrders { line_number: e.line, problem: "{e.kind.message()}" }
   }
+
+  read_orders(rows)
 }
 
-spec fn filled_rows(calls: [CallOf<next_row>]) -> [Row] {
-  calls.flat_map(
-    call => if call.result is some(some(row)) and row.cells.any(cell => not cell.is_blank()) {
-      [row]
-    } else {
-      []
-    }
-  )
+// `table_of` is the csv library's definition of a file's rows and cells.
+spec fn are_rows_of(rows: [Row], text: Str, separator: csv.Separator) -> Bool {
+  rows.map(row => bytes_of(row.cells)) == csv.table_of(csv.without_bom(text, true), separator)
 }
 
-spec fn are_stated(orders: [Order], rows: [Row], names: [Text]) -> Bool {
-  orders.size == rows.size and every at, row in rows { is_stated(orders[at], row, names) }
+spec fn bytes_of(cells: [Text]) -> [List<u8>] { cells.map(cell => cell.bytes) }
+
+spec fn are_stated(orders: [Order], rows: [Row]) -> Bool {
+  header = rows.first() else return false
+  filled = filled_rows(rows[1..])
+  orders.size == filled.size
+    and every at, row in filled { is_stated(orders[at], row, headings(header)) }
+}
+
+spec fn headings(header: Row) -> [Text] { header.cells.map(cell => cell.trim().lower_ascii()) }
+
+spec fn filled_rows(rows: [Row]) -> [Row] {
+  rows.filter(row => row.cells.any(cell => not cell.is_blank()))
 }
 
 spec fn is_stated(order: Order, row: Row, names: [Text]) -> Bool {
@@ -91,13 +98,35 @@ spec fn has_parts(text: [u8], mark: Int, whole: Int, fraction: Int) -> Bool {
     and is_number(text[mark + 1..], fraction)
 }
 
-fn parse_rows(text: Str) -> List<Order> {
-  var reader = read_header(text, separator_of(text))
-  names = copy reader.names
+fn read_rows(text: Str, separator: csv.Separator) -> List<Row> {
+  claim if succeeds { are_rows_of(result, text, separator) }
+
+  var reader = csv.reader(text, separator), rows = List<Row>()
+  while reader.next() {
+    invariant reader.separator_byte() == separator and not reader.is_exact()
+    invariant rows.map(row => bytes_of(row.cells)) + csv.table_of(reader.remaining(), separator)
+      == csv.table_of(csv.without_bom(text, true), separator)
+
+    rows.push(Row { line_number: reader.line, cells: reader.row })
+  }
+
+  rows
+}
+
+fn read_orders(rows: [Row]) -> List<Order> {
+  claim if succeeds { are_stated(result, rows) }
+
+  names = read_header(rows.first() else Row { line_number: 1, cells: [] })
   var orders = List<Order>(), seen_on = Map<Text, Int>()
-  while next_row(edit reader) is some(row) {
-    invariant are_stated(orders, filled_rows(next_row.calls), names)
+  body = rows[1..]
+  for done, row in body {
+    invariant orders.size == filled_rows(body[..done]).size
+    invariant every at, filled in filled_rows(body[..done]) { is_stated(orders[at], filled, names) }
     invariant every order in orders { seen_on.has(order.sticker.order) }
+
+    if row.cells.size != names.size {
+      fail problem(row, "a row has a different number of cells than the header")
+    }
 
     // A spreadsheet saves a row that has been cleared as a row of empty cells.
     if row.cells.all(value => value.is_blank()) { continue }
@@ -113,42 +142,36 @@ fn parse_rows(text: Str) -> List<Order> {
   orders
 }
 
-fn next_row(edit reader: csv.Reader) -> Row? {
-  claim if succeeds {
-    csv.Reader.next.calls.size == 1
-      and if result is some(row) {
-        csv.Reader.next returned true and row.cells == reader.row
-      } else {
-        csv.Reader.next returned false
-      }
-  }
-
-  if reader.next() { Row { line_number: reader.line, cells: reader.row } } else { none }
-}
-
 const separators: List<csv.Separator> = [',', ';', '\t', '|']
 
 // The header decides, since what's in the cells can mislead a guess. If no separator gives every
 // column, the guess is the best one to report a mistake with.
 fn separator_of(text: Str) -> csv.Separator {
   for separator in separators {
-    _ = read_header(text, separator) catch _ { continue }
-    return separator
+    var reader = csv.reader(text, separator)
+    _ = reader.next() catch _ { continue }
+    names = names_in(reader.row)
+    if columns.all(column => names.has(column)) { return separator }
   }
 
   csv.guess_separator(text)
 }
 
-fn read_header(text: Str, separator: csv.Separator) -> csv.Reader {
-  var reader = csv.named_reader(text, separator)
-  reader.rename_columns(name => name.trim().lower_ascii())
-  for column in columns {
-    if not reader.names.has(column) {
-      fail BadOrders { line_number: reader.line, problem: "there's no column named {column}" }
-    }
+fn names_in(header: [Text]) -> List<Text> { header.map(cell => cell.trim().lower_ascii()) }
+
+fn read_header(header: Row) -> List<Text> {
+  claim if succeeds { result == headings(header) and not header.cells.is_empty() }
+
+  names = names_in(header.cells)
+  if names.any(name => name != "" and names.count(other => other == name) > 1) {
+    fail problem(header, "two columns have the same name")
   }
 
-  reader
+  for column in columns {
+    if not names.has(column) { fail problem(header, "there's no column named {column}") }
+  }
+
+  names
 }
 
 fn read_order(row: Row, names: [Text]) -> Order {
