@@ -89,6 +89,22 @@ test "a second column of the same name is refused" {
   expect parse("Price ,{header}1,A1,1,Spar,Roses,EUR,2,1,0\n") fails BadOrders { .. }
 }
 
+const roses_row = "A1,1,Spar,\"Rosé, 10 stems\",EUR,4.50,120,3"
+
+test "ignored columns may have the same heading" {
+  expect parse("{header.trim()},note,Note\n{roses_row},rush,fragile\n") == [roses()]
+}
+
+test "a blank row is skipped, whatever its width and wherever it is" {
+  blank = each("  \n", ",,\n", ",,,,,,,\n")
+  text = each("{blank}{header}{roses_row}\n", "{header}{roses_row}\n{blank}")
+  expect parse(text) == [roses()]
+}
+
+test "a no-break space is dropped from a heading, as from any other cell" {
+  expect parse("{header.trim()}\u{a0}\n{roses_row}\n") == [roses()]
+}
+
 test "commas in the notes don't hide that a file has semicolons" {
   text = """
     order;line;supermarket;product;currency;price;stickers;spares;note
