@@ -162,7 +162,21 @@ table Note  | text: Str {
   like_rows | "rush\nX1,1,Spar,Roses,EUR,1,1,0,\r\nX2;1;Spar;Roses;EUR;1;1;0;"
 }
 
-type Gap = no_gap | empty_line | cleared_row
+table Heading | text: Str {
+  unnamed     | ""
+  note        | "Note"
+  wrapped     | "Delivery\ndate"
+}
+
+table Padding | text: Str {
+  no_padding  | ""
+  space       | " "
+  tab         | "\t"
+  no_break    | "\u{a0}"
+}
+
+type Width = Int where 0 <= it <= 12
+type Gap = no_gap | empty_line | cleared_row | blank_cells(Width)
 type Currency = eur | gbp | chf
 
 data DrawnRow {
@@ -184,7 +198,9 @@ data Style {
   has_byte_order_mark: Bool,
   has_last_newline: Bool,
   quotes_all: Bool,
-  pads_cells: Bool,
+  padding: Padding,
+  more_columns: List<Heading>,
+  gap_above_header: Gap,
   column_seed: u8,
 }
 
@@ -206,24 +222,30 @@ fn Style.row(self, cells: [Text]) -> Text {
   rng.shuffle(edit shuffled)
   shuffled
     .map(cell => {
-      padded = if @pads_cells { " {cell} " } else { cell }
+      padded = "{@padding.text}{cell}{@padding.text}"
       needs_quotes = cell.contains(separator) or cell.has('"') or cell.has('\n')
       if @quotes_all or needs_quotes { "\"{padded.replace("\"", "\"\"")}\"" } else { padded }
     })
     .join(separator)
 }
 
+fn Style.gap(self, gap: Gap) -> List<Text> {
+  match gap {
+    :no_gap => []
+    :empty_line => [""]
+    :cleared_row => [@row(List.filled(9 + @more_columns.size, ""))]
+    :blank_cells(width) => [@row(List.filled(width, ""))]
+  }
+}
+
 fn Style.file(self, rows: [DrawnRow]) -> Text {
-  var lines: List<Text> = [@row("{header.trim()},note".split(',').map(name => "{name}"))]
+  names = "{header.trim()},note".split(',').map(name => "{name}")
+  var lines = @gap(@gap_above_header)
+  lines.push(@row(names + @more_columns.map(heading => "{heading.text}")))
   for at, row in rows {
-    lines.push(
-      @row(cells_of(order_of(row, at), if @is_dutch { "," } else { "." }) + ["{row.note.text}"])
-    )
-    match row.gap {
-      :no_gap => {}
-      :empty_line => lines.push("")
-      :cleared_row => lines.push(@row(List.filled(9, "")))
-    }
+    cells = cells_of(order_of(row, at), if @is_dutch { "," } else { "." })
+    lines.push(@row(cells + List.filled(1 + @more_columns.size, "{row.note.text}")))
+    lines.append(@gap(row.gap))
   }
 
   if @has_last_newline { lines.push("") }
