@@ -20,10 +20,11 @@ SPEC.md is silent on these, so each has a working answer that the owner may want
 
 ## Other rules
 - An order may appear only once in the order file, so that a row pasted twice isn't printed twice.
-- The header decides the order file's separator, which may also be a tab or a bar.
+- The order file's header is its first row that isn't blank. It decides the separator, which may
+  also be a tab or a bar. Every other row that isn't blank needs as many cells as the header.
 - A quoted cell in an ignored column may have line breaks, and nothing inside it is an order.
-- Spaces around a cell are dropped. Otherwise names are compared exactly, so `North` and `north`
-  are two packing lines.
+- Spaces around a cell are dropped, but a quoted cell can't have any outside its quotes. Otherwise
+  names are compared exactly, so `North` and `north` are two packing lines.
 - A price with three decimals is refused, since `1.500` may mean 1500.
 - The same amount in another currency is a different price. An order with no stickers and no
   spares prints nothing, and causes no divider.

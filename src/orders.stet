@@ -18,10 +18,10 @@ const columns: List<Text> = [
 data Row { line_number: Int, cells: List<Text> }
 
 pub fn parse(text: Str) -> List<Order> {
-  // Each row of the text that's below the header, and isn't blank, gives one order, in its place.
+  // Leaving out the text's blank rows, each one after the header gives one order, in its place.
   claim if succeeds {
     any separator: csv.Separator, rows: List<Row> {
-      are_rows_of(rows, text, separator) and are_stated(result, rows)
+      are_rows_of(rows, text, separator) and are_stated(result, filled_rows(rows))
     }
   }
 
@@ -32,10 +32,11 @@ pub fn parse(text: Str) -> List<Order> {
     }
   }
 
-  rows = read_rows(text, separator_of(text)) catch e {
+  var rows = read_rows(text, separator_of(text)) catch e {
     fail BadOrders { line_number: e.line, problem: "{e.kind.message()}" }
   }
 
+  rows.retain(row => not is_blank(row.cells))
   read_orders(rows)
 }
 
@@ -48,12 +49,13 @@ spec fn bytes_of(cells: [Text]) -> [List<u8>] { cells.map(cell => cell.bytes) }
 
 spec fn are_stated(orders: [Order], rows: [Row]) -> Bool {
   header = rows.first() else return false
-  filled = filled_rows(rows[1..])
-  orders.size == filled.size
-    and every at, row in filled { is_stated(orders[at], row, headings(header)) }
+  orders.size == rows.size - 1
+    and every at, order in orders { is_stated(order, rows[at + 1], headings(header)) }
 }
 
-spec fn headings(header: Row) -> [Text] { header.cells.map(cell => cell.trim().lower_ascii()) }
+spec fn headings(header: Row) -> [Text] {
+  header.cells.map(cell => unicode.trim(cell).lower_ascii())
+}
 
 spec fn filled_rows(rows: [Row]) -> [Row] {
   rows.filter(row => row.cells.any(cell => not cell.is_blank()))
@@ -113,23 +115,23 @@ fn read_rows(text: Str, separator: csv.Separator) -> List<Row> {
   rows
 }
 
+// A spreadsheet saves a row that has been cleared as a row of empty cells.
+fn is_blank(cells: [Text]) -> Bool { cells.all(cell => cell.is_blank()) }
+
 fn read_orders(rows: [Row]) -> List<Order> {
   claim if succeeds { are_stated(result, rows) }
 
   names = read_header(rows.first() else Row { line_number: 1, cells: [] })
   var orders = List<Order>(), seen_on = Map<Text, Int>()
-  body = rows[1..]
-  for done, row in body {
-    invariant orders.size == filled_rows(body[..done]).size
-    invariant every at, filled in filled_rows(body[..done]) { is_stated(orders[at], filled, names) }
+  for done, row in rows[1..] {
+    invariant orders.size == done
+    invariant every at, order in orders { is_stated(order, rows[at + 1], names) }
     invariant every order in orders { seen_on.has(order.sticker.order) }
 
     if row.cells.size != names.size {
       fail problem(row, "a row has a different number of cells than the header")
     }
 
-    // A spreadsheet saves a row that has been cleared as a row of empty cells.
-    if row.cells.all(value => value.is_blank()) { continue }
     order = read_order(row, names)
     if seen_on.get(order.sticker.order) is some(earlier) {
       fail problem(row, "order {order.sticker.order} is already on line {earlier}")
@@ -148,27 +150,34 @@ const separators: List<csv.Separator> = [',', ';', '\t', '|']
 // column, the guess is the best one to report a mistake with.
 fn separator_of(text: Str) -> csv.Separator {
   for separator in separators {
-    var reader = csv.reader(text, separator)
-    _ = reader.next() catch _ { continue }
-    names = names_in(reader.row)
+    names = names_in(first_row(text, separator) catch _ { continue })
     if columns.all(column => names.has(column)) { return separator }
   }
 
   csv.guess_separator(text)
 }
 
-fn names_in(header: [Text]) -> List<Text> { header.map(cell => cell.trim().lower_ascii()) }
+// Returns the cells of the first row that isn't blank, or no cells if there's no such row.
+fn first_row(text: Str, separator: csv.Separator) -> List<Text> {
+  var reader = csv.reader(text, separator)
+  while reader.next() {
+    if not is_blank(reader.row) { return reader.row }
+  }
+
+  []
+}
+
+fn names_in(header: [Text]) -> List<Text> { header.map(cell => unicode.trim(cell).lower_ascii()) }
 
 fn read_header(header: Row) -> List<Text> {
   claim if succeeds { result == headings(header) and not header.cells.is_empty() }
 
   names = names_in(header.cells)
-  if names.any(name => name != "" and names.count(other => other == name) > 1) {
-    fail problem(header, "two columns have the same name")
-  }
-
   for column in columns {
     if not names.has(column) { fail problem(header, "there's no column named {column}") }
+    if names.count(name => name == column) > 1 {
+      fail problem(header, "there's more than one column named {column}")
+    }
   }
 
   names

@@ -86,7 +86,8 @@ test "an order that's repeated further down is refused" {
 }
 
 test "a second column of the same name is refused" {
-  expect parse("Price ,{header}1,A1,1,Spar,Roses,EUR,2,1,0\n") fails BadOrders { .. }
+  expect complaint("Price ,{header}1,A1,1,Spar,Roses,EUR,2,1,0\n")
+    == "line 1: there's more than one column named price"
 }
 
 const roses_row = "A1,1,Spar,\"Rosé, 10 stems\",EUR,4.50,120,3"
