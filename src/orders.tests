@@ -119,6 +119,28 @@ test "commas in the notes don't hide that a file has semicolons" {
   expect parse(text).map(order => cells_of(order).join(" ")) == ["A1 1 Spar Roses EUR 4.50 120 3"]
 }
 
+test "orders between two stray quotes aren't taken for a note" {
+  (first, last) = each(("\"rush", "pot 12\""), ("\"", "\""))  // The second pair are ditto marks.
+  text = """
+    order,line,supermarket,product,currency,price,stickers,spares,note
+    A1,1,Spar,Roses,EUR,4.50,120,3,{first}
+    A2,1,Lidl,Tulips,EUR,2.99,60,0,{last}
+    """
+
+  expect parse(text) fails BadOrders { line_number: 2, .. }
+}
+
+test "an order between two ditto marks isn't taken for a product" {
+  text = """
+    order,line,supermarket,currency,price,stickers,spares,product
+    A1,1,Spar,EUR,4.50,120,3,Roses
+    A2,1,Lidl,EUR,2.99,60,0,"
+    A3,1,Aldi,EUR,2.79,40,0,"
+    """
+
+  expect parse(text) fails BadOrders { line_number: 3, .. }
+}
+
 test "tabs and bars are separators too" {
   text = "{header}A1,1,Spar,Roses,EUR,4.50,120,3\n"
   expect parse(text.replace(",", each("\t", "|"))) == parse(text)
