@@ -282,3 +282,46 @@ test "every row is read, in its place, however the file was saved" (
 ) {
   expect parse(style.file(rows)) == List.filled_by(rows.size, at => order_of(rows[at], at))
 }
+
+// The rows are counted from the header, and they and the columns are taken modulo the file's.
+data Slip { row: Width, column: Width, is_ditto: Bool }
+
+type FewRows = List<DrawnRow> where it.size <= 4
+
+test "wherever two stray quotes are, a file is refused or gives an order for each row" (
+  rows: FewRows,
+  style: Style,
+  opening: Slip,
+  closing: Slip,
+  is_same_column: Bool,
+) {
+  // Any other quote would expose the stray ones, so the file begins with none.
+  unquoted = Style { ..style, quotes_all: false, more_columns: [] }
+  plain = rows.map(row => DrawnRow {
+    ..row,
+    id: :plain,
+    line: :plain,
+    supermarket: :plain,
+    product: :plain,
+    note: :empty,
+  })
+
+  separator = if style.is_dutch { ";" } else { "," }
+  var lines =
+    unquoted.file(plain).lines().map(line => line.split_text(separator).map(cell => "{cell}"))
+  edit first = lines[opening.row % lines.size]
+  edit opened = first[opening.column % first.size]
+  opened = if opening.is_ditto { "\"" } else { "\"{opened}" }
+  edit last = lines[closing.row % lines.size]
+  edit closed = last[(if is_same_column { opening.column } else { closing.column }) % last.size]
+  closed = if closing.is_ditto { "\"" } else { "{closed}\"" }
+
+  orders = parse(lines.map(cells => cells.join(separator)).join("\n")) catch _ { return }
+  expect orders.size == rows.size
+}
+
+test "a stray quote in the header can't leave a file with no orders" {
+  var cells = "A1,1,Spar,Roses,EUR,4.50,120,3,".split(',').map(cell => "{cell}")
+  cells[each(0..9)] += "\""
+  expect parse("{header.trim()},\"note\n{cells.join(",")}\n") fails BadOrders { line_number: 1, .. }
+}
