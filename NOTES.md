@@ -8,6 +8,10 @@ SPEC.md is silent on these, so each has a working answer that the owner may want
 - **Does a price change need a divider when it falls on a roll change?** It gets one, so that a
   packer never meets a new price unwarned. A roll can therefore begin or end with a divider.
 - **Where do the spares go?** Straight after their order's stickers, which they look the same as.
+- **May a note hold something that looks like an order's row?** Two stray quotes, such as ditto
+  marks, make the orders between them look like just such a note. So a file is refused if a cell has
+  a line break, and the separator splits it into eight or more parts, one of them a whole number.
+  The other choice is to accept every note, and risk losing those orders unnoticed.
 
 ## Rules that must always hold
 1. Each order gets exactly the stickers that it asked for, plus its spares.
@@ -22,7 +26,7 @@ SPEC.md is silent on these, so each has a working answer that the owner may want
 - An order may appear only once in the order file, so that a row pasted twice isn't printed twice.
 - The order file's header is its first row that isn't blank. It decides the separator, which may
   also be a tab or a bar. Every other row that isn't blank needs as many cells as the header.
-- A quoted cell in an ignored column may have line breaks, and nothing inside it is an order.
+- A quoted cell in an ignored column may have line breaks, unless it looks as if it holds an order.
 - Spaces around a cell are dropped, but a quoted cell can't have any outside its quotes. Otherwise
   names are compared exactly, so `North` and `north` are two packing lines.
 - A price with three decimals is refused, since `1.500` may mean 1500.

@@ -32,11 +32,16 @@ pub fn parse(text: Str) -> List<Order> {
     }
   }
 
-  var rows = read_rows(text, separator_of(text)) catch e {
+  separator = separator_of(text)
+  var rows = read_rows(text, separator) catch e {
     fail BadOrders { line_number: e.line, problem: "{e.kind.message()}" }
   }
 
   rows.retain(row => not is_blank(row.cells))
+  if rows.first_where(row => may_hide_orders(row, separator, rows.size == 1)) is some(row) {
+    fail problem(row, "a quoted cell runs on over lines that look like orders")
+  }
+
   read_orders(rows)
 }
 
@@ -117,6 +122,24 @@ fn read_rows(text: Str, separator: csv.Separator) -> List<Row> {
 
 // A spreadsheet saves a row that has been cleared as a row of empty cells.
 fn is_blank(cells: [Text]) -> Bool { cells.all(cell => cell.is_blank()) }
+
+// Two stray quotes, such as ditto marks, make one valid cell of all that's between them. That cell
+// has a line break and as many parts as an order, and unlike prose it has a count standing alone.
+// A header that takes in every row may have the last one's cells as headings instead.
+fn may_hide_orders(row: Row, separator: csv.Separator, is_only_row: Bool) -> Bool {
+  broken = row.cells.filter(cell => cell.has('\n'))
+  if is_only_row {
+    return broken.size > 0 and row.cells.any(cell => has_count(cell, separator))
+  }
+
+  broken.any(cell => cell.split(separator).count() >= columns.size and has_count(cell, separator))
+}
+
+fn has_count(cell: Str, separator: csv.Separator) -> Bool {
+  cell.lines().any(line => {
+    line.split(separator).any(part => parse_number(unicode.trim(part)) is not none)
+  })
+}
 
 fn read_orders(rows: [Row]) -> List<Order> {
   claim if succeeds { are_stated(result, rows) }

@@ -19,6 +19,7 @@ fn complaint(text: Str) -> Text {
 
 expect parse("{header}A1,1,Spar,\"Rosé, 10 stems\",EUR,4.50,120,3\n") == [roses()]
 expect parse(header) == []
+expect parse("\"Delivery\ndate\",{header}") == []
 
 test "a Dutch spreadsheet's export is read, whatever the order of its columns" {
   text = "\u{feff}Line;Order;Note;Supermarket;Product;Price;Currency;Stickers;Spares\r\n"
@@ -130,6 +131,26 @@ test "orders between two stray quotes aren't taken for a note" {
   expect parse(text) fails BadOrders { line_number: 2, .. }
 }
 
+test "a lost order is noticed even if its counts are large, and at the ends of its row" {
+  text = """
+    stickers,order,line,supermarket,product,currency,note,price,spares
+    4294967295,A1,1,Spar,Roses,EUR,",4.50,4294967295
+    4294967295,A2,1,Lidl,Tulips,EUR,",2.99,4294967295
+    """
+
+  expect parse(text) fails BadOrders { line_number: 2, .. }
+}
+
+test "a lost order is noticed even if its row is shorter than the header" {
+  text = """
+    order,line,supermarket,product,currency,price,stickers,spares,note,driver
+    A1,1,Spar,Roses,EUR,4.50,120,3,"
+    A2,1,Lidl,Tulips,EUR,2.99,60,0,",Kees
+    """
+
+  expect parse(text) fails BadOrders { line_number: 2, .. }
+}
+
 test "an order between two ditto marks isn't taken for a product" {
   text = """
     order,line,supermarket,currency,price,stickers,spares,product
@@ -139,6 +160,14 @@ test "an order between two ditto marks isn't taken for a product" {
     """
 
   expect parse(text) fails BadOrders { line_number: 3, .. }
+}
+
+test "a note that holds a whole row is refused, since stray quotes would look the same" {
+  note = "rush\nX1,1,Spar,Roses,EUR,1,1,0,\r\nX2;1;Spar;Roses;EUR;1;1;0;"
+  separator = each(",", ";")
+  rows = "{header.trim()},note\nA1,1,Spar,Roses,EUR,4.50,120,3,".replace(",", separator)
+  expect complaint("{rows}\"{note}\"\n")
+    == "line 2: a quoted cell runs on over lines that look like orders"
 }
 
 test "tabs and bars are separators too" {
@@ -179,10 +208,11 @@ table Name   | text: Str {
   heading    | "order"
 }
 
-table Note  | text: Str {
-  empty     | ""
-  tabs      | "a\tb\tc"
-  like_rows | "rush\nX1,1,Spar,Roses,EUR,1,1,0,\r\nX2;1;Spar;Roses;EUR;1;1;0;"
+table Note | text: Str {
+  empty    | ""
+  tabs     | "a\tb\tc"
+  lines    | "rush\nHigh Street, 12, Leeds\r\ndock; 4; before 6"
+  prose    | "a, b, c, d, e, f, g, h, i, j\nk; l; m; n; o; p; q; r; s; t"
 }
 
 table Heading | text: Str {
