@@ -86,6 +86,19 @@ test "an order that's repeated further down is refused" {
   expect complaint(header + rows.join("")) == "line 5: order A1 is already on line 2"
 }
 
+test "an order that's pasted again with an invisible character is refused" {
+  rows = ["A1", "\u{feff}A1"].map(id => "{id},1,Spar,Roses,EUR,1,1,0\n")
+  expect parse(header + rows.join("")) fails BadOrders { line_number: 3, .. }
+}
+
+test "a packing line isn't split in two by a difference that nobody can see" {
+  rows = "A1,line 1,Spar,Roses,EUR,1,1,0\nA2,line\u{a0}1,Spar,Roses,EUR,2,1,0\n"
+  expect complaint(header + rows)
+    == "line 3: the packing line looks like the one on line 2, but is typed differently"
+}
+
+expect complaint("{header}A1,1,Spar,\u{200b},EUR,1,1,0\n") == "line 2: product is empty"
+
 test "a second column of the same name is refused" {
   expect complaint("Price ,{header}1,A1,1,Spar,Roses,EUR,2,1,0\n")
     == "line 1: there's more than one column named price"
