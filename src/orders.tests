@@ -368,3 +368,44 @@ test "a stray quote in the header can't leave a file with no orders" {
   cells[each(0..9)] += "\""
   expect parse("{header.trim()},\"note\n{cells.join(",")}\n") fails BadOrders { line_number: 1, .. }
 }
+
+table Invisible | text: Str {
+  nothing       | ""
+  zero_width    | "\u{200b}"
+  joiner        | "\u{200d}"
+  soft_hyphen   | "\u{ad}"
+  byte_order    | "\u{feff}"
+  variation     | "\u{fe0f}"
+}
+
+table Space | text: Str {
+  plain     | " "
+  doubled   | "  "
+  no_break  | "\u{a0}"
+  narrow    | "\u{202f}"
+}
+
+// A way to type "België 1" or "België 2".
+data Spelling { is_second: Bool, is_composed: Bool, space: Space, hidden: [Invisible; 4] }
+
+fn Spelling.text(self) -> Text {
+  [a, b, c, d] = @hidden.map(one => one.text) else panic("there are four")
+  accented = if @is_composed { "ë" } else { "e\u{308}" }
+  "{a}Bel{b}gi{accented}{@space.text}{c}{if @is_second { 2 } else { 1 }}{d}"
+}
+
+test "names are told apart just when a person could tell them apart" (a: Spelling, b: Spelling) {
+  rest = "Spar,Roses,EUR,1,1,0"
+  as_orders = complaint("{header}{a.text()},1,{rest}\n{b.text()},1,{rest}\n")
+  expect (as_orders == "none") == (a.is_second != b.is_second)
+
+  as_lines = complaint("{header}A1,{a.text()},{rest}\nA2,{b.text()},{rest}\n")
+  expect (as_lines == "none") == (a.is_second != b.is_second or a.text() == b.text())
+}
+
+test "a name with nothing to see is empty" (hidden: List<(Invisible, Space)>) {
+  var cells = "A1,1,Spar,Roses,EUR,1,1,0".split(',').map(cell => "{cell}")
+  at = each(0..4)
+  cells[at] = hidden.map(((one, space)) => "{one.text}{space.text}").join("")
+  expect complaint("{header}{cells.join(",")}\n") == "line 2: {columns[at]} is empty"
+}
