@@ -71,7 +71,8 @@ can't notice a mistake in splitting the order file into rows and cells.
 **Only tested:**
 - Finding the separator, and that a valid order file is accepted. The tests write files of many
   orders, in many styles, without the csv library.
-- That a file is refused if two stray quotes have turned some of its orders into one cell.
+- That a file is refused if two stray quotes have turned some of its orders into one cell, or if it
+  has two spellings of an order or a line that look the same.
 - That the check accepts every right job whose rolls are numbered in the order of printing. It's
   compared with a plain model (src/model.tests) on generated jobs and edits, and so are the files
   that the whole command saves.

@@ -146,25 +146,48 @@ fn read_orders(rows: [Row]) -> List<Order> {
 
   names = read_header(rows.first() else Row { line_number: 1, cells: [] })
   var orders = List<Order>(), seen_on = Map<Text, Int>()
+  var spellings = Map<Text, (Text, Int)>()  // how each packing line was first typed, and where
   for done, row in rows[1..] {
     invariant orders.size == done
     invariant every at, order in orders { is_stated(order, rows[at + 1], names) }
-    invariant every order in orders { seen_on.has(order.sticker.order) }
+    invariant every order in orders { seen_on.has(appearance(order.sticker.order)) }
 
     if row.cells.size != names.size {
       fail problem(row, "a row has a different number of cells than the header")
     }
 
     order = read_order(row, names)
-    if seen_on.get(order.sticker.order) is some(earlier) {
+    id = appearance(order.sticker.order)
+    if seen_on.get(id) is some(earlier) {
       fail problem(row, "order {order.sticker.order} is already on line {earlier}")
     }
 
-    seen_on[order.sticker.order] = row.line_number
+    (spelling, typed_on) =
+      spellings.get_or_insert(appearance(order.line), (order.line, row.line_number))
+
+    if spelling != order.line {
+      fail problem(
+        row,
+        "the packing line looks like the one on line {typed_on}, but is typed differently",
+      )
+    }
+
+    seen_on[id] = row.line_number
     orders.push(order)
   }
 
   orders
+}
+
+// Names have the same appearance if they differ only in invisible characters, in the kind and
+// number of spaces between their words, or in how an accent was typed.
+fn appearance(name: Str) -> Text {
+  var visible = ""
+  for char in name.chars {
+    if not unicode.is_default_ignorable(char) { visible.push_char(char) }
+  }
+
+  unicode.nfc(unicode.words(visible).join(" "))
 }
 
 const separators: List<csv.Separator> = [',', ';', '\t', '|']
@@ -235,7 +258,7 @@ fn cell(row: Row, names: [Text], column: Str) -> Str {
 
 fn read_name(row: Row, names: [Text], column: Str) -> Text {
   name = cell(row, names, column)
-  if name.is_empty() { fail problem(row, "{column} is empty") }
+  if appearance(name).is_empty() { fail problem(row, "{column} is empty") }
   if name.chars.any(char => char.is_unsafe_to_print()) {
     fail problem(row, "{column} has a character that can't be printed")
   }
