@@ -57,10 +57,10 @@ src/rules.stet says what makes a job right, one label at a time:
   the order file, `--lanes` and `--capacity` on the command line. Apart from `--help`, either
   command exits with 0 only if the job that it loaded from the folder has passed that check too
   (src/main.stet). Loading leaves out no `.lrn` file that the folder lists.
-- If an order file is accepted, each row below the header that isn't blank gave one order, in its
-  place. Each field comes from the cell under its heading, counts and prices are the numbers written
-  there, and no order appears twice (src/orders.stet). The proof starts from the file's text, whose
-  rows and cells are as the csv library defines them.
+- If an order file is accepted, each row below the header that isn't blank has a cell for each
+  heading, and gave one order, in its place. Each field comes from the cell under its heading,
+  counts and prices are the numbers written there, and no order appears twice (src/orders.stet). The
+  proof starts from the file's text, whose rows and cells are as the csv library defines them.
 
 These are about runs that finish. It isn't proved that the program never panics, or always ends.
 

@@ -66,8 +66,10 @@ spec fn filled_rows(rows: [Row]) -> [Row] {
   rows.filter(row => row.cells.any(cell => not cell.is_blank()))
 }
 
+// A row with a cell too many or too few, as from an unquoted `4,99`, states nothing.
 spec fn is_stated(order: Order, row: Row, names: [Text]) -> Bool {
-  order.line == under("line", row, names)
+  row.cells.size == names.size
+    and order.line == under("line", row, names)
     and order.sticker.order == under("order", row, names)
     and order.sticker.supermarket == under("supermarket", row, names)
     and order.sticker.product == under("product", row, names)
@@ -152,10 +154,6 @@ fn read_orders(rows: [Row]) -> List<Order> {
     invariant every at, order in orders { is_stated(order, rows[at + 1], names) }
     invariant every order in orders { seen_on.has(appearance(order.sticker.order)) }
 
-    if row.cells.size != names.size {
-      fail problem(row, "a row has a different number of cells than the header")
-    }
-
     order = read_order(row, names)
     id = appearance(order.sticker.order)
     if seen_on.get(id) is some(earlier) {
@@ -231,6 +229,10 @@ fn read_header(header: Row) -> List<Text> {
 
 fn read_order(row: Row, names: [Text]) -> Order {
   claim if succeeds { is_stated(result, row, names) }
+
+  if row.cells.size != names.size {
+    fail problem(row, "a row has a different number of cells than the header")
+  }
 
   Order {
     line: read_name(row, names, "line"),
