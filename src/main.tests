@@ -132,6 +132,17 @@ test "a stray print file fails the check" with scenarios {
   })
 }
 
+test "a print file from another job fails the check, whatever the case of its name" with scenarios {
+  name = "z.{each("l", "L")}{each("r", "R")}{each("n", "N")}"
+  with_tool(() => {
+    _ = run_command(write)
+    _ = run_command("write orders.csv other --lanes 2 --capacity 4")
+    write_file("job/{name}", read_file_bytes("other/run-001.lrn") else panic("it was written"))
+    expect run_command(check)
+      == refusal(1, "don't print job: {name}, lane 1: the roll isn't in the roll list")
+  })
+}
+
 test "bad input writes nothing" with scenarios {
   with_tool(() => {
     expect run_command("write orders.csv job --lanes 0 --capacity 4")
