@@ -40,8 +40,8 @@ SPEC.md is silent on these, so each has a working answer that the owner may want
   a label that's needed. A lane that's all blanks isn't in the roll list.
 - `write` unwinds a job twice: before saving it, so that a bad job never reaches the disk, and then
   from the saved files.
-- `check` reads every `.lrn` file in the folder, in the order of their names, and ignores other
-  files apart from `rolls.csv`.
+- `check` reads every `.lrn` file in the folder, even one that says `.LRN`, in the order of their
+  names. It ignores other files apart from `rolls.csv`.
 - The roll list's rows may be in any order for `check`, but a line's rolls have to be numbered in
   the order that they're printed, and from left to right on a sheet.
 - With nothing to print, a job has a roll list with no rolls, and no print files.

@@ -26,7 +26,7 @@ pub fn load(folder: Path) -> Job {
   claim if succeeds {
     any io.list_names(path) returned names {
       path == folder and every name: Text {
-        result.print_files.has(name) == (names.has(name) and name.ends_with(print_file_suffix))
+        result.print_files.has(name) == (names.has(name) and is_print_file(name))
       }
     }
   }
@@ -35,11 +35,14 @@ pub fn load(folder: Path) -> Job {
   listing = io.list_names(folder)
   for done, name in listing {
     invariant every other: Text {
-      print_files.has(other) == (listing[..done].has(other) and other.ends_with(print_file_suffix))
+      print_files.has(other) == (listing[..done].has(other) and is_print_file(other))
     }
 
-    if name.ends_with(print_file_suffix) { print_files[name] = io.read("{folder}/{name}") }
+    if is_print_file(name) { print_files[name] = io.read("{folder}/{name}") }
   }
 
   Job { print_files, roll_list: io.read_text("{folder}/{roll_list.file_name}") }
 }
+
+// A press may not mind the case of a name.
+fn is_print_file(name: Str) -> Bool { name.lower_ascii().ends_with(print_file_suffix) }
