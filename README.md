@@ -56,7 +56,8 @@ src/rules.stet says what makes a job right, one label at a time:
 - A job is only saved by `write`, to the folder that it names, and after passing the check against
   the order file, `--lanes` and `--capacity` on the command line. Apart from `--help`, either
   command exits with 0 only if the job that it loaded from the folder has passed that check too
-  (src/main.stet). Loading leaves out no `.lrn` file that the folder lists.
+  (src/main.stet). Loading leaves out no `.lrn` file that the folder lists, and gives each file
+  the contents that were read under its own name (src/job_folder.stet).
 - If an order file is accepted, each row below the header that isn't blank has a cell for each
   heading, and gave one order, in its place. Each field comes from the cell under its heading,
   counts and prices are the numbers written there, and no order appears twice (src/orders.stet). The
@@ -78,7 +79,7 @@ can't notice a mistake in splitting the order file into rows and cells.
   that the whole command saves.
 - Encoding and decoding print files and the roll list, the C module (which runs in a sandbox), and
   that the new writer's bytes equal the old one's.
-- Saving and loading the files, that their names sort in the order of printing, and that a crash or
-  a second run never leaves half a job.
+- Saving the files, which names count as `.lrn`, that they're loaded in the order of printing, and
+  that a crash or a second run never leaves half a job in the folder.
 - The printed report, and that a job takes the fewest print files. The number of blanks is kept
   low, but isn't always the least possible.

@@ -31,6 +31,14 @@ pub fn load(folder: Path) -> Job {
     }
   }
 
+  // Each print file, and the roll list, is what was read under its own name in this folder.
+  claim if succeeds {
+    (every name, bytes in result.print_files { was_read(folder, name, bytes) })
+      and any io.read_text(path, _) returned text {
+        path == path_in(folder, roll_list.file_name) and text == result.roll_list
+      }
+  }
+
   var print_files = Map<Text, List<u8>>()
   listing = io.list_names(folder)
   for done, name in listing {
@@ -38,11 +46,19 @@ pub fn load(folder: Path) -> Job {
       print_files.has(other) == (listing[..done].has(other) and is_print_file(other))
     }
 
-    if is_print_file(name) { print_files[name] = io.read("{folder}/{name}") }
+    invariant every other, bytes in print_files { was_read(folder, other, bytes) }
+
+    if is_print_file(name) { print_files[name] = io.read(path_in(folder, name)) }
   }
 
-  Job { print_files, roll_list: io.read_text("{folder}/{roll_list.file_name}") }
+  Job { print_files, roll_list: io.read_text(path_in(folder, roll_list.file_name)) }
 }
+
+spec fn was_read(folder: Path, name: Text, bytes: [u8]) -> Bool {
+  any io.read(path, _) returned contents { path == path_in(folder, name) and contents == bytes }
+}
+
+fn path_in(folder: Path, name: Str) -> Path { "{folder}/{name}" }
 
 // A press may not mind the case of a name.
 fn is_print_file(name: Str) -> Bool { name.lower_ascii().ends_with(print_file_suffix) }
