@@ -8,12 +8,20 @@ SPEC.md is silent on these, so each has a working answer that the owner may want
 - **Does a price change need a divider when it falls on a roll change?** It gets one, so that a
   packer never meets a new price unwarned. A roll can therefore begin or end with a divider.
 - **Where do the spares go?** Straight after their order's stickers, which they look the same as.
-- **Are `North` and `north` two packing lines?** They are, each with its own rolls, and `a1` and `A1`
-  are two orders. If that can only be a typing mistake, such a file could be refused instead.
+- **Are `North` and `north` two packing lines?** They are, each with its own rolls, and `a1` and
+  `A1` are two orders. If that can only be a typing mistake, such a file could be refused instead.
 - **May a note hold something that looks like an order's row?** Two stray quotes, such as ditto
   marks, make the orders between them look like just such a note. So a file is refused if a cell has
   a line break, and the separator splits it into eight or more parts, one of them a whole number.
   The other choice is to accept every note, and risk losing those orders unnoticed.
+- **Does the press get its files through a shared folder?** So that a job appears all at once,
+  `write` replaces an empty folder with a new one, which loses the old one's group and group write
+  access. It can't write to `.` or a link either. For now, share the folder that holds the jobs. The
+  other choice is to fill the folder in place, where a crash could leave half a job.
+- **Is the roll list read in Excel?** It has commas and no byte-order mark, which suits programs. A
+  Dutch Excel would want semicolons, and the mark to show accents. `check` only reads commas.
+- **Is there a largest job?** There's no limit, so a mistyped count or `--capacity` can make
+  millions of print files, or run out of memory.
 
 ## Rules that must always hold
 1. Each order gets exactly the stickers that it asked for, plus its spares.
@@ -44,4 +52,7 @@ SPEC.md is silent on these, so each has a working answer that the owner may want
   names. It ignores other files apart from `rolls.csv`.
 - The roll list's rows may be in any order for `check`, but a line's rolls have to be numbered in
   the order that they're printed, and from left to right on a sheet.
+- In the roll list, a name that a spreadsheet would run or change, such as `007`, gets a `'`.
+- A `write` that's killed may leave part of its job in `.partial-tree-of-FOLDER`, beside the folder,
+  until the next `write` to that folder.
 - With nothing to print, a job has a roll list with no rolls, and no print files.

@@ -15,13 +15,14 @@ stickers.foreign beside the program.
     line west: 606 stickers and 0 dividers on 1 roll
     2 print files: every roll unwinds in packing order
 
-`--capacity` is the most labels that fit on a roll. The folder has to be new or empty. To check it
-again later, as after copying it to the press or changing an order:
+`--capacity` is the most labels that fit on a roll. The folder has to be new or empty, inside one
+that exists. To check it again later, as after copying it to the press or changing an order:
 
     $ tmp/stickers check example/orders.csv tmp/job --lanes 4 --capacity 1000
 
 The exit code is 0 if the job is right, 1 if it fails the check, and 2 for bad input or a file that
-can't be read or written.
+can't be read or written. If the report can't be printed, it's 101, or 141 for a closed pipe, and
+`write` has saved its job by then.
 
 **The orders** are a UTF-8 CSV file, with commas or semicolons. Each line packs its orders from the
 top down. These columns are required, and others are ignored. A price may be `4.99` or `4,99`.
@@ -37,7 +38,8 @@ its rolls by their numbers, and `stickers` includes the spares.
     run-001.lrn,3,north,3,5,682,1,0,AH-102,ED-731
 
 The format allows 255 lanes, and 4,294,967,295 labels on a roll. A job is held in memory: 100,000
-orders on 8 lanes take about a second and 100 MB.
+orders on 8 lanes take about a second and 100 MB, and on 255 lanes up to 6 seconds and 650 MB.
+Planning takes time for each packing line in each print file, which shows from about 10,000 lines.
 
 ## How sure it is
 src/rules.stet says what makes a job right, one label at a time:
@@ -67,7 +69,7 @@ These are about runs that finish. It isn't proved that the program never panics,
 
 **Checked on every run:** that the job is still right once it has been encoded, read by the old
 decoder, and saved and loaded again. `write` and `check` read the orders by the same code, so this
-can't notice a mistake in splitting the order file into rows and cells.
+can't notice a mistake in reading the order file.
 
 **Only tested:**
 - Finding the separator, and that a valid order file is accepted. The tests write files of many
