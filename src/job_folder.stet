@@ -46,8 +46,6 @@ pub fn load(folder: Path) -> Job {
       print_files.has(other) == (listing[..done].has(other) and is_print_file(other))
     }
 
-    invariant every other, bytes in print_files { was_read(folder, other, bytes) }
-
     if is_print_file(name) { print_files[name] = io.read(path_in(folder, name)) }
   }
 

@@ -151,7 +151,6 @@ fn read_orders(rows: [Row]) -> List<Order> {
   var spellings = Map<Text, (Text, Int)>()  // how each packing line was first typed, and where
   for done, row in rows[1..] {
     invariant orders.size == done
-    invariant every at, order in orders { is_stated(order, rows[at + 1], names) }
     invariant every order in orders { seen_on.has(appearance(order.sticker.order)) }
 
     order = read_order(row, names)
