@@ -97,6 +97,31 @@ test "a packing line isn't split in two by a difference that nobody can see" {
     == "line 3: the packing line looks like the one on line 2, but is typed differently"
 }
 
+test "a capital letter doesn't make a second packing line" {
+  (first, second) =
+    each(("north", "North"), ("hal één", "HAL\u{a0}E\u{301}ÉN"), ("Straße", "STRASSE"))
+
+  rows = """
+    A1,{first},Spar,Roses,EUR,4.99,100,2
+    A2,{second},Spar,Tulips,EUR,2.99,50,1
+    A3,{first},Spar,Roses,EUR,4.99,100,2
+    """
+
+  expect complaint(header + rows)
+    == "line 3: the packing line looks like the one on line 2, but is typed differently"
+}
+
+test "an order that's repeated in small letters is refused" {
+  rows = "AH-1,north,Spar,Roses,EUR,4.99,100,2\nah-1,south,Spar,Roses,EUR,4.99,100,2\n"
+  expect complaint(header + rows) == "line 3: order ah-1 is already on line 2"
+}
+
+test "an accent tells two names apart, and each stays as it was typed" {
+  rows = "Café,Café,Spar,Roses,EUR,1,1,0\nCafe,Cafe,Spar,Roses,EUR,1,1,0\n"
+  expect parse(header + rows).map(order => "{order.sticker.order} {order.line}")
+    == ["Café Café", "Cafe Cafe"]
+}
+
 expect complaint("{header}A1,1,Spar,\u{200b},EUR,1,1,0\n") == "line 2: product is empty"
 
 test "a second column of the same name is refused" {
