@@ -25,10 +25,21 @@ pub fn parse(text: Str) -> List<Order> {
     }
   }
 
-  // No order appears twice.
+  // No order appears twice, in any spelling.
   claim if succeeds {
     every j in 0..result.size {
-      every i in 0..j { result[i].sticker.order != result[j].sticker.order }
+      every i in 0..j {
+        appearance(result[i].sticker.order) != appearance(result[j].sticker.order)
+      }
+    }
+  }
+
+  // Each packing line has one spelling, so the rest of the program can compare lines exactly.
+  claim if succeeds {
+    every a in result {
+      every b in result {
+        if appearance(a.line) == appearance(b.line) { a.line == b.line }
+      }
     }
   }
 
@@ -152,6 +163,7 @@ fn read_orders(rows: [Row]) -> List<Order> {
   for done, row in rows[1..] {
     invariant orders.size == done
     invariant every order in orders { seen_on.has(appearance(order.sticker.order)) }
+    invariant every order in orders { spellings.get(appearance(order.line))?.0 == order.line }
 
     order = read_order(row, names)
     id = appearance(order.sticker.order)

@@ -410,22 +410,47 @@ table Space | text: Str {
   narrow    | "\u{202f}"
 }
 
-// A way to type "België 1" or "België 2".
-data Spelling { is_second: Bool, is_composed: Bool, space: Space, hidden: [Invisible; 4] }
+// A way to type "België 1" or "België 2", or one of those without its accent.
+data Spelling {
+  is_second: Bool,
+  accent: Accent,
+  space: Space,
+  hidden: [Invisible; 4],
+  capitals: [Bool; 3],
+}
+
+table Accent | small: Str | capital: Str {
+  composed   | "ë"        | "Ë"
+  combining  | "e\u{308}" | "E\u{308}"
+  left_out   | "e"        | "E"
+}
 
 fn Spelling.text(self) -> Text {
   [a, b, c, d] = @hidden.map(one => one.text) else panic("there are four")
-  accented = if @is_composed { "ë" } else { "e\u{308}" }
-  "{a}Bel{b}gi{accented}{@space.text}{c}{if @is_second { 2 } else { 1 }}{d}"
+  start = if @capitals[0] { "Bel" } else { "bel" }
+  middle = if @capitals[1] { "GI" } else { "gi" }
+  end = if @capitals[2] { @accent.capital } else { @accent.small }
+  "{a}{start}{b}{middle}{end}{@space.text}{c}{if @is_second { 2 } else { 1 }}{d}"
 }
 
-test "names are told apart just when a person could tell them apart" (a: Spelling, b: Spelling) {
+test "names are told apart just when a person would take them for two" (a: Spelling, b: Spelling) {
+  are_two = a.is_second != b.is_second or (a.accent == :left_out) != (b.accent == :left_out)
   rest = "Spar,Roses,EUR,1,1,0"
   as_orders = complaint("{header}{a.text()},1,{rest}\n{b.text()},1,{rest}\n")
-  expect (as_orders == "none") == (a.is_second != b.is_second)
+  expect (as_orders == "none") == are_two
 
   as_lines = complaint("{header}A1,{a.text()},{rest}\nA2,{b.text()},{rest}\n")
-  expect (as_lines == "none") == (a.is_second != b.is_second or a.text() == b.text())
+  expect (as_lines == "none") == (are_two or a.text() == b.text())
+}
+
+// Turkish has a dotless ı, whose capital is the I that other languages pair with i.
+test "every letter looks the same as its capital and its small form" {
+  for code in 0..0x2_0000 {
+    letter = Char.of(u32(code)) else continue
+    if not (unicode.is_upper(letter) or unicode.is_lower(letter)) or letter == 'ı' { continue }
+    expect appearance(unicode.upper("{letter}")) == appearance("{letter}")
+    expect appearance(unicode.lower("{letter}")) == appearance("{letter}")
+  }
 }
 
 test "a name with nothing to see is empty" (hidden: List<(Invisible, Space)>) {
