@@ -8,8 +8,8 @@ SPEC.md is silent on these, so each has a working answer that the owner may want
 - **Does a price change need a divider when it falls on a roll change?** It gets one, so that a
   packer never meets a new price unwarned. A roll can therefore begin or end with a divider.
 - **Where do the spares go?** Straight after their order's stickers, which they look the same as.
-- **Are `North` and `north` two packing lines?** They are, each with its own rolls, and `a1` and
-  `A1` are two orders. If that can only be a typing mistake, such a file could be refused instead.
+- **Are any names Turkish?** Case follows Unicode's default rules, which pair `I` with `i`, and `SS`
+  with `ß`. Turkish pairs `I` with `ı` and `İ` with `i`, so `IŞIK` and `ışık` count as two names.
 - **May a note hold something that looks like an order's row?** Two stray quotes, such as ditto
   marks, make the orders between them look like just such a note. So a file is refused if a cell has
   a line break, and the separator splits it into eight or more parts, one of them a whole number.
@@ -31,6 +31,7 @@ SPEC.md is silent on these, so each has a working answer that the owner may want
 5. No roll is longer than the roll capacity, counting its dividers and blanks.
 6. The old decoder reads every print file, and the roll list says what's really on each roll.
 7. The press never gets half a job, a mix of two jobs, or a job that failed its check.
+8. One packing line never becomes two, and one order is never printed twice, because of capitals.
 
 ## Other rules
 - An order may appear only once in the order file, so that a row pasted twice isn't printed twice.
@@ -38,9 +39,10 @@ SPEC.md is silent on these, so each has a working answer that the owner may want
   also be a tab or a bar. Every other row that isn't blank needs as many cells as the header.
 - A quoted cell in an ignored column may have line breaks, unless it looks as if it holds an order.
 - Spaces around a cell are dropped, but a quoted cell can't have any outside its quotes.
-- Names look the same if they differ only in invisible characters, in the spaces between their words
-  or in how an accent was typed. Two such orders count as a repeat, and two such packing lines are
-  refused unless they're typed the same. A name with nothing to see is empty.
+- Names look the same if they differ only in case, in invisible characters, in the spaces between
+  their words or in how an accent was typed. `Cafe` and `Café` are two names. Two orders that look
+  the same count as a repeat, and two such packing lines are refused unless they're typed the same.
+  Names are printed as typed. A name with nothing to see is empty.
 - A price with three decimals is refused, since `1.500` may mean 1500.
 - The same amount in another currency is a different price. An order with no stickers and no
   spares prints nothing, and causes no divider.

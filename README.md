@@ -62,8 +62,10 @@ src/rules.stet says what makes a job right, one label at a time:
   the contents that were read under its own name (src/job_folder.stet).
 - If an order file is accepted, each row below the header that isn't blank has a cell for each
   heading, and gave one order, in its place. Each field comes from the cell under its heading,
-  counts and prices are the numbers written there, and no order appears twice (src/orders.stet). The
-  proof starts from the file's text, whose rows and cells are as the csv library defines them.
+  and counts and prices are the numbers written there (src/orders.stet). The proof starts from the
+  file's text, whose rows and cells are as the csv library defines them.
+- In an accepted file, no two orders look the same, and packing lines that look the same are typed
+  the same (src/orders.stet). Which names look the same is only tested.
 
 These are about runs that finish. It isn't proved that the program never panics, or always ends.
 
@@ -74,8 +76,8 @@ can't notice a mistake in reading the order file.
 **Only tested:**
 - Finding the separator, and that a valid order file is accepted. The tests write files of many
   orders, in many styles, without the csv library.
-- That a file is refused if two stray quotes have turned some of its orders into one cell, or if it
-  has two spellings of an order or a line that look the same.
+- That a file is refused if two stray quotes have turned some of its orders into one cell.
+- Which names look the same, such as `north` and `North`.
 - That the check accepts every right job whose rolls are numbered in the order of printing. It's
   compared with a plain model (src/model.tests) on generated jobs and edits, and so are the files
   that the whole command saves.

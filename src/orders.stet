@@ -188,15 +188,15 @@ fn read_orders(rows: [Row]) -> List<Order> {
   orders
 }
 
-// Names have the same appearance if they differ only in invisible characters, in the kind and
-// number of spaces between their words, or in how an accent was typed.
+// Names have the same appearance if they differ only in case, in invisible characters, in the kind
+// and number of spaces between their words, or in how an accent was typed.
 fn appearance(name: Str) -> Text {
   var visible = ""
   for char in name.chars {
     if not unicode.is_default_ignorable(char) { visible.push_char(char) }
   }
 
-  unicode.nfc(unicode.words(visible).join(" "))
+  unicode.name_key(unicode.words(visible).join(" "))
 }
 
 const separators: List<csv.Separator> = [',', ';', '\t', '|']

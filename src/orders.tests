@@ -235,7 +235,7 @@ fn cells_of(order: Order, decimal_mark: Str = ".") -> List<Text> {
 
 table Name   | text: Str {
   plain      | "Roses"
-  lowercase  | "roses"
+  lowercase  | "tulips"
   accented   | "Rosé  10 €"
   commas     | "red, white, blue"
   semicolons | "a;b;c"
