@@ -1,11 +1,13 @@
 // These tests run the real main, and the real C decoder, on a simulated machine.
 import server/scenarios {
-  CommandResult, check_all_or_nothing, check_concurrent, read_file, read_file_bytes, run_command,
-  write_file,
+  CommandResult, check_all_or_nothing, check_concurrent, main_host, read_file, read_file_bytes,
+  run_command, write_file,
 }
 import ./model { keeps_the_rules }
 import ./labels { Sticker }
 import ./samples { Drawn, orders_of }
+
+const header = "order,line,supermarket,product,currency,price,stickers,spares\n"
 
 const sample = """
   order,line,supermarket,product,currency,price,stickers,spares
@@ -50,7 +52,7 @@ test "the saved files give each line what was ordered" (
   capacity: Small,
 ) with scenarios {
   wanted = orders_of(drawn)
-  var text = "order,line,supermarket,product,currency,price,stickers,spares\n"
+  var text: Text = header
   for order in wanted {
     Sticker { order: id, supermarket, product, price } = order.sticker
     amount = "{price.cents / 100}.{(price.cents % 100).zero_pad(2)}"
@@ -72,15 +74,15 @@ test "the saved files give each line what was ordered" (
 }
 
 test "a job no longer passes once an order is moved, dropped or added" with scenarios {
-  [header, a, c, b] = sample.lines() else panic("the sample has three orders")
+  [_, a, c, b] = sample.lines() else panic("the sample has three orders")
   with_tool(() => {
     _ = run_command(write)
     for (rows, problem) in [
       (
-        [header, b, c, a].join("\n"),
+        header + [b, c, a].join("\n"),
         "run-001.lrn, lane 1: order a comes while the line is packing order b",
       ),
-      ([header, a, b].join("\n"), "run-002.lrn, lane 2: line south has no orders"),
+      (header + [a, b].join("\n"), "run-002.lrn, lane 2: line south has no orders"),
       (
         "{sample}\nd,south,Tesco,Lilies,GBP,3.50,0,1",
         "line south: order d has only 0 of its 1 stickers",
@@ -91,7 +93,7 @@ test "a job no longer passes once an order is moved, dropped or added" with scen
     }
 
     // Only the order within a line matters.
-    write_file("orders.csv", [header, a, b, c].join("\n"))
+    write_file("orders.csv", header + [a, b, c].join("\n"))
     expect run_command(check) == CommandResult { stdout: report }
   })
 }
@@ -154,6 +156,62 @@ test "bad input writes nothing" with scenarios {
     write_file("orders.csv", sample.replace("south", ""))
     expect run_command(write) == refusal(2, "orders.csv: line 3: line is empty")
     expect read_file("job/rolls.csv") is none
+  })
+}
+
+// Every file and folder on the machine.
+fn everything() -> List<Text> {
+  main_host().edit_disk(disk => disk.files.keys() + disk.folders.keys()).sorted()
+}
+
+fn too_many_rolls(rolls: Int) -> CommandResult {
+  refusal(2, "the job needs at least {rolls.with_commas()} rolls, and the limit is 20,000")
+}
+
+test "a job of over 20,000 rolls is refused, and nothing is written" with scenarios {
+  (rows, lanes, rolls) = each(
+    (
+      """
+        A1,north,Spar,Roses,EUR,4.99,99990,10
+        A2,north,Spar,Tulips,EUR,2.99,99990,0
+        A3,south,Spar,Roses,EUR,4.99,1,0
+        """,
+      250,
+      20_001,
+    ),
+    ("A1,north,Spar,Roses,EUR,4.99,4294967295,0", 4, 429_496_730),
+  )
+
+  with_tool(() => {
+    write_file("orders.csv", header + rows)
+    before = everything()
+    expect run_command("write orders.csv job --lanes {lanes} --capacity 10")
+      == too_many_rolls(rolls)
+    expect everything() == before
+  })
+}
+
+test "a job of 20,000 rolls is written" with scenarios {
+  with_tool(() => {
+    rows = "A1,north,Spar,Roses,EUR,4.99,99990,10\nA2,north,Spar,Tulips,EUR,2.99,99999,0\n"
+    write_file("orders.csv", header + rows)
+    expect run_command("write orders.csv job --lanes 250 --capacity 10") == CommandResult {
+      stdout: "line north: 199,999 stickers and 1 divider on 20,000 rolls\n"
+        + "80 print files: every roll unwinds in packing order\n",
+    }
+  })
+}
+
+test "a larger job that was written earlier still passes its check" with scenarios {
+  job = make_job([samples.order("A1", "north", 499, 20_001)], Press { lanes: 250, capacity: 1 })
+  with_tool(() => {
+    write_file("orders.csv", "{header}A1,north,Spar,Roses,EUR,4.99,20001,0\n")
+    write_file("job/rolls.csv", job.roll_list)
+    for name, bytes in job.print_files { write_file("job/{name}", bytes) }
+    expect run_command("check orders.csv job --lanes 250 --capacity 1") == CommandResult {
+      stdout: "line north: 20,001 stickers and 0 dividers on 20,001 rolls\n"
+        + "81 print files: every roll unwinds in packing order\n",
+    }
   })
 }
 
