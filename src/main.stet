@@ -8,6 +8,7 @@ import ./job_folder
 import ./labels { Lanes, Length }
 import ./orders { Order }
 import ./plan { Press }
+import ./rules { fewest_rolls }
 import ./unwind { Mismatch, Tally, verify }
 
 // Only `write` saves, to the folder that it was given, and only a job that has passed its check
@@ -21,6 +22,9 @@ claim before job_folder.save(path, saved) {
 }
 
 claim never uses files except [files.read, job_folder.save]
+
+// A job is made in memory, so none is even begun if it needs too many rolls.
+claim before make_job(wanted, press) { fewest_rolls(wanted, press) <= 20_000 }
 
 spec fn has_passed(job: Job, file: cli.File, given: PressOptions) -> Bool {
   any verify(checked, wanted, press) returned _ {

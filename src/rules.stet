@@ -118,6 +118,12 @@ pub spec fn needed_for(orders: [Order]) -> [Label] {
   earlier + divider + [sticker].repeat(ordered(order))
 }
 
+// No job for these orders can have fewer rolls, since lines never share one.
+pub spec fn fewest_rolls(orders: [Order], press: Press) -> Int {
+  by_line = orders.group_by(order => order.line)
+  by_line.values().sum(own => needed_for(own).size.ceil_div(press.capacity))
+}
+
 pub spec fn ordered(order: Order) -> Int { order.stickers + order.spares }
 pub spec fn sticker_of(order: Order) -> Label { :sticker(Frozen.of(order.sticker)) }
 
