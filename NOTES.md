@@ -20,8 +20,6 @@ SPEC.md is silent on these, so each has a working answer that the owner may want
   other choice is to fill the folder in place, where a crash could leave half a job.
 - **Is the roll list read in Excel?** It has commas and no byte-order mark, which suits programs. A
   Dutch Excel would want semicolons, and the mark to show accents. `check` only reads commas.
-- **Is there a largest job?** There's no limit, so a mistyped count or `--capacity` can make
-  millions of print files, or run out of memory.
 
 ## Rules that must always hold
 1. Each order gets exactly the stickers that it asked for, plus its spares.

@@ -37,6 +37,10 @@ its rolls by their numbers, and `stickers` includes the spares.
     file,lane,line,roll,of,stickers,dividers,blanks,first_order,last_order
     run-001.lrn,3,north,3,5,682,1,0,AH-102,ED-731
 
+`write` refuses a job that needs more than 20,000 rolls, which catches a badly mistyped count. For
+that, each line's stickers, spares and dividers are divided by the capacity and rounded up. A job
+may get a few more rolls than it needs, in lanes that would be blank. `check` has no such limit.
+
 The format allows 255 lanes, and 4,294,967,295 labels on a roll. A job is held in memory: 100,000
 orders on 8 lanes take about a second and 100 MB, and on 255 lanes up to 6 seconds and 650 MB.
 Planning takes time for each packing line in each print file, which shows from about 10,000 lines.
@@ -60,6 +64,8 @@ src/rules.stet says what makes a job right, one label at a time:
   command exits with 0 only if the job that it loaded from the folder has passed that check too
   (src/main.stet). Loading leaves out no `.lrn` file that the folder lists, and gives each file
   the contents that were read under its own name (src/job_folder.stet).
+- No job is begun that needs more than 20,000 rolls, and that limit refuses no other job
+  (src/main.stet).
 - If an order file is accepted, each row below the header that isn't blank has a cell for each
   heading, and gave one order, in its place. Each field comes from the cell under its heading,
   and counts and prices are the numbers written there (src/orders.stet). The proof starts from the

@@ -1,14 +1,14 @@
 // Turns the orders into a job: its print files and its roll list.
 import ./layout { lay_out, roll_in }
 import ./listing { Numbers, labels_to, list_rolls, rolls_to }
-import ./orders { Order }
+import ./orders { Order, group_by_line }
 import ./plan { Press }
 import ./print_file
 import ./roll_list { Entry }
-import ./rolls { Roll, cut_rolls, labels_on }
+import ./rolls { Roll, cut_rolls, label_count, labels_on }
 import ./rules {
-  Printed, Printout, entries_of, is_listed_truly, is_numbered_in_turn, is_right, needed_for,
-  received, rolls_for, sheet_length, slit_roll,
+  Printed, Printout, entries_of, fewest_rolls, is_listed_truly, is_numbered_in_turn, is_right,
+  needed_for, received, rolls_for, sheet_length, slit_roll,
 }
 import ./sequence { packing_sequence, spelled_out }
 
@@ -85,6 +85,16 @@ spec fn encodes_files(print_files: Map<Text, List<u8>>, files: [Printed]) -> Boo
       and print_file.encode(files[at].sheet) returns _
       and print_file.encode(files[at].sheet) == file.value
   }
+}
+
+// Returns how many rolls the job would have if each were filled, without making any. `make_job` may
+// add a few, in lanes that would be blank.
+pub fn rolls_needed(orders: [Order], press: Press) -> Int {
+  claim result == fewest_rolls(orders, press)
+
+  group_by_line(orders)
+    .values()
+    .sum(own => { label_count(packing_sequence(own)).ceil_div(press.capacity) })
 }
 
 // Returns the lines' names, which a roll's `line` indexes, and the runs of the press.

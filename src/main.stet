@@ -3,7 +3,7 @@
 import cli
 import io
 import system
-import ./job { Job, make_job }
+import ./job { Job, make_job, rolls_needed }
 import ./job_folder
 import ./labels { Lanes, Length }
 import ./orders { Order }
@@ -80,7 +80,20 @@ fn read_orders(file: cli.File) -> List<Order> {
   orders.parse(text) catch e { fail unusable("{file}: {e}") }
 }
 
+const max_rolls = 20_000
+
+fn check_size(wanted: [Order], press: Press) {
+  claim fails == (fewest_rolls(wanted, press) > 20_000)
+
+  rolls = rolls_needed(wanted, press)
+  if rolls > max_rolls {
+    limit = max_rolls.with_commas()
+    fail unusable("the job needs at least {rolls.with_commas()} rolls, and the limit is {limit}")
+  }
+}
+
 fn write_job(wanted: [Order], folder: cli.File, press: Press) {
+  check_size(wanted, press)
   job = make_job(wanted, press)
   _ = verify(job, wanted, press) catch e {
     fail failed_check("nothing was written, since the job failed its check: {e}")

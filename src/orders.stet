@@ -5,6 +5,14 @@ import ./labels { Price, Sticker }
 
 pub data Order { line: Text, sticker: Sticker, stickers: u32, spares: u32 }
 
+// The rules share this with the code, so its claims say all that it does.
+pub fn group_by_line(orders: [Order]) -> Map<Text, List<Order>> {
+  claim every order in orders { result.has(order.line) }
+  claim every line, own in result { own == orders.filter(order => order.line == line) }
+
+  orders.group_by(order => order.line)
+}
+
 pub data BadOrders { line_number: Int, problem: Text }
 
 BadOrders is Shown {

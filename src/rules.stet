@@ -3,7 +3,7 @@
 part proofs/rules
 
 import ./labels { Label, Row, Sheet }
-import ./orders { Order }
+import ./orders { Order, group_by_line }
 import ./plan { Press }
 import ./roll_list { Entry }
 
@@ -120,8 +120,7 @@ pub spec fn needed_for(orders: [Order]) -> [Label] {
 
 // No job for these orders can have fewer rolls, since lines never share one.
 pub spec fn fewest_rolls(orders: [Order], press: Press) -> Int {
-  by_line = orders.group_by(order => order.line)
-  by_line.values().sum(own => needed_for(own).size.ceil_div(press.capacity))
+  group_by_line(orders).values().sum(own => needed_for(own).size.ceil_div(press.capacity))
 }
 
 pub spec fn ordered(order: Order) -> Int { order.stickers + order.spares }

@@ -35,6 +35,17 @@ awk -v header="$header" 'BEGIN {
 expect_job 8 20000
 expect_job 255 4294967295
 
+# The most rolls, and then the largest count on rolls that are far too short for it.
+printf '%s\n' "$header" a,north,Spar,Roses,EUR,4.99,200000,0 > orders.csv
+expect_job 4 10
+printf '%s\n' "$header" a,north,Spar,Roses,EUR,4.99,4294967295,0 > orders.csv
+code=0
+"$PROGRAM" write orders.csv refused --lanes 4 --capacity 10 > out 2> err || code=$?
+test "$code" = 2
+test ! -s out
+test ! -e refused
+grep -q "the job needs at least 429,496,730 rolls, and the limit is 20,000" err
+
 # The largest counts and price.
 printf '%s\n' "$header" \
   a,north,Spar,Roses,EUR,42949672.95,4294967295,4294967295 \
