@@ -1,4 +1,5 @@
 // These tests run the real main, and the real C decoder, on a simulated machine.
+import file_details
 import server/scenarios {
   CommandResult, check_all_or_nothing, check_concurrent, main_host, read_file, read_file_bytes,
   run_command, write_file,
@@ -212,6 +213,38 @@ test "a larger job that was written earlier still passes its check" with scenari
       stdout: "line north: 20,001 stickers and 0 dividers on 20,001 rolls\n"
         + "81 print files: every roll unwinds in packing order\n",
     }
+  })
+}
+
+const press_group = 50
+
+fn make_empty_folder(mode: Int, user: Int = 0, group: Int = press_group) {
+  main_host().run_function(() => {
+    {
+      file_details.make_folder("job", 0o700)
+      file_details.chown("job", user, group)
+      file_details.chmod("job", mode)
+    } catch e {
+      panic("{e}")
+    }
+  })
+}
+
+fn access_to(path: Path) -> (Int, Int, Int) {
+  found = main_host().run_function(() => file_details.metadata(path, false) catch _ { none })
+  metadata = found else panic("it's there")
+  (metadata.user, metadata.group, metadata.mode)
+}
+
+test "an empty folder keeps the press's group and its mode" with scenarios {
+  name = each("job", "job/", "./job")
+  with_tool(() => {
+    make_empty_folder(0o2775)
+    expect run_command(write.replace("job", name)) == CommandResult { stdout: report }
+    expect access_to("job") == (0, press_group, 0o2775)
+
+    // The files get the folder's group, as they would if they'd been made there.
+    expect access_to("job/run-001.lrn") == (0, press_group, 0o644)
   })
 }
 
