@@ -14,10 +14,6 @@ SPEC.md is silent on these, so each has a working answer that the owner may want
   marks, make the orders between them look like just such a note. So a file is refused if a cell has
   a line break, and the separator splits it into eight or more parts, one of them a whole number.
   The other choice is to accept every note, and risk losing those orders unnoticed.
-- **Does the press get its files through a shared folder?** So that a job appears all at once,
-  `write` replaces an empty folder with a new one, which loses the old one's group and group write
-  access. It can't write to `.` or a link either. For now, share the folder that holds the jobs. The
-  other choice is to fill the folder in place, where a crash could leave half a job.
 - **Is the roll list read in Excel?** It has commas and no byte-order mark, which suits programs. A
   Dutch Excel would want semicolons, and the mark to show accents. `check` only reads commas.
 
@@ -30,6 +26,7 @@ SPEC.md is silent on these, so each has a working answer that the owner may want
 6. The old decoder reads every print file, and the roll list says what's really on each roll.
 7. The press never gets half a job, a mix of two jobs, or a job that failed its check.
 8. One packing line never becomes two, and one order is never printed twice, because of capitals.
+9. A refused `write` leaves nothing behind, and no `write` changes who may use an existing folder.
 
 ## Other rules
 - An order may appear only once in the order file, so that a row pasted twice isn't printed twice.
@@ -53,6 +50,10 @@ SPEC.md is silent on these, so each has a working answer that the owner may want
 - The roll list's rows may be in any order for `check`, but a line's rolls have to be numbered in
   the order that they're printed, and from left to right on a sheet.
 - In the roll list, a name that a spreadsheet would run or change, such as `007`, gets a `'`.
+- An empty folder is replaced by one with the same owner, group, mode, access lists and other
+  extended attributes. `write` refuses, and advises a new folder inside it, if the folder is another
+  user's, has a group that this user can't give, is `.`, a link or a mount point, is in a folder that
+  this user can't change, or has a name of over 238 bytes.
 - A `write` that's killed may leave part of its job in `.partial-tree-of-FOLDER`, beside the folder,
   until the next `write` to that folder.
 - With nothing to print, a job has a roll list with no rolls, and no print files.

@@ -16,7 +16,11 @@ stickers.foreign beside the program.
     2 print files: every roll unwinds in packing order
 
 `--capacity` is the most labels that fit on a roll. The folder has to be new or empty, inside one
-that exists. To check it again later, as after copying it to the press or changing an order:
+that exists. An empty one keeps its group and permissions. Where that can't be done while the job
+appears all at once, as when the folder is another user's, `write` refuses and leaves it as it was.
+Name a new folder inside it then.
+
+To check a job again later, as after copying it to the press or changing an order:
 
     $ tmp/stickers check example/orders.csv tmp/job --lanes 4 --capacity 1000
 
@@ -77,7 +81,8 @@ These are about runs that finish. It isn't proved that the program never panics,
 
 **Checked on every run:** that the job is still right once it has been encoded, read by the old
 decoder, and saved and loaded again. `write` and `check` read the orders by the same code, so this
-can't notice a mistake in reading the order file.
+can't notice a mistake in reading the order file. Before an empty folder is replaced, `write` also
+checks that the new one has its owner, group, mode and access lists.
 
 **Only tested:**
 - Finding the separator, and that a valid order file is accepted. The tests write files of many
@@ -91,5 +96,7 @@ can't notice a mistake in reading the order file.
   that the new writer's bytes equal the old one's.
 - Saving the files, which names count as `.lrn`, that they're loaded in the order of printing, and
   that a crash or a second run never leaves half a job in the folder.
+- That an empty folder's permissions can be copied, and that a refused `write` leaves nothing. Other
+  users and mount points are only tried on a simulated disk, and access lists only on Linux.
 - The printed report, and that a job takes the fewest print files. The number of blanks is kept
   low, but isn't always the least possible.

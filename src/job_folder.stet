@@ -1,24 +1,68 @@
 // Keeps a job in a folder of its own.
+import error
 import file_trees
 import io
 import system
+import ./folder_access { confirm_access, copy_access, open_replacement }
 import ./job { Job, print_file_suffix }
 import ./roll_list
+
+data CannotReplace {}
+
+CannotReplace is Shown {
+  fn text(self) -> Text {
+    "the job can't appear there all at once and keep the folder's group and permissions, "
+      + "so name a new folder inside it"
+  }
+}
 
 // The folder appears whole or not at all. It mustn't hold anything yet, since the press may be
 // working from an earlier job there.
 pub fn save(folder: Path, job: Job) {
-  options = system.TreeOptions {
-    max_total_bytes: Size.largest(),
-    max_entries: Size.largest(),
-    mode: 0o666,
-    allow_empty_target: true,
-  }
+  if is_empty_folder(folder) { return replace_empty(folder, job) }
+  file_trees.save_tree_with(folder, tree_options(), (edit tree) => add_files(edit tree, job))
+}
 
+fn replace_empty(folder: Path, job: Job) {
+  options = system.TreeOptions { ..tree_options(), allow_empty_target: true }
+  var has_begun = false
   file_trees.save_tree_with(folder, options, (edit tree) => {
-    for name, bytes in job.print_files { tree.add_file(name, fill: add => add(bytes)) }
-    tree.add_file(roll_list.file_name, fill: add => add(job.roll_list))
-  })
+    has_begun = true
+    replacement = open_replacement(folder)
+    copy_access(folder, replacement)  // This comes first, since the files inherit from it.
+    add_files(edit tree, job)
+    confirm_access(folder, replacement)
+  }) catch e {
+    failure = match e {
+      error.Error(failure) => failure
+      io.Error(failure) => failure.error()
+      system.FsError(failure) => failure.error()
+    }
+
+    // A folder is busy at first if another `write` has it, and at the end if it's a mount point.
+    is_obstacle = match system.fs_error_of(failure) {
+      some(:busy) => has_begun
+      some(:full | :other | :too_large | :too_many) => false
+      else => true
+    }
+
+    if is_obstacle and is_empty_folder(folder) { fail CannotReplace {} }
+    fail failure
+  }
+}
+
+fn tree_options() -> system.TreeOptions {
+  system.TreeOptions { max_total_bytes: Size.largest(), max_entries: Size.largest(), mode: 0o666 }
+}
+
+fn add_files(edit tree: file_trees.TreeWriter, job: Job) {
+  for name, bytes in job.print_files { tree.add_file(name, fill: add => add(bytes)) }
+  tree.add_file(roll_list.file_name, fill: add => add(job.roll_list))
+}
+
+// What can't be listed doesn't count, and so is never replaced.
+fn is_empty_folder(folder: Path) -> Bool {
+  io.list_names(folder).is_empty() catch _ { false }
 }
 
 // Reads every print file that's there, so that a stray one is checked too.
