@@ -217,6 +217,38 @@ test "a larger job that was written earlier still passes its check" with scenari
   })
 }
 
+const dutch_header = "order;line;supermarket;product;currency;price;stickers;spares\n"
+const dutch_list_header = "file;lane;line;roll;of;stickers;dividers;blanks;first_order;last_order\n"
+
+test "orders with semicolons get a roll list that suits a Dutch Excel" with scenarios {
+  with_tool(() => {
+    rows = "A1;Café;Spar;Roses;EUR;4,99;100;2\nA2;Cafe;Spar;Tulips;EUR;2,99;50;1\n"
+    write_file("orders.csv", dutch_header + rows)
+    expect run_command("write orders.csv job --lanes 2 --capacity 1000") == CommandResult {
+      stdout: "line Café: 102 stickers and 0 dividers on 1 roll\n"
+        + "line Cafe: 51 stickers and 0 dividers on 1 roll\n"
+        + "1 print file: every roll unwinds in packing order\n",
+    }
+
+    expect read_file_bytes("job/rolls.csv") == concat([
+      "\u{feff}{dutch_list_header}",
+      "run-001.lrn;1;Café;1;1;102;0;0;A1;A1\n",
+      "run-001.lrn;2;Cafe;1;1;51;0;51;A2;A2\n",
+    ])
+  })
+}
+
+test "a roll list with semicolons passes against orders with commas" with scenarios {
+  with_tool(() => {
+    write_file("orders.csv", "{header}A1,north,Spar,Roses,EUR,4.99,0,0\n")
+    write_file("job/rolls.csv", "\u{feff}{dutch_list_header}")
+    expect run_command("check orders.csv job --lanes 2 --capacity 10") == CommandResult {
+      stdout: "line north: 0 stickers and 0 dividers on 0 rolls\n"
+        + "0 print files: every roll unwinds in packing order\n",
+    }
+  })
+}
+
 const press_group = 50
 
 // Does something on the machine that the test needs to succeed.
