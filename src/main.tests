@@ -1,4 +1,5 @@
 // These tests run the real main, and the real C decoder, on a simulated machine.
+import csv
 import file_details
 import server/scenarios {
   CommandResult, check_all_or_nothing, check_concurrent, main_host, read_file, read_file_bytes,
@@ -245,6 +246,64 @@ test "a roll list with semicolons passes against orders with commas" with scenar
     expect run_command("check orders.csv job --lanes 2 --capacity 10") == CommandResult {
       stdout: "line north: 0 stickers and 0 dividers on 0 rolls\n"
         + "0 print files: every roll unwinds in packing order\n",
+    }
+  })
+}
+
+table Piece | text: Str {
+  letter    | "a"
+  accent    | "é"
+  semicolon | ";"
+  comma     | ","
+  bar       | "|"
+  quote     | "\""
+}
+
+table Separator | text: Str {
+  commas        | ","
+  semicolons    | ";"
+  tabs          | "\t"
+  bars          | "|"
+}
+
+fn all_quoted(rows: [List<Text>], separator: Str) -> Text {
+  lines = rows.map(row => row.map(cell => "\"{cell.replace("\"", "\"\"")}\"").join(separator))
+  lines.join("\r\n")
+}
+
+test "the roll list follows the order file's separator, and passes in any form" (
+  pieces: List<Piece>,
+  separator: Separator,
+) with scenarios {
+  name = "n" + pieces.map(piece => piece.text).join("")
+  order_rows: List<List<Text>> = [
+    header.trim().split(',').map(cell => "{cell}"),
+    [name, name, "Spar", "Roses", "EUR", "4.99", "3", "1"],
+  ]
+
+  listed: List<List<Text>> = [
+    dutch_list_header.trim().split(';').map(cell => "{cell}"),
+    ["run-001.lrn", "1", name, "1", "1", "4", "0", "0", name, name],
+  ]
+
+  passed = CommandResult {
+    stdout: "line {name}: 4 stickers and 0 dividers on 1 roll\n"
+      + "1 print file: every roll unwinds in packing order\n",
+  }
+
+  with_tool(() => {
+    write_file("orders.csv", all_quoted(order_rows, separator.text))
+    expect run_command("write orders.csv job --lanes 1 --capacity 4") == passed
+    list = read_file_bytes("job/rolls.csv")?.utf8() else panic("every job has a roll list")
+    is_dutch = separator == :semicolons
+    expect list.starts_with(if is_dutch { "\u{feff}file;" } else { "file," })
+    expect csv.rows(list, if is_dutch { ';' } else { ',' }) == listed
+
+    for start in ["", "\u{feff}"] {
+      for saved_with in [",", ";"] {
+        write_file("job/rolls.csv", start + all_quoted(listed, saved_with))
+        expect run_command("check orders.csv job --lanes 1 --capacity 4") == passed
+      }
     }
   })
 }
