@@ -14,8 +14,6 @@ SPEC.md is silent on these, so each has a working answer that the owner may want
   marks, make the orders between them look like just such a note. So a file is refused if a cell has
   a line break, and the separator splits it into eight or more parts, one of them a whole number.
   The other choice is to accept every note, and risk losing those orders unnoticed.
-- **Is the roll list read in Excel?** It has commas and no byte-order mark, which suits programs. A
-  Dutch Excel would want semicolons, and the mark to show accents. `check` only reads commas.
 
 ## Rules that must always hold
 1. Each order gets exactly the stickers that it asked for, plus its spares.

@@ -41,6 +41,9 @@ its rolls by their numbers, and `stickers` includes the spares.
     file,lane,line,roll,of,stickers,dividers,blanks,first_order,last_order
     run-001.lrn,3,north,3,5,682,1,0,AH-102,ED-731
 
+If the order file has semicolons, so does the roll list, which then begins with a byte-order mark
+for Excel. `check` reads either form, with or without the mark, whatever the order file has.
+
 `write` refuses a job that needs more than 20,000 rolls, which catches a badly mistyped count. For
 that, each line's stickers, spares and dividers are divided by the capacity and rounded up. A job
 may get a few more rolls than it needs, in lanes that would be blank. `check` has no such limit.
@@ -85,8 +88,8 @@ can't notice a mistake in reading the order file. Before an empty folder is repl
 checks that the new one has its owner, group, mode and access lists.
 
 **Only tested:**
-- Finding the separator, and that a valid order file is accepted. The tests write files of many
-  orders, in many styles, without the csv library.
+- Finding the separator, giving the roll list the form that suits it, and that a valid order file
+  is accepted. The tests write files of many orders, in many styles, without the csv library.
 - That a file is refused if two stray quotes have turned some of its orders into one cell.
 - Which names look the same, such as `north` and `North`.
 - That the check accepts every right job whose rolls are numbered in the order of printing. It's

@@ -4,7 +4,7 @@ import ./listing { Numbers, labels_to, list_rolls, rolls_to }
 import ./orders { Order, group_by_line }
 import ./plan { Press }
 import ./print_file
-import ./roll_list { Entry }
+import ./roll_list { Entry, Form }
 import ./rolls { Roll, cut_rolls, label_count, labels_on }
 import ./rules {
   Printed, Printout, entries_of, fewest_rolls, is_listed_truly, is_numbered_in_turn, is_right,
@@ -17,10 +17,10 @@ pub const print_file_suffix = ".lrn"
 // The print files are by name, in the order that they're printed.
 pub data Job { print_files: Map<Text, List<u8>>, roll_list: Text }
 
-pub fn make_job(orders: [Order], press: Press) -> Job {
+pub fn make_job(orders: [Order], press: Press, form: Form = :plain) -> Job {
   // The job is the encoding of sheets and a roll list that keep every rule.
   claim any printout: Printout {
-    is_right(printout, orders, press) and encodes(result, printout)
+    is_right(printout, orders, press) and encodes(result, printout, form)
   }
 
   (lines, runs) = rolls_by_line(orders, press)
@@ -64,18 +64,18 @@ pub fn make_job(orders: [Order], press: Press) -> Job {
     entries.append(listed)
   }
 
-  job = Job { print_files, roll_list: roll_list.encode(entries) }
+  job = Job { print_files, roll_list: roll_list.encode(entries, form) }
   prove is_numbered_in_turn(entries)
   prove is_right(Printout { files }, orders, press)
-  prove encodes(job, Printout { files })
+  prove encodes(job, Printout { files }, form)
   job
 }
 
-spec fn encodes(job: Job, printout: Printout) -> Bool {
+spec fn encodes(job: Job, printout: Printout, form: Form) -> Bool {
   encodes_files(job.print_files, printout.files) and any entries: List<Entry> {
     entries == entries_of(printout.files)
-      and roll_list.encode(entries) returns _
-      and roll_list.encode(entries) == job.roll_list
+      and roll_list.encode(entries, form) returns _
+      and roll_list.encode(entries, form) == job.roll_list
   }
 }
 

@@ -8,6 +8,7 @@ import ./job_folder
 import ./labels { Lanes, Length }
 import ./orders { Order }
 import ./plan { Press }
+import ./roll_list { Form }
 import ./rules { fewest_rolls }
 import ./unwind { Mismatch, Tally, verify }
 
@@ -24,7 +25,7 @@ claim before job_folder.save(path, saved) {
 claim never uses files except [files.read, job_folder.save]
 
 // A job is made in memory, so none is even begun if it needs too many rolls.
-claim before make_job(wanted, press) { fewest_rolls(wanted, press) <= 20_000 }
+claim before make_job(wanted, press, _) { fewest_rolls(wanted, press) <= 20_000 }
 
 spec fn has_passed(job: Job, file: cli.File, given: PressOptions) -> Bool {
   any verify(checked, wanted, press) returned _ {
@@ -75,9 +76,11 @@ type Failure { exit_code: u8, message: Text }
 fn failed_check(take message: Text) -> Failure { Failure { exit_code: 1, message } }
 fn unusable(take message: Text) -> Failure { Failure { exit_code: 2, message } }
 
-fn read_orders(file: cli.File) -> List<Order> {
+// Also returns the form of roll list that suits whoever saved the file.
+fn read_orders(file: cli.File) -> (List<Order>, Form) {
   text = io.read_text(file.path()) catch e { fail unusable(e.unquoted()) }
-  orders.parse(text) catch e { fail unusable("{file}: {e}") }
+  wanted = orders.parse(text) catch e { fail unusable("{file}: {e}") }
+  (wanted, roll_list.form_for(orders.separator_of(text)))
 }
 
 const max_rolls = 20_000
@@ -92,9 +95,9 @@ fn check_size(wanted: [Order], press: Press) {
   }
 }
 
-fn write_job(wanted: [Order], folder: cli.File, press: Press) {
+fn write_job(wanted: [Order], folder: cli.File, press: Press, form: Form) {
   check_size(wanted, press)
-  job = make_job(wanted, press)
+  job = make_job(wanted, press, form)
   _ = verify(job, wanted, press) catch e {
     fail failed_check("nothing was written, since the job failed its check: {e}")
   }
@@ -122,11 +125,14 @@ fn describe(tally: Tally) -> Text {
 fn run(command: Command) {
   match command {
     :write(file, folder, options) => {
-      wanted = read_orders(file)
-      write_job(wanted, folder, options.press())
+      (wanted, form) = read_orders(file)
+      write_job(wanted, folder, options.press(), form)
       check_job(wanted, folder, options.press())
     }
-    :check(file, folder, options) => check_job(read_orders(file), folder, options.press())
+    :check(file, folder, options) => {
+      (wanted, _) = read_orders(file)
+      check_job(wanted, folder, options.press())
+    }
   }
 }
 

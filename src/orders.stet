@@ -211,7 +211,7 @@ const separators: List<csv.Separator> = [',', ';', '\t', '|']
 
 // The header decides, since what's in the cells can mislead a guess. If no separator gives every
 // column, the guess is the best one to report a mistake with.
-fn separator_of(text: Str) -> csv.Separator {
+pub fn separator_of(text: Str) -> csv.Separator {
   for separator in separators {
     names = names_in(first_row(text, separator) catch _ { continue })
     if columns.all(column => names.has(column)) { return separator }

@@ -20,17 +20,40 @@ pub data Entry {
 
 pub Entry is csv.Csv { is_saved = true }
 
+// A Dutch Excel splits at semicolons, and needs a byte-order mark to show accents.
+pub table Form | separator: csv.Separator | start: Str {
+  plain        | ','                      | ""
+  dutch        | ';'                      | "\u{feff}"
+}
+
+pub fn form_for(order_separator: csv.Separator) -> Form {
+  if order_separator == ';' { :dutch } else { :plain }
+}
+
 // People open the list in a spreadsheet, so a name that could run as a formula is escaped.
-pub fn encode(entries: [Entry]) -> Text {
-  var writer = csv.Writer.for_people(',', line_ending: :lf)
+pub fn encode(entries: [Entry], form: Form = :plain) -> Text {
+  var writer = csv.Writer.for_people(form.separator, line_ending: :lf)
   writer.write_header<Entry>()
   for entry in entries {
     writer.write_record(entry) catch _ { panic("an entry has only texts and numbers") }
   }
 
-  writer.take_text()
+  form.start + writer.take_text()
 }
 
+// Reads either form, with or without the mark. The header decides, since names can mislead a guess.
 pub fn decode(text: Str) -> List<Entry> {
-  csv.decode<Entry>(text, ',', csv.RecordOptions { unescape_formulas: true })
+  form: Form = if known_columns(text, :dutch) > known_columns(text, :plain) {
+    :dutch
+  } else {
+    :plain
+  }
+
+  csv.decode<Entry>(text, form.separator, csv.RecordOptions { unescape_formulas: true })
+}
+
+fn known_columns(text: Str, form: Form) -> Int {
+  var reader = csv.reader(text, form.separator)
+  _ = reader.next() catch _ { return 0 }
+  csv.column_names<Entry>().count(name => reader.row.has(name))
 }

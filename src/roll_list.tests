@@ -1,5 +1,5 @@
-test "a list reads back as it was written" (entries: List<Entry>) {
-  expect decode(encode(entries)) == entries
+test "a list reads back as it was written" (entries: List<Entry>, form: Form) {
+  expect decode(encode(entries, form)) == entries
 }
 
 test "a name that a spreadsheet would run or change reads back too" {
@@ -17,6 +17,17 @@ test "a name that a spreadsheet would run or change reads back too" {
     last_order: name,
   }
 
-  expect decode(encode([entry])) == [entry]
-  expect not encode([entry]).contains("1,=")
+  form = each(Form.all)
+  list = encode([entry], form)
+  expect decode(list) == [entry]
+  expect not list.contains("1,=") and not list.contains("1;=")
+}
+
+test "a mistake in the header is reported the same in either form" {
+  list = encode([], each(Form.all)).replace("blanks", "blank")
+  expect decode(list) fails csv.RecordError { column: "blanks", .. }
+}
+
+test "semicolons in an added heading don't hide that a list has commas" {
+  expect decode("{encode([]).trim()},{encode([]).replace(",", ";")}") == []
 }
