@@ -1,19 +1,8 @@
 # Notes
 
 ## Open questions
-SPEC.md is silent on these, so each has a working answer that the owner may want to change.
-- **Is blank stock or a roll change dearer?** A job takes the fewest print files that can hold it.
-  Within those, a line's labels are spread over free lanes to shorten the sheet, so a small job for
-  one line comes on several short rolls.
-- **Does a price change need a divider when it falls on a roll change?** It gets one, so that a
-  packer never meets a new price unwarned. A roll can therefore begin or end with a divider.
-- **Where do the spares go?** Straight after their order's stickers, which they look the same as.
 - **Are any names Turkish?** Case follows Unicode's default rules, which pair `I` with `i`, and `SS`
   with `ß`. Turkish pairs `I` with `ı` and `İ` with `i`, so `IŞIK` and `ışık` count as two names.
-- **May a note hold something that looks like an order's row?** Two stray quotes, such as ditto
-  marks, make the orders between them look like just such a note. So a file is refused if a cell has
-  a line break, and the separator splits it into eight or more parts, one of them a whole number.
-  The other choice is to accept every note, and risk losing those orders unnoticed.
 
 ## Rules that must always hold
 1. Each order gets exactly the stickers that it asked for, plus its spares.
@@ -27,10 +16,16 @@ SPEC.md is silent on these, so each has a working answer that the owner may want
 9. A refused `write` leaves nothing behind, and no `write` changes who may use an existing folder.
 
 ## Other rules
+- A job takes the fewest print files that can hold it. Within those, a line's labels are spread over
+  free lanes to shorten the sheet, so a small job for one line comes on several short rolls.
+- A price change gets its divider even on a roll change, so a roll can begin or end with one.
+- Spares come straight after their order's stickers, which they look the same as.
 - An order may appear only once in the order file, so that a row pasted twice isn't printed twice.
 - The order file's header is its first row that isn't blank. It decides the separator, which may
   also be a tab or a bar. Every other row that isn't blank needs as many cells as the header.
-- A quoted cell in an ignored column may have line breaks, unless it looks as if it holds an order.
+- A quoted cell in an ignored column may have line breaks, but a note that looks as if it holds
+  orders is refused, since two stray quotes would hide orders in just that way. That's a cell with a
+  line break that the separator splits into eight or more parts, one of them a whole number.
 - Spaces around a cell are dropped, but a quoted cell can't have any outside its quotes.
 - Names look the same if they differ only in case, in invisible characters, in the spaces between
   their words or in how an accent was typed. `Cafe` and `Café` are two names. Two orders that look
@@ -50,8 +45,8 @@ SPEC.md is silent on these, so each has a working answer that the owner may want
 - In the roll list, a name that a spreadsheet would run or change, such as `007`, gets a `'`.
 - An empty folder is replaced by one with the same owner, group, mode, access lists and other
   extended attributes. `write` refuses, and advises a new folder inside it, if the folder is another
-  user's, has a group that this user can't give, is `.`, a link or a mount point, is in a folder that
-  this user can't change, or has a name of over 238 bytes.
+  user's, has a group that this user can't give, is `.`, a link or a mount point, is in a folder
+  that this user can't change, or has a name of over 238 bytes.
 - A `write` that's killed may leave part of its job in `.partial-tree-of-FOLDER`, beside the folder,
   until the next `write` to that folder.
 - With nothing to print, a job has a roll list with no rolls, and no print files.

@@ -34,6 +34,11 @@ top down. These columns are required, and others are ignored. A price may be `4.
     order,line,supermarket,product,currency,price,stickers,spares
     AH-101,north,Albert Heijn,Roses,EUR,4.99,1200,12
 
+Two mistakes can't be told from a good order file, so neither command notices them:
+- A file that's cut off at a row's end, or inside its last number, loses what came after.
+- In a file with commas, an unquoted `4,50` in a row that also omits its last, ignored cell is read
+  as two cells, and shifts those after it. Write `4.50` or `"4,50"` there.
+
 **The job** has a print file for each run of the press, from run-001.lrn on, in the format that
 legacy/lanerun.h describes. Its roll list, rolls.csv, says where each lane's roll goes. A line uses
 its rolls by their numbers, and `stickers` includes the spares.
