@@ -98,8 +98,13 @@ test "a packing line isn't split in two by a difference that nobody can see" {
 }
 
 test "a capital letter doesn't make a second packing line" {
-  (first, second) =
-    each(("north", "North"), ("hal één", "HAL\u{a0}E\u{301}ÉN"), ("Straße", "STRASSE"))
+  (first, second) = each(
+    ("north", "North"),
+    ("hal één", "HAL\u{a0}E\u{301}ÉN"),
+    ("Straße", "STRASSE"),
+    ("ışık", "IŞIK"),
+    ("izmir", "İZMİR"),
+  )
 
   rows = """
     A1,{first},Spar,Roses,EUR,4.99,100,2
@@ -443,11 +448,10 @@ test "names are told apart just when a person would take them for two" (a: Spell
   expect (as_lines == "none") == (are_two or a.text() == b.text())
 }
 
-// Turkish has a dotless ı, whose capital is the I that other languages pair with i.
 test "every letter looks the same as its capital and its small form" {
   for code in 0..0x2_0000 {
     letter = Char.of(u32(code)) else continue
-    if not (unicode.is_upper(letter) or unicode.is_lower(letter)) or letter == 'ı' { continue }
+    if not (unicode.is_upper(letter) or unicode.is_lower(letter)) { continue }
     expect appearance(unicode.upper("{letter}")) == appearance("{letter}")
     expect appearance(unicode.lower("{letter}")) == appearance("{letter}")
   }
