@@ -1,8 +1,9 @@
 # Notes
 
 ## Open questions
-- **Are any names Turkish?** Case follows Unicode's default rules, which pair `I` with `i`, and `SS`
-  with `ß`. Turkish pairs `I` with `ı` and `İ` with `i`, so `IŞIK` and `ışık` count as two names.
+- **May two names share their capitals?** `Maße` and `Masse` are both `MASSE`, and Turkish `kır` and
+  `kir` can both be `KIR`. So that capitals never split a line, `ß` counts as `ss`, and `ı` and `İ`
+  as `i`. A file that needs both names of such a pair is refused.
 
 ## Rules that must always hold
 1. Each order gets exactly the stickers that it asked for, plus its spares.

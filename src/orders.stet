@@ -204,7 +204,9 @@ fn appearance(name: Str) -> Text {
     if not unicode.is_default_ignorable(char) { visible.push_char(char) }
   }
 
-  unicode.name_key(unicode.words(visible).join(" "))
+  // Turkish pairs I with ı, and İ with i, so all four count as one letter.
+  key = unicode.name_key(unicode.words(visible).join(" "))
+  if key.is_ascii() { key } else { unicode.nfc(key.replace("ı", "i").replace("i\u{307}", "i")) }
 }
 
 const separators: List<csv.Separator> = [',', ';', '\t', '|']
