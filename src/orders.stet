@@ -199,14 +199,19 @@ fn read_orders(rows: [Row]) -> List<Order> {
 // Names have the same appearance if they differ only in case, in invisible characters, in the kind
 // and number of spaces between their words, or in how an accent was typed.
 fn appearance(name: Str) -> Text {
+  key = unicode.name_key(visible_words(name))
+
+  // Turkish pairs I with ı, and İ with i, so all four count as one letter.
+  if key.is_ascii() { key } else { unicode.nfc(key.replace("ı", "i").replace("i\u{307}", "i")) }
+}
+
+fn visible_words(name: Str) -> Text {
   var visible = ""
   for char in name.chars {
     if not unicode.is_default_ignorable(char) { visible.push_char(char) }
   }
 
-  // Turkish pairs I with ı, and İ with i, so all four count as one letter.
-  key = unicode.name_key(unicode.words(visible).join(" "))
-  if key.is_ascii() { key } else { unicode.nfc(key.replace("ı", "i").replace("i\u{307}", "i")) }
+  unicode.words(visible).join(" ")
 }
 
 const separators: List<csv.Separator> = [',', ';', '\t', '|']
@@ -281,7 +286,7 @@ fn cell(row: Row, names: [Text], column: Str) -> Str {
 
 fn read_name(row: Row, names: [Text], column: Str) -> Text {
   name = cell(row, names, column)
-  if appearance(name).is_empty() { fail problem(row, "{column} is empty") }
+  if visible_words(name).is_empty() { fail problem(row, "{column} is empty") }
   if name.chars.any(char => char.is_unsafe_to_print()) {
     fail problem(row, "{column} has a character that can't be printed")
   }
