@@ -1,9 +1,7 @@
 # Notes
 
 ## Open questions
-- **May two names share their capitals?** `Maße` and `Masse` are both `MASSE`, and Turkish `kır` and
-  `kir` can both be `KIR`. So that capitals never split a line, `ß` counts as `ss`, and `ı` and `İ`
-  as `i`. A file that needs both names of such a pair is refused.
+None.
 
 ## Rules that must always hold
 1. Each order gets exactly the stickers that it asked for, plus its spares.
@@ -15,6 +13,11 @@
 7. The press never gets half a job, a mix of two jobs, or a job that failed its check.
 8. One packing line never becomes two, and one order is never printed twice, because of capitals.
 9. A refused `write` leaves nothing behind, and no `write` changes who may use an existing folder.
+10. A line that swaps a damaged roll for its replacements packs exactly the labels that it would
+    have packed, in the same order. Two damaged rolls never share a replacement.
+11. No reprint is saved from a job that fails its check, or without passing its own.
+12. A reprint never changes the job's files.
+13. Rules 4 to 7 and 9 hold for a reprint too, and a failed one also leaves nothing behind.
 
 ## Other rules
 - A job takes the fewest print files that can hold it. Within those, a line's labels are spread over
@@ -32,6 +35,8 @@
   their words or in how an accent was typed. `Cafe` and `Café` are two names. Two orders that look
   the same count as a repeat, and two such packing lines are refused unless they're typed the same.
   Names are printed as typed. A name with nothing to see is empty.
+- So that capitals never split a line, `ß` counts as `ss`, and `ı` and `İ` as `i`. So `Maße` and
+  `Masse` look the same, as do `kır` and `kir`.
 - A price with three decimals is refused, since `1.500` may mean 1500.
 - The same amount in another currency is a different price. An order with no stickers and no
   spares prints nothing, and causes no divider.
@@ -51,3 +56,11 @@
 - A `write` that's killed may leave part of its job in `.partial-tree-of-FOLDER`, beside the folder,
   until the next `write` to that folder.
 - With nothing to print, a job has a roll list with no rolls, and no print files.
+- A malformed `--roll` is refused first. Then comes the job's check, then a line that the job lacks
+  or a roll that's named twice, and last a roll that the job lacks or that has nothing left.
+- What a damaged roll held is read from the job's saved files, however they were cut. Its
+  replacements neither add nor drop a spare or a divider, so one may hold just a divider.
+- Damaged rolls are taken by line, in the order of the job's report, and then by number. Each is cut
+  and spread over the lanes as a packing line is. The limit of 20,000 rolls doesn't apply.
+- `check-reprint` reads its folder as `check` does, with `reprint.csv` in place of `rolls.csv`. So
+  it exits with 2 if that list is missing, and accepts replacements that were cut another way.
