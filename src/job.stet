@@ -8,9 +8,9 @@ import ./roll_list { Entry, Form }
 import ./rolls { Roll, cut_rolls, label_count, labels_on }
 import ./rules {
   Printed, Printout, entries_of, fewest_rolls, is_listed_truly, is_numbered_in_turn, is_right,
-  needed_for, received, rolls_for, sheet_length, slit_roll,
+  is_usable, needed_for, received, rolls_for, sheet_length, slit_roll,
 }
-import ./sequence { packing_sequence, spelled_out }
+import ./sequence { Sequences, labels_in, packing_sequence, spelled_out }
 
 pub const print_file_suffix = ".lrn"
 
@@ -23,7 +23,25 @@ pub fn make_job(orders: [Order], press: Press, form: Form = :plain) -> Job {
     is_right(printout, orders, press) and encodes(result, printout, form)
   }
 
-  (lines, runs) = rolls_by_line(orders, press)
+  var sequences = Sequences()
+  for line, own in group_by_line(orders) { sequences[line] = packing_sequence(own) }
+  prove every line: Text {
+    labels_in(sequences, line) == needed_for(orders.filter(order => order.line == line))
+  }
+
+  print_sequences(sequences, press, form)
+}
+
+fn print_sequences(sequences: Sequences, press: Press, form: Form) -> Job {
+  proved require every line: Text { not labels_in(sequences, line).has(:blank) }
+
+  claim any printout: Printout {
+    is_usable(printout, press)
+      and (every line: Text { received(printout.files, line) == labels_in(sequences, line) })
+      and encodes(result, printout, form)
+  }
+
+  (lines, runs) = rolls_by_line(sequences, press)
   var numbers = Numbers(runs, lines)
   var print_files = Map<Text, List<u8>>(), entries = List<Entry>()
   spec var files = List<Printed>()
@@ -66,7 +84,7 @@ pub fn make_job(orders: [Order], press: Press, form: Form = :plain) -> Job {
 
   job = Job { print_files, roll_list: roll_list.encode(entries, form) }
   prove is_numbered_in_turn(entries)
-  prove is_right(Printout { files }, orders, press)
+  prove is_usable(Printout { files }, press)
   prove encodes(job, Printout { files }, form)
   job
 }
@@ -98,22 +116,21 @@ pub fn rolls_needed(orders: [Order], press: Press) -> Int {
 }
 
 // Returns the lines' names, which a roll's `line` indexes, and the runs of the press.
-fn rolls_by_line(orders: [Order], press: Press) -> (List<Text>, List<List<Roll>>) {
+fn rolls_by_line(sequences: Sequences, press: Press) -> (List<Text>, List<List<Roll>>) {
+  proved require every line: Text { not labels_in(sequences, line).has(:blank) }
+
   claim every line: Text {
-    result.1.flat_map(run => labels_to(line, run, result.0))
-      == needed_for(orders.filter(order => order.line == line))
+    result.1.flat_map(run => labels_to(line, run, result.0)) == labels_in(sequences, line)
   }
 
   claim every run in result.1 { rolls.fits(run, press) and has_no_blanks(run) }
 
-  by_line = orders.group_by(order => order.line)
-  lines = by_line.keys()
-  runs = cut_rolls(by_line.map((_, own) => packing_sequence(own)), press)
+  lines = sequences.keys()
+  runs = cut_rolls(sequences.values(), press)
 
   // `cut_rolls` knows the lines by position. These steps restate its claims by name.
   prove every n, line in lines {
-    runs.flat_map(run => labels_on(run, n))
-      == needed_for(orders.filter(order => order.line == line))
+    runs.flat_map(run => labels_on(run, n)) == labels_in(sequences, line)
   }
 
   prove every j in 0..lines.size {
@@ -130,10 +147,6 @@ fn rolls_by_line(orders: [Order], press: Press) -> (List<Text>, List<List<Roll>>
 
   prove every line: Text {
     if not lines.has(line) { runs.flat_map(run => labels_to(line, run, lines)).is_empty() }
-  }
-
-  prove every line: Text {
-    if not lines.has(line) { orders.filter(order => order.line == line).is_empty() }
   }
 
   // A roll has no blanks of its own, so it can be told from those at its core.

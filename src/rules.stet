@@ -15,11 +15,15 @@ pub spec data Printout { files: List<Printed> }
 
 // The last part is rules 1 to 4 of NOTES.md, for every line, even one that has no orders.
 pub spec fn is_right(printout: Printout, orders: [Order], press: Press) -> Bool {
+  is_usable(printout, press) and every line: Text {
+    received(printout.files, line) == needed_for(orders.filter(order => order.line == line))
+  }
+}
+
+// The sheets fit the press and the roll list is true, whatever is on the rolls.
+pub spec fn is_usable(printout: Printout, press: Press) -> Bool {
   (every printed in printout.files { fits(printed.sheet, press) and is_listed_truly(printed) })
     and is_numbered_in_turn(entries_of(printout.files))
-    and every line: Text {
-      received(printout.files, line) == needed_for(orders.filter(order => order.line == line))
-    }
 }
 
 // A roll is as long as its sheet, counting its dividers and blanks.

@@ -6,6 +6,9 @@ import ./rules { needed_for, prices_differ }
 // `count` equal labels, one after another.
 pub data Stretch { label: Label, count: Int } where count >= 1
 
+// The labels for each line, by its name.
+pub type Sequences = Map<Text, List<Stretch>>
+
 // `orders` are the line's own, in packing order.
 pub fn packing_sequence(orders: [Order]) -> List<Stretch> {
   claim spelled_out(result) == needed_for(orders)
@@ -49,6 +52,10 @@ pub fn packing_sequence(orders: [Order]) -> List<Stretch> {
 // Every label, one by one.
 pub spec fn spelled_out(stretches: [Stretch]) -> [Label] {
   stretches.flat_map(stretch => [stretch.label].repeat(stretch.count))
+}
+
+pub spec fn labels_in(sequences: Sequences, line: Text) -> [Label] {
+  if sequences.get(line) is some(sequence) { spelled_out(sequence) } else { [] }
 }
 
 spec fn to_print(orders: [Order]) -> [Order] {
