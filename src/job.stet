@@ -1,21 +1,21 @@
-// Turns the orders into a job: its print files and its roll list.
+// Turns the orders into a job, or damaged rolls into a reprint: its print files and its roll list.
 import ./layout { lay_out, roll_in }
 import ./listing { Numbers, labels_to, list_rolls, rolls_to }
 import ./orders { Order, group_by_line }
 import ./plan { Press }
 import ./print_file
-import ./roll_list { Entry, Form }
+import ./roll_list { Entry, Form, Kind }
 import ./rolls { Roll, cut_rolls, label_count, labels_on }
 import ./rules {
   Printed, Printout, entries_of, fewest_rolls, is_listed_truly, is_numbered_in_turn, is_right,
-  is_usable, needed_for, received, rolls_for, sheet_length, slit_roll,
+  is_right_reprint, is_usable, needed_for, received, rolls_for, sheet_length, slit_roll,
 }
 import ./sequence { Sequences, labels_in, packing_sequence, spelled_out }
 
 pub const print_file_suffix = ".lrn"
 
 // The print files are by name, in the order that they're printed.
-pub data Job { print_files: Map<Text, List<u8>>, roll_list: Text }
+pub data Job { print_files: Map<Text, List<u8>>, roll_list: Text, kind: Kind = :job }
 
 pub fn make_job(orders: [Order], press: Press, form: Form = :plain) -> Job {
   // The job is the encoding of sheets and a roll list that keep every rule.
@@ -23,16 +23,31 @@ pub fn make_job(orders: [Order], press: Press, form: Form = :plain) -> Job {
     is_right(printout, orders, press) and encodes(result, printout, form)
   }
 
+  claim result.kind == :job
+
   var sequences = Sequences()
   for line, own in group_by_line(orders) { sequences[line] = packing_sequence(own) }
   prove every line: Text {
     labels_in(sequences, line) == needed_for(orders.filter(order => order.line == line))
   }
 
-  print_sequences(sequences, press, form)
+  print_sequences(sequences, press, form, :job)
 }
 
-fn print_sequences(sequences: Sequences, press: Press, form: Form) -> Job {
+// `remainders` has what was left on each damaged roll, by its `roll_list.damaged_roll_name`.
+pub fn make_reprint(remainders: Sequences, press: Press, form: Form = :plain) -> Job {
+  proved require every name: Text { not labels_in(remainders, name).has(:blank) }
+
+  claim any printout: Printout {
+    is_right_reprint(printout, remainders, press) and encodes(result, printout, form)
+  }
+
+  claim result.kind == :reprint
+
+  print_sequences(remainders, press, form, :reprint)
+}
+
+fn print_sequences(sequences: Sequences, press: Press, form: Form, kind: Kind) -> Job {
   proved require every line: Text { not labels_in(sequences, line).has(:blank) }
 
   claim any printout: Printout {
@@ -40,6 +55,8 @@ fn print_sequences(sequences: Sequences, press: Press, form: Form) -> Job {
       and (every line: Text { received(printout.files, line) == labels_in(sequences, line) })
       and encodes(result, printout, form)
   }
+
+  claim result.kind == kind
 
   (lines, runs) = rolls_by_line(sequences, press)
   var numbers = Numbers(runs, lines)
@@ -49,7 +66,10 @@ fn print_sequences(sequences: Sequences, press: Press, form: Form) -> Job {
     invariant files.size == done
       and encodes_files(print_files, files)
       and entries == entries_of(files)
-    invariant every at, printed in files { printed.file == print_file_name(at + 1, runs.size) }
+    invariant every at, printed in files {
+      printed.file == print_file_name(kind, at + 1, runs.size)
+    }
+
     invariant every printed in files {
       rules.fits(printed.sheet, press) and is_listed_truly(printed)
     }
@@ -66,7 +86,7 @@ fn print_sequences(sequences: Sequences, press: Press, form: Form) -> Job {
       rolls_for(entries, line) == runs[..done].sum(one => rolls_to(line, one, lines))
     }
 
-    file = print_file_name(done + 1, runs.size)
+    file = print_file_name(kind, done + 1, runs.size)
     sheet = lay_out(run, press.lanes)
     prove every lane in 1..=press.lanes { slit_roll(sheet, lane) == roll_in(run, lane - 1) } by {
       rules.core_comes_off(
@@ -82,7 +102,7 @@ fn print_sequences(sequences: Sequences, press: Press, form: Form) -> Job {
     entries.append(listed)
   }
 
-  job = Job { print_files, roll_list: roll_list.encode(entries, form) }
+  job = Job { print_files, roll_list: roll_list.encode(entries, form, kind), kind }
   prove is_numbered_in_turn(entries)
   prove is_usable(Printout { files }, press)
   prove encodes(job, Printout { files }, form)
@@ -92,8 +112,8 @@ fn print_sequences(sequences: Sequences, press: Press, form: Form) -> Job {
 spec fn encodes(job: Job, printout: Printout, form: Form) -> Bool {
   encodes_files(job.print_files, printout.files) and any entries: List<Entry> {
     entries == entries_of(printout.files)
-      and roll_list.encode(entries, form) returns _
-      and roll_list.encode(entries, form) == job.roll_list
+      and roll_list.encode(entries, form, job.kind) returns _
+      and roll_list.encode(entries, form, job.kind) == job.roll_list
   }
 }
 
@@ -171,6 +191,6 @@ proof fn part_has_no_blank(runs: [List<Roll>], run: List<Roll>, roll: Roll) {
 }
 
 // All of a job's names are equally long, so that they sort in the order of printing.
-fn print_file_name(number: Int, count: Int) -> Text {
-  "run-{number.zero_pad(max(3, "{count}".size))}{print_file_suffix}"
+fn print_file_name(kind: Kind, number: Int, count: Int) -> Text {
+  "{kind.print_file_prefix}-{number.zero_pad(max(3, "{count}".size))}{print_file_suffix}"
 }

@@ -1,5 +1,8 @@
+import ./labels { Label }
 import ./model { keeps_the_rules }
+import ./roll_list { damaged_roll_name }
 import ./samples { Drawn, order, orders_of }
+import ./sequence { Stretch }
 
 test "the roll list says where each roll goes and what's on it" {
   orders = [
@@ -36,4 +39,23 @@ test "each line gets what a plain model says" (drawn: List<Drawn>, lanes: Small,
   orders = orders_of(drawn)
   press = Press { lanes, capacity }
   expect keeps_the_rules(make_job(orders, press), orders, press)
+}
+
+test "a reprint has its own file names, and says which roll each replaces" {
+  a = Label.sticker(Frozen.of(order("a", "north", 499, 9).sticker))
+  var remainders = Sequences()
+  remainders[damaged_roll_name("north", 2)] = [
+    Stretch { label: :divider, count: 1 },
+    Stretch { label: a, count: 3 },
+  ]
+
+  remainders[damaged_roll_name("north", 3)] = [Stretch { label: a, count: 1 }]
+  reprint = make_reprint(remainders, Press { lanes: 3, capacity: 4 })
+  expect reprint.print_files.keys() == ["reprint-001.lrn"]
+  expect reprint.roll_list.lines() == [
+    "file,lane,line,replaces,roll,of,stickers,dividers,blanks,first_order,last_order",
+    "reprint-001.lrn,1,north,2,1,2,1,1,0,a,a",
+    "reprint-001.lrn,2,north,2,2,2,2,0,0,a,a",
+    "reprint-001.lrn,3,north,3,1,1,1,0,1,a,a",
+  ]
 }

@@ -5,7 +5,7 @@ import io
 import system
 import ./folder_access { confirm_access, copy_access, open_replacement }
 import ./job { Job, print_file_suffix }
-import ./roll_list
+import ./roll_list { Kind }
 
 data CannotReplace {}
 
@@ -57,7 +57,7 @@ fn tree_options() -> system.TreeOptions {
 
 fn add_files(edit tree: file_trees.TreeWriter, job: Job) {
   for name, bytes in job.print_files { tree.add_file(name, fill: add => add(bytes)) }
-  tree.add_file(roll_list.file_name, fill: add => add(job.roll_list))
+  tree.add_file(job.kind.list_name, fill: add => add(job.roll_list))
 }
 
 // What can't be listed doesn't count, and so is never replaced.
@@ -66,7 +66,8 @@ fn is_empty_folder(folder: Path) -> Bool {
 }
 
 // Reads every print file that's there, so that a stray one is checked too.
-pub fn load(folder: Path) -> Job {
+pub fn load(folder: Path, kind: Kind) -> Job {
+  claim if succeeds { result.kind == kind }
   claim if succeeds {
     any io.list_names(path) returned names {
       path == folder and every name: Text {
@@ -79,7 +80,7 @@ pub fn load(folder: Path) -> Job {
   claim if succeeds {
     (every name, bytes in result.print_files { was_read(folder, name, bytes) })
       and any io.read_text(path, _) returned text {
-        path == path_in(folder, roll_list.file_name) and text == result.roll_list
+        path == path_in(folder, kind.list_name) and text == result.roll_list
       }
   }
 
@@ -93,7 +94,7 @@ pub fn load(folder: Path) -> Job {
     if is_print_file(name) { print_files[name] = io.read(path_in(folder, name)) }
   }
 
-  Job { print_files, roll_list: io.read_text(path_in(folder, roll_list.file_name)) }
+  Job { print_files, roll_list: io.read_text(path_in(folder, kind.list_name)), kind }
 }
 
 spec fn was_read(folder: Path, name: Text, bytes: [u8]) -> Bool {

@@ -46,7 +46,7 @@ spec fn were_read(wanted: [Order], file: cli.File) -> Bool {
 spec fn folder_has_passed(command: Command) -> Bool {
   match command {
     :write(file, folder, given) | :check(file, folder, given) => any job_folder.load(
-      path
+      path, _,
     ) returned job {
       path == folder.path() and has_passed(job, file, given)
     }
@@ -106,7 +106,7 @@ fn write_job(wanted: [Order], folder: cli.File, press: Press, form: Form) {
 }
 
 fn check_job(wanted: [Order], folder: cli.File, press: Press) {
-  job = job_folder.load(folder.path()) catch e {
+  job = job_folder.load(folder.path(), :job) catch e {
     fail unusable("can't check {folder}: {e.unquoted()}")
   }
 

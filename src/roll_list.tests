@@ -31,3 +31,16 @@ test "a mistake in the header is reported the same in either form" {
 test "semicolons in an added heading don't hide that a list has commas" {
   expect decode("{encode([]).trim()},{encode([]).replace(",", ";")}") == []
 }
+
+test "a reprint's list reads back as it was written" (rows: List<Replacement>, form: Form) {
+  entries = rows.map(row => row.entry())
+  expect encode(entries, form, :reprint) == encode_rows(rows, form)
+  expect decode(encode(entries, form, :reprint), :reprint) == entries
+}
+
+test "a line that's named like a damaged roll keeps its name" (row: Replacement) {
+  named = Replacement { ..row, line: each("north, roll 3", "north, roll", ", roll ", "north 3") }
+  expect named.entry().replacement() == named
+}
+
+expect decode(encode([]), :reprint) fails csv.RecordError { column: "replaces", .. }

@@ -6,6 +6,7 @@ import ./labels { Label, Row, Sheet }
 import ./orders { Order, group_by_line }
 import ./plan { Press }
 import ./roll_list { Entry }
+import ./sequence { Sequences, labels_in }
 
 // A print file's name, the sheet that it prints, and its entries in the roll list.
 pub spec data Printed { file: Text, sheet: Sheet, entries: List<Entry> }
@@ -17,6 +18,13 @@ pub spec data Printout { files: List<Printed> }
 pub spec fn is_right(printout: Printout, orders: [Order], press: Press) -> Bool {
   is_usable(printout, press) and every line: Text {
     received(printout.files, line) == needed_for(orders.filter(order => order.line == line))
+  }
+}
+
+// Each damaged roll's replacements give just what was left on it, and there are no other rolls.
+pub spec fn is_right_reprint(printout: Printout, remainders: Sequences, press: Press) -> Bool {
+  is_usable(printout, press) and every name: Text {
+    received(printout.files, name) == labels_in(remainders, name)
   }
 }
 

@@ -114,7 +114,7 @@ fn read_entries(job: Job, press: Press) -> Places {
     }
   }
 
-  place = roll_list.file_name
+  place = job.kind.list_name
   listed = roll_list.decode(job.roll_list) catch e { fail Mismatch { place, problem: "{e}" } }
   var entries = Map<(Text, Int), Entry>()
   for entry in listed {
