@@ -104,6 +104,9 @@ pub spec fn without_core(labels: [Label]) -> [Label] {
   if labels.last() is some(:blank) { without_core(labels[..labels.size - 1]) } else { labels }
 }
 
+// What's left once `used` labels have been taken off.
+pub spec fn after_first(labels: [Label], used: Size) -> [Label] { labels[min(used, labels.size)..] }
+
 // What comes off a lane's roll once it has been slit and rewound: the last row printed comes first.
 pub spec fn unwound(rows: [Row], lane: Int) -> [Label] {
   last = rows.last() else return []

@@ -36,3 +36,9 @@ pub proof fn core_comes_off(roll: [Label], blanks: Int) {
 
   claim without_core(roll + [Label.blank].repeat(blanks)) == roll
 }
+
+pub proof fn blanks_come_off(labels: [Label], blanks: Int) {
+  require blanks >= 0
+
+  claim without_core(labels + [Label.blank].repeat(blanks)) == without_core(labels)
+}

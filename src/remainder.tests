@@ -1,0 +1,28 @@
+import ./labels { Row }
+import ./samples { order, sketch }
+
+// The first lane unwinds as |aaab| and then two blanks. The second is all blanks.
+fn left_after(used: Size, lane: Int = 1) -> Text {
+  a = Label.sticker(Frozen.of(order("a", "north", 499, 3).sticker))
+  b = Label.sticker(Frozen.of(order("b", "north", 499, 1).sticker))
+  printed: List<(Label, Int)> = [
+    (:blank, 1),
+    (:blank, 1),
+    (:divider, 1),
+    (b, 1),
+    (a, 2),
+    (a, 1),
+    (:divider, 1),
+  ]
+
+  rows = printed.map(((label, repeat)) => Row { repeat, labels: [label, :blank] })
+  stretches = left_on(Sheet { lanes: 2, rows }, lane, used)
+  stretches.map(stretch => sketch(stretch.label).repeat(stretch.count)).join(" ")
+}
+
+expect left_after(0) == "| aaa b |"
+expect left_after(1) == "aaa b |"
+expect left_after(3) == "a b |"
+expect left_after(5) == "|"
+expect left_after(each(6, 7, 8, 9, Size.largest())) == ""
+expect left_after(0, lane: 2) == ""
