@@ -198,7 +198,7 @@ fn read_orders(rows: [Row]) -> List<Order> {
 
 // Names have the same appearance if they differ only in case, in invisible characters, in the kind
 // and number of spaces between their words, or in how an accent was typed.
-fn appearance(name: Str) -> Text {
+pub fn appearance(name: Str) -> Text {
   key = unicode.name_key(visible_words(name))
 
   // Turkish pairs I with ı, and İ with i, so all four count as one letter.
