@@ -1,0 +1,39 @@
+import ./samples { order }
+
+// $ is order a at the wrong price.
+fn stretch_of(word: Str) -> Stretch {
+  label: Label = match word[..1] {
+    "." => :blank
+    "|" => :divider
+    "$" => :sticker(Frozen.of(order("a", "north", 1, 1).sticker))
+    else => :sticker(Frozen.of(order(word[..1], "north", 499, 1).sticker))
+  }
+
+  Stretch { label, count: word.size }
+}
+
+// The damaged roll had |aaab| left. Each word's labels are peeled off together.
+fn verdict(roll: Str) -> Text {
+  var matcher = Matcher("| aa a b |".words().map(word => stretch_of(word)))
+  {
+    for word in roll.words() { matcher.peel(stretch_of(word).label, word.size) }
+    matcher.finish()
+  } catch e {
+    return e.problem
+  }
+
+  "fine"
+}
+
+expect verdict(each("| aaa b |", "| a aa b |", "| a a a b |")) == "fine"
+expect verdict("aaa b |") == "order a comes where the damaged roll had a divider"
+expect verdict("|| aaa b |") == "a divider comes where the damaged roll had order a"
+expect verdict("| aaaa b |") == "order a comes where the damaged roll had order b"
+expect verdict("| aa b |") == "order b comes where the damaged roll had order a"
+expect verdict("| aaa b") == "its replacements are 1 label short"
+expect verdict("") == "its replacements are 6 labels short"
+expect verdict("| aaa b | c") == "order c comes after the damaged roll's last label"
+expect verdict("| aaa . b |") == "there's a blank before the roll's last label"
+
+expect verdict("| aa $ b |")
+  == "order a comes where the damaged roll had another supermarket, product or price"
