@@ -1,8 +1,51 @@
 // The simulated packing floor, where each roll is unwound on the line that it's sent to.
 part of unwind
 
-type Line { packer: Packer, listed_rolls: Int, tally: Tally = Tally {} }
-  claim counts(@tally, @packer.peeled)
+// Whoever takes a line's labels, and objects to a wrong one.
+type Receiver = packer(Packer) | matcher(Matcher)
+type Receivers = Map<Text, Receiver>
+
+spec fn Receiver.needs(self) -> [Label] {
+  match self {
+    :packer(packer) => packer.needs()
+    :matcher(matcher) => matcher.needs
+  }
+}
+
+spec fn Receiver.peeled(self) -> [Label] {
+  match self {
+    :packer(packer) => packer.peeled
+    :matcher(matcher) => matcher.peeled
+  }
+}
+
+spec fn needs_in(receivers: Receivers, name: Text) -> [Label] {
+  if receivers.get(name) is some(receiver) { receiver.needs() } else { [] }
+}
+
+fn Receiver.peel(edit self, label: Label, count: Length) {
+  claim @needs() == old @needs()
+  claim if succeeds {
+    label != :blank and @peeled() == old @peeled() + [label].repeat(count)
+  }
+
+  match edit self {
+    :packer(packer) => packer.peel(label, count)
+    :matcher(matcher) => matcher.peel(label, count)
+  }
+}
+
+fn Receiver.finish(self) {
+  claim if succeeds { @peeled() == @needs() }
+
+  match self {
+    :packer(packer) => packer.finish()
+    :matcher(matcher) => matcher.finish()
+  }
+}
+
+type Line { receiver: Receiver, listed_rolls: Int, tally: Tally = Tally {} }
+  claim counts(@tally, @receiver.peeled())
 
 spec fn counts(tally: Tally, labels: [Label]) -> Bool {
   tally.stickers == orders_on(labels).size
@@ -11,14 +54,15 @@ spec fn counts(tally: Tally, labels: [Label]) -> Bool {
 
 // The packing lines, and the entries of the rolls that they've been sent.
 type Floor {
+  kind: Kind,
   lines: Map<Text, Line>,
-  orders: ProofOnly<List<Order>>,
+  start: ProofOnly<Receivers>,
   listed: ProofOnly<List<Entry>>,
   delivered: ProofOnly<List<Entry>> = proof_only([]),
 }
-  claim every order in @orders { @lines.has(order.line) }
+  claim every name, _ in @start { @lines.has(name) }
   claim every name, line in @lines {
-    line.packer.needs() == needed_for(@orders.filter(order => order.line == name))
+    line.receiver.needs() == needs_in(@start, name)
       and line.listed_rolls == rolls_for(@listed, name)
       and line.tally.rolls == rolls_for(@delivered, name)
   }
@@ -28,21 +72,25 @@ type Floor {
   }
 
 spec fn Floor.peeled(self, name: Text) -> [Label] {
-  if @lines.get(name) is some(line) { line.packer.peeled } else { [] }
+  if @lines.get(name) is some(line) { line.receiver.peeled() } else { [] }
 }
 
-fn Floor.new(orders: [Order], entries: Places) -> Floor {
+fn Floor.new(kind: Kind, take receivers: Receivers, entries: Places) -> Floor {
+  proved require every _, receiver in receivers { receiver.peeled().is_empty() }
+
   spec listed = entries.values()
-  claim result.orders == orders and result.listed == listed and result.delivered.is_empty()
+  claim identical(result.start, old receivers)
+    and result.listed == listed
+    and result.delivered.is_empty()
   claim every name: Text { result.peeled(name).is_empty() }
 
   var lines = Map<Text, Line>()
   roll_counts = count_listed(entries.values())
-  for name, own in orders.group_by(order => order.line) {
-    lines[name] = Line { packer: Packer(own), listed_rolls: roll_counts.get(name) else 0 }
+  for name, receiver in take receivers {
+    lines[name] = Line { receiver, listed_rolls: roll_counts.get(name) else 0 }
   }
 
-  Floor { lines, orders: proof_only(orders), listed: proof_only(listed) }
+  Floor { kind, lines, start: proof_only(old receivers), listed: proof_only(listed) }
 }
 
 fn count_listed(listed: [Entry]) -> Map<Text, Int> {
@@ -57,7 +105,7 @@ fn Floor.deliver_sheet(edit self, file: Text, sheet: Sheet, entries: Places) {
   proved require is_by_place(entries)
 
   spec own = entries_on(file, sheet.lanes, entries)
-  claim @orders == old @orders and @listed == old @listed
+  claim identical(@start, old @start) and @listed == old @listed
   claim if succeeds {
     @delivered == old @delivered + own and is_listed_truly(Printed { file, sheet, entries: own })
   }
@@ -69,7 +117,7 @@ fn Floor.deliver_sheet(edit self, file: Text, sheet: Sheet, entries: Places) {
   }
 
   for done in 0..sheet.lanes {
-    invariant @orders == old @orders and @listed == old @listed
+    invariant identical(@start, old @start) and @listed == old @listed
     invariant @delivered == old @delivered + entries_on(file, done, entries)
     invariant every name: Text {
       @peeled(name)
@@ -96,7 +144,7 @@ fn Floor.deliver_sheet(edit self, file: Text, sheet: Sheet, entries: Places) {
 // Unwinds a roll on the line that its entry names.
 fn Floor.deliver(edit self, roll: [(Label, Length)], entry: (read Entry)?) {
   spec labels = rules.without_core(off_the_top(roll))
-  claim @orders == old @orders and @listed == old @listed
+  claim identical(@start, old @start) and @listed == old @listed
   claim if succeeds {
     if entry is some(listed) {
       not labels.is_empty()
@@ -125,19 +173,25 @@ fn Floor.deliver(edit self, roll: [(Label, Length)], entry: (read Entry)?) {
     fail Objection { problem: "the lane is listed, but is all blanks" }
   }
 
-  edit line = @lines.get(listed.line)
-    else fail Objection { problem: "line {listed.line} has no orders" }
+  edit line = @lines.get(listed.line) else fail not_wanted(@kind, listed.line)
 
   line.use_roll(roll[core..], roll[..core].sum(((_, count)) => Int(count)), listed)
   @delivered = proof_only(@delivered + [listed])
 }
 
+fn not_wanted(kind: Kind, line: Str) -> Objection {
+  match kind {
+    :job => Objection { problem: "line {line} has no orders" }
+    :reprint => Objection { problem: "no --roll names line {line}" }
+  }
+}
+
 // Peels every label off a roll, and compares what came off with its entry.
 fn Line.use_roll(edit self, roll: [(Label, Length)], blanks: Int, listed: Entry) {
-  claim @packer.needs() == old @packer.needs() and @listed_rolls == old @listed_rolls
+  claim @receiver.needs() == old @receiver.needs() and @listed_rolls == old @listed_rolls
   claim @tally.rolls == old @tally.rolls + if succeeds { 1 } else { 0 }
   claim if succeeds {
-    @packer.peeled == old @packer.peeled + off_the_top(roll)
+    @receiver.peeled() == old @receiver.peeled() + off_the_top(roll)
       and sums_up(listed, off_the_top(roll))
       and listed.blanks == blanks
       and listed.roll == @tally.rolls
@@ -160,8 +214,8 @@ fn Line.use_roll(edit self, roll: [(Label, Length)], blanks: Int, listed: Entry)
 
     proof going_deeper(roll, at)
     proof rules.adding_labels(off_the_top(roll[at + 1..]), label, count)
-    proof rules.adding_labels(@packer.peeled, label, count)
-    @packer.peel(label, count)
+    proof rules.adding_labels(@receiver.peeled(), label, count)
+    @receiver.peel(label, count)
     if label is :sticker(sticker) {
       if seen.stickers == 0 { seen.first_order = sticker.order }
       seen.last_order = sticker.order
@@ -182,9 +236,7 @@ fn Line.use_roll(edit self, roll: [(Label, Length)], blanks: Int, listed: Entry)
 
 fn Floor.finish(self) -> Map<Text, Tally> {
   claim if succeeds {
-    every name: Text {
-      @peeled(name) == needed_for(@orders.filter(order => order.line == name))
-    }
+    every name: Text { @peeled(name) == needs_in(@start, name) }
   }
 
   claim if succeeds {
@@ -193,7 +245,7 @@ fn Floor.finish(self) -> Map<Text, Tally> {
 
   var tallies = Map<Text, Tally>()
   for name, line in @lines {
-    line.packer.finish() catch e { fail Mismatch { place: "line {name}", problem: e.problem } }
+    line.receiver.finish() catch e { fail Mismatch { place: "line {name}", problem: e.problem } }
     tallies[name] = line.tally
   }
 

@@ -36,7 +36,7 @@ pub fn make_job(orders: [Order], press: Press, form: Form = :plain) -> Job {
 
 // `remainders` has what was left on each damaged roll, by its `roll_list.damaged_roll_name`.
 pub fn make_reprint(remainders: Sequences, press: Press, form: Form = :plain) -> Job {
-  proved require every name: Text { not labels_in(remainders, name).has(:blank) }
+  require remainders.all((_, left) => left.all(stretch => stretch.label != :blank))
 
   claim any printout: Printout {
     is_right_reprint(printout, remainders, press) and encodes(result, printout, form)

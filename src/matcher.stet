@@ -12,6 +12,9 @@ pub type Matcher {
   claim @peeled + spelled_out(@left.items()) == @needs
 
 pub fn Matcher.new(remainder: [Stretch]) -> Matcher {
+  // `peel` looks at one stretch at a time.
+  require every at in 1..remainder.size { remainder[at - 1].label != remainder[at].label }
+
   claim result.needs == spelled_out(remainder) and result.peeled.is_empty()
 
   Matcher { left: Deque.of(remainder), needs: proof_only(spelled_out(remainder)) }
@@ -20,30 +23,13 @@ pub fn Matcher.new(remainder: [Stretch]) -> Matcher {
 // Takes `count` equal labels off the roll.
 pub fn Matcher.peel(edit self, label: Label, count: Length) {
   claim @needs == old @needs
+  claim if fails { @peeled == old @peeled }
   claim if succeeds {
     label != :blank and @peeled == old @peeled + [label].repeat(count)
   }
 
   if label is :blank {
     fail Objection { problem: "there's a blank before the roll's last label" }
-  }
-
-  var unmatched = Int(count)
-  while unmatched > 0 {
-    invariant 0 <= unmatched <= count and @needs == old @needs
-    invariant @peeled == old @peeled + [label].repeat(count - unmatched)
-
-    unmatched -= @match_next(label, unmatched)
-  }
-}
-
-// Matches up to `count` labels with the next stretch, and returns how many that was.
-fn Matcher.match_next(edit self, label: Label, count: Int) -> Int {
-  require count >= 1
-
-  claim @needs == old @needs
-  claim if succeeds {
-    1 <= result <= count and @peeled == old @peeled + [label].repeat(result)
   }
 
   next = @left.first()
@@ -55,14 +41,16 @@ fn Matcher.match_next(edit self, label: Label, count: Int) -> Int {
     }
   }
 
-  matched = min(next.count, count)
-  _ = @left.pop_front()
-  if matched < next.count {
-    @left.push_front(Stretch { label, count: next.count - matched })
+  if count > next.count {
+    fail Objection { problem: "{describe(label)} comes more often than on the damaged roll" }
   }
 
-  @peeled = proof_only(@peeled + [label].repeat(matched))
-  matched
+  _ = @left.pop_front()
+  if count < next.count {
+    @left.push_front(Stretch { label, count: next.count - count })
+  }
+
+  @peeled = proof_only(@peeled + [label].repeat(count))
 }
 
 // Call this when there are no more replacements.

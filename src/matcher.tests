@@ -14,7 +14,7 @@ fn stretch_of(word: Str) -> Stretch {
 
 // The damaged roll had |aaab| left. Each word's labels are peeled off together.
 fn verdict(roll: Str) -> Text {
-  var matcher = Matcher("| aa a b |".words().map(word => stretch_of(word)))
+  var matcher = Matcher("| aaa b |".words().map(word => stretch_of(word)))
   {
     for word in roll.words() { matcher.peel(stretch_of(word).label, word.size) }
     matcher.finish()
@@ -27,8 +27,10 @@ fn verdict(roll: Str) -> Text {
 
 expect verdict(each("| aaa b |", "| a aa b |", "| a a a b |")) == "fine"
 expect verdict("aaa b |") == "order a comes where the damaged roll had a divider"
-expect verdict("|| aaa b |") == "a divider comes where the damaged roll had order a"
-expect verdict("| aaaa b |") == "order a comes where the damaged roll had order b"
+expect verdict("| | aaa b |") == "a divider comes where the damaged roll had order a"
+expect verdict("|| aaa b |") == "a divider comes more often than on the damaged roll"
+expect verdict("| aaa a b |") == "order a comes where the damaged roll had order b"
+expect verdict("| aaaa b |") == "order a comes more often than on the damaged roll"
 expect verdict("| aa b |") == "order b comes where the damaged roll had order a"
 expect verdict("| aaa b") == "its replacements are 1 label short"
 expect verdict("") == "its replacements are 6 labels short"

@@ -4,7 +4,7 @@ import ./labels { Label, Price }
 import ./orders { Order }
 import ./plan { Press }
 import ./print_file
-import ./roll_list { Entry }
+import ./roll_list { Entry, damaged_roll_name }
 
 pub fn labels_needed(orders: [Order], line: Str) -> List<Label> {
   var labels = List<Label>()
@@ -49,13 +49,13 @@ fn spools_of(job: Job) -> List<Spool> {
 
 fn line_of(spool: Spool, listed: [Entry]) -> Text {
   listed.first_where(entry => entry.file == spool.file and entry.lane == spool.lane)?.line
-    else "nobody"
+    else damaged_roll_name("nobody", 1)
 }
 
 // What the roll list should say, if each roll goes to the line that it names now.
 pub fn true_entries(job: Job) -> List<Entry> {
   spools = spools_of(job)
-  listed = roll_list.decode(job.roll_list)
+  listed = roll_list.decode(job.roll_list, job.kind)
   lines = spools.map(spool => line_of(spool, listed))
   List.filled_by(spools.size, at => {
     spool = spools[at]
@@ -79,7 +79,20 @@ pub fn true_entries(job: Job) -> List<Entry> {
   })
 }
 
+// The labels on a line's roll, without its blanks.
+pub fn labels_on(job: Job, line: Str, roll: Int) -> List<Label> {
+  listed = roll_list.decode(job.roll_list, job.kind)
+  entry = listed.first_where(one => one.line == line and one.roll == roll) else return []
+  spools_of(job).first_where(spool => spool.file == entry.file and spool.lane == entry.lane)?.labels
+    else []
+}
+
 pub fn keeps_the_rules(job: Job, orders: [Order], press: Press) -> Bool {
+  gives(job, Map.of(orders, one => (one.line, labels_needed(orders, one.line))), press)
+}
+
+// `needed` has the labels for each packing line of a job, or each damaged roll of a reprint.
+pub fn gives(job: Job, needed: Map<Text, List<Label>>, press: Press) -> Bool {
   for _, bytes in job.print_files {
     sheet = print_file.decode(bytes)
     if sheet.lanes != press.lanes or sheet.rows.sum(row => Int(row.repeat)) > press.capacity {
@@ -87,15 +100,15 @@ pub fn keeps_the_rules(job: Job, orders: [Order], press: Press) -> Bool {
     }
   }
 
-  listed = roll_list.decode(job.roll_list)
+  listed = roll_list.decode(job.roll_list, job.kind)
   expected = true_entries(job)
   if listed.size != expected.size or not expected.all(entry => listed.has(entry)) { return false }
 
   var received = Map<Text, List<Label>>()
-  for one in orders { received[one.line] = [] }
+  for line, _ in needed { received[line] = [] }
   for spool in spools_of(job) {
     received.get_or_insert(line_of(spool, listed), []).extend(spool.labels)
   }
 
-  received.all((line, labels) => labels == labels_needed(orders, line))
+  received.all((line, labels) => labels == (needed.get(line) else []))
 }

@@ -1,19 +1,22 @@
 // Checks a job by acting it out. The old decoder reads each print file, the sheet is slit, and each
 // roll is unwound on the packing line that the roll list sends it to. None of the code that made
-// the sheets is used.
+// the sheets is used. A reprint is checked in the same way, with each damaged roll as a line.
 part floor, proofs/unwind
 
 import ./job { Job }
 import ./labels { Label, Length, Sheet }
-import ./orders { Order }
+import ./matcher { Matcher }
+import ./orders { Order, group_by_line }
 import ./packer { Objection, Packer }
 import ./plan { Press }
 import ./print_file
-import ./roll_list { Entry }
+import ./roll_list { Entry, Kind }
 import ./rules {
-  Printed, Printout, describes, entries_of, fits, is_listed_truly, is_right, needed_for, orders_on,
-  received, received_from, rolls_for, sheet_length, slit_roll, sums_up, unwound,
+  Printed, Printout, describes, entries_of, fits, is_listed_truly, is_right, is_right_reprint,
+  is_usable, needed_for, orders_on, received, received_from, rolls_for, sheet_length, slit_roll,
+  sums_up, unwound,
 }
+import ./sequence { Sequences, labels_in }
 
 // `place` is a file, a lane or a packing line.
 pub data Mismatch { place: Text, problem: Text }
@@ -30,6 +33,8 @@ type Places = Map<(Text, Int), Entry>
 
 // Returns what each packing line received, or fails with the first thing that's wrong.
 pub fn verify(job: Job, orders: [Order], press: Press) -> Map<Text, Tally> {
+  require job.kind == :job
+
   // A job only passes if the sheets and the roll list that were read from it keep every rule.
   claim if succeeds {
     any printout: Printout {
@@ -44,16 +49,62 @@ pub fn verify(job: Job, orders: [Order], press: Press) -> Map<Text, Tally> {
     }
   }
 
+  var receivers = Receivers()
+  for line, own in group_by_line(orders) { receivers[line] = :packer(Packer(own)) }
+  prove every line: Text {
+    needs_in(receivers, line) == needed_for(orders.filter(order => order.line == line))
+  }
+
+  act_out(job, receivers, press)
+}
+
+// Returns what replaces each damaged roll, or fails with the first thing that's wrong.
+pub fn verify_reprint(reprint: Job, remainders: Sequences, press: Press) -> Map<Text, Tally> {
+  require reprint.kind == :reprint
+
+  claim if succeeds {
+    any printout: Printout {
+      is_right_reprint(printout, remainders, press) and was_read(reprint, printout)
+    }
+  }
+
+  claim if succeeds {
+    every name, tally in result { counts(tally, labels_in(remainders, name)) }
+  }
+
+  var receivers = Receivers()
+  for name, remainder in remainders { receivers[name] = :matcher(Matcher(remainder)) }
+  prove every name: Text { needs_in(receivers, name) == labels_in(remainders, name) }
+  act_out(reprint, receivers, press)
+}
+
+fn act_out(job: Job, take receivers: Receivers, press: Press) -> Map<Text, Tally> {
+  proved require every _, receiver in receivers { receiver.peeled().is_empty() }
+
+  claim if succeeds {
+    any printout: Printout {
+      is_usable(printout, press)
+        and (every line: Text {
+          received(printout.files, line) == needs_in(old receivers, line)
+        })
+        and was_read(job, printout)
+    }
+  }
+
+  claim if succeeds {
+    every line, tally in result { counts(tally, needs_in(old receivers, line)) }
+  }
+
   entries = read_entries(job, press)
   spec listed = entries.values()
-  var floor = Floor(orders, entries)
+  var floor = Floor(job.kind, receivers, entries)
   spec var files = List<Printed>()
   for file, bytes in job.print_files {
     invariant were_decoded(job, files)
     invariant every printed in files { fits(printed.sheet, press) and is_listed_truly(printed) }
     invariant floor.delivered == entries_of(files)
       and floor.listed == listed
-      and floor.orders == orders
+      and identical(floor.start, old receivers)
     invariant every line: Text { floor.peeled(line) == received(files, line) }
     invariant every entry: Entry {
       floor.delivered.count_of(entry)
@@ -80,7 +131,7 @@ pub fn verify(job: Job, orders: [Order], press: Press) -> Map<Text, Tally> {
 spec fn was_read(job: Job, printout: Printout) -> Bool {
   printout.files.size == job.print_files.size
     and were_decoded(job, printout.files)
-    and roll_list.decode(job.roll_list) returns listed
+    and roll_list.decode(job.roll_list, job.kind) returns listed
     and is_permutation(entries_of(printout.files), listed)
 }
 
@@ -96,7 +147,7 @@ spec fn were_decoded(job: Job, files: [Printed]) -> Bool {
 
 fn read_entries(job: Job, press: Press) -> Places {
   claim if succeeds {
-    roll_list.decode(job.roll_list) returns listed
+    roll_list.decode(job.roll_list, job.kind) returns listed
       and listed == result.values()
       and is_by_place(result)
   }
@@ -115,7 +166,10 @@ fn read_entries(job: Job, press: Press) -> Places {
   }
 
   place = job.kind.list_name
-  listed = roll_list.decode(job.roll_list) catch e { fail Mismatch { place, problem: "{e}" } }
+  listed = roll_list.decode(job.roll_list, job.kind) catch e {
+    fail Mismatch { place, problem: "{e}" }
+  }
+
   var entries = Map<(Text, Int), Entry>()
   for entry in listed {
     if not job.print_files.has(entry.file) {

@@ -1,6 +1,8 @@
-import ./job { make_job }
+import ./damage { Damage }
+import ./job { make_job, make_reprint }
 import ./labels { Row }
-import ./model { keeps_the_rules, true_entries }
+import ./model { gives, keeps_the_rules, labels_on, true_entries }
+import ./roll_list { damaged_roll_name }
 import ./samples { Drawn, order, orders_of }
 
 type Small = Int where 1 <= it <= 9
@@ -165,9 +167,9 @@ fn edit_sheet(file: [u8], row: Pick, change: SheetEdit, orders: [Order]) -> List
   print_file.encode(Sheet { lanes, rows })
 }
 
-fn edit_list(list: Str, pick: Pick, change: EntryEdit, orders: [Order]) -> Text {
-  var entries = roll_list.decode(list)
-  if entries.is_empty() { return list }
+fn edit_list(job: Job, pick: Pick, change: EntryEdit, orders: [Order]) -> Text {
+  var entries = roll_list.decode(job.roll_list, job.kind)
+  if entries.is_empty() { return job.roll_list }
   at = pick % entries.size
   match change {
     :drop => entries.remove(at)
@@ -178,7 +180,7 @@ fn edit_list(list: Str, pick: Pick, change: EntryEdit, orders: [Order]) -> Text 
     :lane(lane) => entries[at].lane = lane
   }
 
-  roll_list.encode(entries)
+  roll_list.encode(entries, kind: job.kind)
 }
 
 fn apply(change: Edit, edit job: Job, edit orders: List<Order>) {
@@ -189,7 +191,7 @@ fn apply(change: Edit, edit job: Job, edit orders: List<Order>) {
       edit bytes = job.print_files.get(names[file % names.size]) else panic("it's in the job")
       bytes = edit_sheet(bytes, row, how, orders)
     }
-    :entry(pick, how) => job.roll_list = edit_list(job.roll_list, pick, how, orders)
+    :entry(pick, how) => job.roll_list = edit_list(job, pick, how, orders)
     :drop_file(file) => job.print_files.retain((name, _) => name != names[file % names.size])
     :print_last(file) => {
       name = names[file % names.size]
@@ -226,4 +228,70 @@ test "a roll list that has been sorted another way still passes" {
   job = sample_job()
   entries = roll_list.decode(job.roll_list).reversed()
   expect verdict(Job { ..job, roll_list: roll_list.encode(entries) }) == "fine"
+}
+
+fn left_of(job: Job, orders: [Order], damages: [Damage]) -> Sequences {
+  damage.remainders(job, group_by_line(orders).keys(), damages) catch e { panic("{e}") }
+}
+
+fn reprint_verdict(reprint: Job, left: Sequences, press: Press = two_lanes) -> Text {
+  _ = verify_reprint(reprint, left, press) catch e { return "{e}" }
+  "fine"
+}
+
+test "a reprint passes for just the rolls that it replaces" {
+  left = left_of(sample_job(), sample_orders(), [damage.parse("north:2+1")])
+  reprint = make_reprint(left, two_lanes)
+  expect reprint_verdict(reprint, left) == "fine"
+
+  cases: List<(Text, Text)> = [
+    ("north:2", "reprint-001.lrn, lane 2: a divider comes where the damaged roll had order a"),
+    ("north:2+2", "reprint-001.lrn, lane 1: order a comes where the damaged roll had a divider"),
+    ("north:1+2", "reprint-001.lrn, lane 1: no --roll names line north, roll 2"),
+    ("north:2+1 south:1", "line south, roll 1: its replacements are 3 labels short"),
+  ]
+
+  for (rolls, problem) in cases {
+    other = left_of(sample_job(), sample_orders(), rolls.words().map(roll => damage.parse(roll)))
+    expect reprint_verdict(reprint, other) == problem
+  }
+}
+
+type Tears = List<(Pick, Pick)> where 1 <= it.size <= 4
+
+test "an edited reprint passes just when a plain model says that it's right" (
+  drawn: Orders,
+  lanes: Small,
+  capacity: Small,
+  tears: Tears,
+  edits: Edits,
+  is_relisted: Bool,
+) {
+  press = Press { lanes, capacity }
+  orders = orders_of(drawn)
+  job = make_job(orders, press)
+  listed = roll_list.decode(job.roll_list)
+  if listed.is_empty() { return }
+  var damages = List<Damage>(), needed = Map<Text, List<Label>>()
+  for (pick, taken) in tears {
+    Entry { line, roll, .. } = listed[pick % listed.size]
+    if needed.has(damaged_roll_name(line, roll)) { continue }
+    labels = labels_on(job, line, roll)
+    used = taken % labels.size
+    needed[damaged_roll_name(line, roll)] = copy labels[used..]
+    damages.push(damage.parse("{line}:{roll}+{used}"))
+  }
+
+  left = left_of(job, orders, damages)
+  var reprint = make_reprint(left, press)
+  expect gives(reprint, needed, press)
+
+  // The edits draw their stickers and lines from these.
+  var sources = orders.map(one => Order { ..one, line: damaged_roll_name(one.line, 1) })
+  for change in edits { apply(change, edit reprint, edit sources) }
+  if is_relisted {
+    reprint.roll_list = roll_list.encode(true_entries(reprint), kind: :reprint)
+  }
+
+  expect (reprint_verdict(reprint, left, press) == "fine") == gives(reprint, needed, press)
 }
