@@ -1,24 +1,31 @@
 // stickers write ORDERS FOLDER --lanes N --capacity N
 // stickers check ORDERS FOLDER --lanes N --capacity N
+// stickers reprint ORDERS JOB FOLDER --lanes N --capacity N --roll LINE:NUMBER[+USED]...
+// stickers check-reprint ORDERS JOB FOLDER --lanes N --capacity N --roll LINE:NUMBER[+USED]...
 import cli
 import io
 import system
-import ./job { Job, make_job, rolls_needed }
+import ./damage { Damage }
+import ./job { Job, make_job, make_reprint, rolls_needed }
 import ./job_folder
 import ./labels { Lanes, Length }
 import ./orders { Order }
 import ./plan { Press }
-import ./roll_list { Form }
+import ./roll_list { Form, Kind }
 import ./rules { fewest_rolls }
-import ./unwind { Mismatch, Tally, verify }
+import ./sequence { Sequences }
+import ./unwind { Mismatch, Tally, verify, verify_reprint }
 
-// Only `write` saves, to the folder that it was given, and only a job that has passed its check
-// against the order file and the press that the command line names.
+// Only `write` and `reprint` save, to the folder that they were given, and only what has passed its
+// check against the order file, the press and any job and rolls that the command line names.
 claim before job_folder.save(path, saved) {
   any cli.read<Options>(_, _, _, _, _) returned options {
-    options.command is :write(file, folder, given)
-      and path == folder.path()
-      and has_passed(saved, file, given)
+    match options.command {
+      :write(file, folder, given) => path == folder.path() and has_passed(saved, file, given)
+      :reprint(file, original, folder, given, named) =>
+        path == folder.path() and reprint_has_passed(saved, file, original, given, named)
+      :check(_, _, _) | :check_reprint(_, _, _, _, _) => false
+    }
   }
 }
 
@@ -43,6 +50,30 @@ spec fn were_read(wanted: [Order], file: cli.File) -> Bool {
   }
 }
 
+spec fn reprint_has_passed(
+  reprint: Job,
+  file: cli.File,
+  original: cli.File,
+  given: PressOptions,
+  named: RollOptions,
+) -> Bool {
+  any verify_reprint(checked, left, press) returned _ {
+    identical(checked, reprint)
+      and press.lanes == given.lanes
+      and press.capacity == given.capacity
+      and any damage.remainders(job, _, damages) returned found {
+        identical(found, left)
+          and was_loaded(job, original)
+          and has_passed(job, file, given)
+          and any read_damages(typed) returned parsed { typed == named and parsed == damages }
+      }
+  }
+}
+
+spec fn was_loaded(job: Job, folder: cli.File) -> Bool {
+  any job_folder.load(path, _) returned loaded { path == folder.path() and identical(loaded, job) }
+}
+
 spec fn folder_has_passed(command: Command) -> Bool {
   match command {
     :write(file, folder, given) | :check(file, folder, given) => any job_folder.load(
@@ -50,6 +81,12 @@ spec fn folder_has_passed(command: Command) -> Bool {
     ) returned job {
       path == folder.path() and has_passed(job, file, given)
     }
+    :reprint(file, original, folder, given, named)
+      | :check_reprint(file, original, folder, given, named) => any job_folder.load(
+        path, _,
+      ) returned reprint {
+        path == folder.path() and reprint_has_passed(reprint, file, original, given, named)
+      }
   }
 }
 
@@ -60,14 +97,23 @@ type Command =
   // write a job to a new folder, and check it
   | write(orders: cli.File, folder: cli.File, PressOptions)
   | check(orders: cli.File, folder: cli.File, PressOptions)  // check a job that was written earlier
+  // write replacements for a job's damaged rolls to a new folder, and check them
+  | reprint(orders: cli.File, job: cli.File, folder: cli.File, PressOptions, RollOptions)
+  // check a reprint that was written earlier
+  | check_reprint(orders: cli.File, job: cli.File, folder: cli.File, PressOptions, RollOptions)
 
 data PressOptions {
   lanes: Lanes,      // how many stickers are printed abreast
   capacity: Length,  // the most labels that fit on a roll
 }
 
+data RollOptions {
+  rolls: List<cli.AnyText>,  // a damaged roll: LINE:NUMBER, or LINE:NUMBER+USED if labels were used
+}
+
 Options is cli.Cli { command as "COMMAND" }
 PressOptions is cli.Cli { lanes as "--lanes N", capacity as "--capacity N" }
+RollOptions is cli.Cli { rolls as "--roll ROLL" }
 
 fn PressOptions.press(self) -> Press { Press { lanes: @lanes, capacity: @capacity } }
 
@@ -106,11 +152,61 @@ fn write_job(wanted: [Order], folder: cli.File, press: Press, form: Form) {
 }
 
 fn check_job(wanted: [Order], folder: cli.File, press: Press) {
-  job = job_folder.load(folder.path(), :job) catch e {
+  (job, tallies) = load_checked_job(wanted, folder, press)
+  print_report(job, tallies)
+}
+
+fn load_checked_job(wanted: [Order], folder: cli.File, press: Press) -> (Job, Map<Text, Tally>) {
+  job = load(folder, :job)
+  tallies = verify(job, wanted, press) catch e { fail failed_check("don't print {folder}: {e}") }
+  (job, tallies)
+}
+
+fn load(folder: cli.File, kind: Kind) -> Job {
+  job_folder.load(folder.path(), kind) catch e {
     fail unusable("can't check {folder}: {e.unquoted()}")
   }
+}
 
-  tallies = verify(job, wanted, press) catch e { fail failed_check("don't print {folder}: {e}") }
+fn read_damages(named: RollOptions) -> List<Damage> {
+  if named.rolls.is_empty() { fail unusable("--roll is needed (see --help)") }
+  named.rolls.map(typed => damage.parse(typed.text())) catch e { fail unusable("{e}") }
+}
+
+// Checks the job, and returns what was left on its damaged rolls and the form of roll list to use.
+fn read_remainders(
+  file: cli.File,
+  original: cli.File,
+  press: Press,
+  named: RollOptions,
+) -> (Sequences, Form) {
+  damages = read_damages(named)
+  (wanted, form) = read_orders(file)
+  (job, tallies) = load_checked_job(wanted, original, press)
+  left = damage.remainders(job, tallies.keys(), damages) catch e { fail unusable("{e}") }
+  (left, form)
+}
+
+fn write_reprint(left: Sequences, folder: cli.File, press: Press, form: Form) {
+  reprint = make_reprint(left, press, form)
+  _ = verify_reprint(reprint, left, press) catch e {
+    fail failed_check("nothing was written, since the reprint failed its check: {e}")
+  }
+
+  job_folder.save(folder.path(), reprint) catch e { fail unusable("can't write {folder}: {e}") }
+  check_reprint(left, folder, press)
+}
+
+fn check_reprint(left: Sequences, folder: cli.File, press: Press) {
+  reprint = load(folder, :reprint)
+  tallies = verify_reprint(reprint, left, press) catch e {
+    fail failed_check("don't print {folder}: {e}")
+  }
+
+  print_report(reprint, tallies)
+}
+
+fn print_report(job: Job, tallies: Map<Text, Tally>) {
   for line, tally in tallies { Console.print("line {line}: {describe(tally)}") }
   Console.print(
     "{job.print_files.size.with_noun("print file")}: every roll unwinds in packing order"
@@ -133,11 +229,19 @@ fn run(command: Command) {
       (wanted, _) = read_orders(file)
       check_job(wanted, folder, options.press())
     }
+    :reprint(file, original, folder, options, named) => {
+      (left, form) = read_remainders(file, original, options.press(), named)
+      write_reprint(left, folder, options.press(), form)
+    }
+    :check_reprint(file, original, folder, options, named) => {
+      (left, _) = read_remainders(file, original, options.press(), named)
+      check_reprint(left, folder, options.press())
+    }
   }
 }
 
 fn main() -> u8 {
-  // Either command exits with 0 only if what it read from the folder has passed that same check.
+  // A command exits with 0 only if what it read from the folder has passed that same check.
   claim if result == 0 {
     any cli.read<Options>(_, _, _, _, _) returned options { folder_has_passed(options.command) }
   }

@@ -486,3 +486,182 @@ test "two commands at once never mix their jobs" with scenarios {
   second = each(write_another, check)
   with_tool(() => check_concurrent(write, second, busy: ["busy"]))
 }
+
+const week = """
+  order,line,supermarket,product,currency,price,stickers,spares
+  AH-101,north,Albert Heijn,Roses,EUR,4.99,1200,12
+  TE-550,south,Tesco,Tulips,GBP,3.50,900,10
+  AH-102,north,Albert Heijn,Freesias,EUR,4.99,300,3
+  ED-731,north,Edeka,Spring mix,EUR,7.49,1500,15
+  TE-551,south,Tesco,Lilies,GBP,6.00,450,5
+  LI-208,west,Lidl,Tulips,EUR,2.99,600,6
+  """
+
+const week_press = "--lanes 4 --capacity 1000"
+const torn_rolls = "--roll west:1+600 --roll North:3+149"
+
+const torn_report = """
+  line north, roll 3: 533 stickers and 1 divider on 3 rolls
+  line west, roll 1: 6 stickers and 0 dividers on 1 roll
+  1 print file: every roll unwinds in packing order
+
+  """
+
+const torn_list = """
+  file,lane,line,replaces,roll,of,stickers,dividers,blanks,first_order,last_order
+  reprint-001.lrn,1,north,3,1,3,177,1,0,ED-731,ED-731
+  reprint-001.lrn,2,north,3,2,3,178,0,0,ED-731,ED-731
+  reprint-001.lrn,3,north,3,3,3,178,0,0,ED-731,ED-731
+  reprint-001.lrn,4,west,1,1,1,6,0,172,LI-208,LI-208
+
+  """
+
+fn with_job(scene: fn(), order_file: Str = week) {
+  with_tool(() => {
+    write_file("orders.csv", order_file)
+    expect run_command("write orders.csv job {week_press}") == CommandResult {
+      stdout: "line north: 3,030 stickers and 1 divider on 5 rolls\n"
+        + "line south: 1,365 stickers and 1 divider on 2 rolls\n"
+        + "line west: 606 stickers and 0 dividers on 1 roll\n"
+        + "2 print files: every roll unwinds in packing order\n",
+    }
+
+    scene()
+  })
+}
+
+fn reprint(rolls: Str = torn_rolls, folder: Str = "torn") -> Text {
+  "reprint orders.csv job {folder} {week_press} {rolls}"
+}
+
+fn check_again(rolls: Str = torn_rolls) -> Text { "check-{reprint(rolls)}" }
+
+test "whole rolls are reprinted by their numbers" with scenarios {
+  with_job(() => {
+    expect run_command(reprint("--roll north:5 --roll north:3")) == CommandResult {
+      stdout: "line north, roll 3: 682 stickers and 1 divider on 3 rolls\n"
+        + "line north, roll 5: 299 stickers and 0 dividers on 1 roll\n"
+        + "1 print file: every roll unwinds in packing order\n",
+    }
+  })
+}
+
+test "what was left of a roll is reprinted, and can be checked again" with scenarios {
+  with_job(() => {
+    expect run_command(reprint()) == CommandResult { stdout: torn_report }
+    expect on_machine(() => io.list_names("torn")) == ["reprint-001.lrn", "reprint.csv"]
+    expect read_file("torn/reprint.csv") == torn_list
+    expect run_command(check_again("--roll north:3+149 --roll west:1+600"))
+      == CommandResult { stdout: torn_report }
+
+    problem = "reprint-001.lrn, lane 1: a divider comes where the damaged roll had order ED-731"
+    expect run_command(check_again("--roll north:3+150 --roll west:1+600"))
+      == refusal(1, "don't print torn: {problem}")
+  })
+}
+
+test "a bad --roll is refused by either command, and nothing is written" with scenarios {
+  command = each("", "check-")
+  with_job(() => {
+    before = everything()
+    for (rolls, message) in [
+      ("", "--roll is needed (see --help)"),
+      (
+        "--roll north",
+        "--roll north: it must be LINE:NUMBER or LINE:NUMBER+USED, such as north:3+149",
+      ),
+      ("--roll -east:1", "--roll -east:1: the job has no line -east"),
+      ("--roll north:6", "--roll north:6: line north has no such roll"),
+      ("--roll north:3 --roll NORTH:3+5", "--roll NORTH:3+5: line north, roll 3 is named twice"),
+      (
+        "--roll north:5+299",
+        "--roll north:5+299: there's nothing left, since the roll has 299 labels",
+      ),
+    ] {
+      expect run_command(command + reprint(rolls)) == refusal(2, message)
+    }
+
+    expect everything() == before
+  })
+}
+
+test "a job that doesn't pass is refused just as check refuses it" with scenarios {
+  command = each("", "check-")
+  (file, contents, exit_code) = each(
+    ("orders.csv", week.replace("6.00", "6.50"), 1),
+    ("job/run-003.lrn", "left over", 1),
+    ("job/run-003.lrn/inside", "a folder can't be read", 2),
+    ("orders.csv", "", 2),
+  )
+
+  with_job(() => {
+    write_file(file, contents)
+    before = everything()
+    refused = run_command("check orders.csv job {week_press}")
+    expect refused.exit_code == exit_code
+    for rolls in ["--roll west:1", "--roll west:2"] {
+      expect run_command(command + reprint(rolls)) == refused
+    }
+
+    expect everything() == before
+  })
+}
+
+test "a roll is reprinted as it was saved, even if write would cut it another way" with scenarios {
+  with_tool(() => {
+    // With room for nine labels, write would give north just one roll.
+    _ = run_command("write orders.csv job --lanes 2 --capacity 4")
+    expect run_command("reprint orders.csv job torn --lanes 2 --capacity 9 --roll north:3")
+      == CommandResult {
+        stdout: "line north, roll 3: 2 stickers and 0 dividers on 2 rolls\n"
+          + "1 print file: every roll unwinds in packing order\n",
+      }
+  })
+}
+
+test "a reprint can't be taken for a job, nor a job for a reprint" with scenarios {
+  with_job(() => {
+    _ = run_command(reprint())
+    expect run_command("check orders.csv torn {week_press}")
+      == refusal(2, "can't check torn: torn/rolls.csv: no such file or folder")
+
+    expect run_command("check-{reprint(folder: "job")}")
+      == refusal(2, "can't check job: job/reprint.csv: no such file or folder")
+  })
+}
+
+test "a stray print file fails a reprint's check" with scenarios {
+  name = each("run-001.lrn", "z.LRN")
+  with_job(() => {
+    _ = run_command(reprint())
+    write_file("torn/{name}", read_file_bytes("job/run-001.lrn") else panic("it was written"))
+    expect run_command(check_again())
+      == refusal(1, "don't print torn: {name}, lane 1: the roll isn't in the roll list")
+  })
+}
+
+test "every column of a reprint's list is checked" with scenarios {
+  with_job(() => {
+    _ = run_command(reprint())
+    row = "reprint-001.lrn,4,west,1,1,1,6,0,172,LI-208,LI-208"
+    wrong = "reprint-002.lrn,3,West,2,2,2,7,1,171,ED-731,ED-731".split(',').list()
+    for column, cell in wrong {
+      var cells = row.split(',').list()
+      cells[column] = cell
+      write_file("torn/reprint.csv", torn_list.replace(row, cells.join(",")))
+      outcome = run_command(check_again())
+      expect outcome.exit_code == 1 and outcome.stdout == ""
+    }
+  })
+}
+
+test "a reprint's list follows the order file's separator, and passes in either form"
+    with scenarios {
+  with_job(() => {
+    expect run_command(reprint()) == CommandResult { stdout: torn_report }
+    expect read_file_bytes("torn/reprint.csv") == concat(["\u{feff}", torn_list.replace(",", ";")])
+    expect run_command(check_again()) == CommandResult { stdout: torn_report }
+    write_file("torn/reprint.csv", torn_list)
+    expect run_command(check_again()) == CommandResult { stdout: torn_report }
+  }, week.replace(",", ";"))
+}
