@@ -64,3 +64,5 @@ None.
   and spread over the lanes as a packing line is. The limit of 20,000 rolls doesn't apply.
 - `check-reprint` reads its folder as `check` does, with `reprint.csv` in place of `rolls.csv`. So
   it exits with 2 if that list is missing, and accepts replacements that were cut another way.
+- A reprint's folder may be inside the job's, unless its name ends in `.lrn`, since the job would
+  then fail its check. A job inside `.partial-tree-of-FOLDER` is refused, since saving clears that.

@@ -8,12 +8,14 @@ import unix { FileControl, FileInfo }
 // Access lists are among the extended attributes.
 data Access { user: Int, group: Int, mode: Int, attributes: Map<Text, List<u8>> }
 
+pub const private_prefix = ".partial-tree-of-"
+
 // Opens the new, empty folder that `file_trees.save_tree_with` has just made to replace `folder`.
 // The library builds it in a private folder beside that one, or one further in for each private
 // folder that a crash left and that it can't safely remove.
 pub fn open_replacement(folder: Path) -> OpenFile {
   name = folder.name() else fail FsError.invalid
-  private_name = concat([".partial-tree-of-", name.bytes])
+  private_name = concat([private_prefix, name.bytes])
   parent = match FileInfo.open_parent(folder, :manage) {
     :ok(opened) => opened
     :failed(reason) => fail reason

@@ -3,7 +3,7 @@ import error
 import file_trees
 import io
 import system
-import ./folder_access { confirm_access, copy_access, open_replacement }
+import ./folder_access { confirm_access, copy_access, open_replacement, private_prefix }
 import ./job { Job, print_file_suffix }
 import ./roll_list { Kind }
 
@@ -63,6 +63,15 @@ fn add_files(edit tree: file_trees.TreeWriter, job: Job) {
 // What can't be listed doesn't count, and so is never replaced.
 fn is_empty_folder(folder: Path) -> Bool {
   io.list_names(folder).is_empty() catch _ { false }
+}
+
+// Whether saving to `folder` would change the job in `original`. A folder inside a job does no
+// harm, unless it's named like a print file. And a save clears away what a killed one left beside
+// it.
+pub fn would_disturb(folder: Path, original: Path) -> Bool {
+  name = folder.name()?.text() else return false
+  (is_print_file(name) and io.is_within(folder, path_in(original, name)))
+    or io.real_path(original).split('/').has(private_prefix + name)
 }
 
 // Reads every print file that's there, so that a stray one is checked too.

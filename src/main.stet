@@ -187,6 +187,16 @@ fn read_remainders(
   (left, form)
 }
 
+fn check_apart(folder: cli.File, original: cli.File) {
+  would_disturb = job_folder.would_disturb(folder.path(), original.path()) catch e {
+    fail unusable("can't write {folder}: {e.unquoted()}")
+  }
+
+  if would_disturb {
+    fail unusable("can't write {folder}: that would change the job's files")
+  }
+}
+
 fn write_reprint(left: Sequences, folder: cli.File, press: Press, form: Form) {
   reprint = make_reprint(left, press, form)
   _ = verify_reprint(reprint, left, press) catch e {
@@ -231,6 +241,7 @@ fn run(command: Command) {
     }
     :reprint(file, original, folder, options, named) => {
       (left, form) = read_remainders(file, original, options.press(), named)
+      check_apart(folder, original)
       write_reprint(left, folder, options.press(), form)
     }
     :check_reprint(file, original, folder, options, named) => {

@@ -665,3 +665,52 @@ test "a reprint's list follows the order file's separator, and passes in either 
     expect run_command(check_again()) == CommandResult { stdout: torn_report }
   }, week.replace(",", ";"))
 }
+
+// The contents of a job's print files and roll list.
+fn job_files(folder: Str = "job") -> List<List<u8>?> {
+  ["run-001.lrn", "run-002.lrn", "rolls.csv"].map(name => read_file_bytes("{folder}/{name}"))
+}
+
+test "wherever a reprint is sent, the job's files stay as they were" with scenarios {
+  harm = "that would change the job's files"
+  (folder, problem) = each(
+    ("job", "it already exists"),
+    ("job/rolls.csv", "it already exists"),
+    ("job/run-001.lrn", harm),
+    ("job/torn.lrn", harm),
+    ("./job/../job/torn.LRN/", harm),
+    ("link/torn.lrn", harm),
+    ("job/torn", ""),
+    ("torn.lrn", ""),
+  )
+
+  with_job(() => {
+    on_machine(() => file_details.make_symlink("job", "link"))
+    before = job_files()
+    expect run_command(reprint(folder: folder))
+      == if problem == "" {
+        CommandResult { stdout: torn_report }
+      } else {
+        refusal(2, "can't write {folder}: {problem}")
+      }
+
+    expect job_files() == before
+    expect run_command("check orders.csv job {week_press}").exit_code == 0
+  })
+}
+
+test "a reprint doesn't clear away its own job as a killed save's leftovers" with scenarios {
+  left_over = ".partial-tree-of-torn/job"
+  with_job(() => {
+    before = job_files()
+    on_machine(() => {
+      file_details.make_folder(".partial-tree-of-torn", 0o700)
+      io.rename("job", ".partial-tree-of-torn/job")
+    })
+
+    expect run_command(reprint().replace("job", left_over))
+      == refusal(2, "can't write torn: that would change the job's files")
+
+    expect job_files(left_over) == before
+  })
+}
