@@ -1,7 +1,12 @@
 # Notes
 
 ## Open questions
-None.
+- **May a reprint that fails after it was saved stay whole, where it can't be removed at once?** It
+  does, and the message says so, since removing it file by file could leave the press half of it
+  (rule 7). That takes a disk error or a report that can't be printed, in a folder that's shared
+  with a group which a new folder there wouldn't get. It also stays if the disk fails in the save's
+  last step, when it can't be told from another run's. And a disk error may leave
+  `.partial-tree-of-FOLDER`, as it may for `write`.
 
 ## Rules that must always hold
 1. Each order gets exactly the stickers that it asked for, plus its spares.
@@ -17,7 +22,8 @@ None.
     have packed, in the same order. Two damaged rolls never share a replacement.
 11. No reprint is saved from a job that fails its check, or without passing its own.
 12. A reprint never changes the job's files.
-13. Rules 4 to 7 and 9 hold for a reprint too, and a failed one also leaves nothing behind.
+13. Rules 4 to 7 and 9 hold for a reprint too, and a failed one leaves nothing behind, unless
+    removing it could break rule 7.
 
 ## Other rules
 - A job takes the fewest print files that can hold it. Within those, a line's labels are spread over
@@ -66,3 +72,5 @@ None.
   it exits with 2 if that list is missing, and accepts replacements that were cut another way.
 - A reprint's folder may be inside the job's, unless its name ends in `.lrn`, since the job would
   then fail its check. A job inside `.partial-tree-of-FOLDER` is refused, since saving clears that.
+- If a saved reprint fails its second check, or its report can't be printed, it's removed all at
+  once, apart from the cases in the open question.

@@ -51,6 +51,25 @@ fn replace_empty(folder: Path, job: Job) {
   }
 }
 
+// Undoes a `save` that succeeded. The files all go at once, by a swap with an empty folder, which
+// stays if the folder `was_there` before. The library won't swap a folder that's shared with
+// another group. That then stays whole, since a kill while removing its files would leave half a
+// reprint.
+pub fn withdraw(folder: Path, job: Job, was_there: Bool) {
+  if not io.list_names(folder)
+      .all(name => job.print_files.has(name) or name == job.kind.list_name) {
+    fail io.error(folder, :changed)
+  }
+
+  options = system.TreeOptions { ..tree_options(), replace_target: true }
+  file_trees.save_tree_with(folder, options, (edit tree) => {
+    tree.add_folder("")
+    if was_there { copy_access(folder, open_replacement(folder)) }
+  })
+
+  if not was_there { _ = io.remove_folder_if_empty(folder) }
+}
+
 fn tree_options() -> system.TreeOptions {
   system.TreeOptions { max_total_bytes: Size.largest(), max_entries: Size.largest(), mode: 0o666 }
 }
@@ -61,7 +80,7 @@ fn add_files(edit tree: file_trees.TreeWriter, job: Job) {
 }
 
 // What can't be listed doesn't count, and so is never replaced.
-fn is_empty_folder(folder: Path) -> Bool {
+pub fn is_empty_folder(folder: Path) -> Bool {
   io.list_names(folder).is_empty() catch _ { false }
 }
 

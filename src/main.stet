@@ -29,7 +29,14 @@ claim before job_folder.save(path, saved) {
   }
 }
 
-claim never uses files except [files.read, job_folder.save]
+// Nothing is ever removed but a reprint that this run has just saved.
+claim before job_folder.withdraw(path, withdrawn, _) {
+  any job_folder.save(to, saved) returned _ {
+    to == path and identical(saved, withdrawn) and saved.kind == :reprint
+  }
+}
+
+claim never uses files except [files.read, job_folder.save, job_folder.withdraw]
 
 // A job is made in memory, so none is even begun if it needs too many rolls.
 claim before make_job(wanted, press, _) { fewest_rolls(wanted, press) <= 20_000 }
@@ -153,7 +160,7 @@ fn write_job(wanted: [Order], folder: cli.File, press: Press, form: Form) {
 
 fn check_job(wanted: [Order], folder: cli.File, press: Press) {
   (job, tallies) = load_checked_job(wanted, folder, press)
-  print_report(job, tallies)
+  for line in report_on(job, tallies) { Console.print(line) }
 }
 
 fn load_checked_job(wanted: [Order], folder: cli.File, press: Press) -> (Job, Map<Text, Tally>) {
@@ -203,8 +210,15 @@ fn write_reprint(left: Sequences, folder: cli.File, press: Press, form: Form) {
     fail failed_check("nothing was written, since the reprint failed its check: {e}")
   }
 
+  was_there = job_folder.is_empty_folder(folder.path())
   job_folder.save(folder.path(), reprint) catch e { fail unusable("can't write {folder}: {e}") }
-  check_reprint(left, folder, press)
+  check_reprint(left, folder, press) catch failure {
+    job_folder.withdraw(folder.path(), reprint, was_there) catch e {
+      fail Failure { ..failure, message: "{failure.message}, and it couldn't be removed: {e}" }
+    }
+
+    fail Failure { ..failure, message: "nothing was kept: {failure.message}" }
+  }
 }
 
 fn check_reprint(left: Sequences, folder: cli.File, press: Press) {
@@ -213,14 +227,15 @@ fn check_reprint(left: Sequences, folder: cli.File, press: Press) {
     fail failed_check("don't print {folder}: {e}")
   }
 
-  print_report(reprint, tallies)
+  // Console.print would end the program if it failed, with no chance to withdraw the reprint.
+  io.write_stdout(report_on(reprint, tallies).join("\n") + "\n") catch e {
+    fail unusable("can't print the report: {e.unquoted()}")
+  }
 }
 
-fn print_report(job: Job, tallies: Map<Text, Tally>) {
-  for line, tally in tallies { Console.print("line {line}: {describe(tally)}") }
-  Console.print(
-    "{job.print_files.size.with_noun("print file")}: every roll unwinds in packing order"
-  )
+fn report_on(job: Job, tallies: Map<Text, Tally>) -> List<Text> {
+  tallies.map((line, tally) => "line {line}: {describe(tally)}")
+    + ["{job.print_files.size.with_noun("print file")}: every roll unwinds in packing order"]
 }
 
 fn describe(tally: Tally) -> Text {

@@ -315,11 +315,11 @@ fn on_machine<T, E>(f: fn() -> T fails E) -> T {
   main_host().run_function(() => f() catch _ { panic("the test couldn't use its disk") })
 }
 
-fn make_empty_folder(mode: Int, user: Int = 0, group: Int = press_group) {
+fn make_empty_folder(mode: Int, user: Int = 0, group: Int = press_group, path: Path = "job") {
   on_machine(() => {
-    file_details.make_folder("job", 0o700)
-    file_details.chown("job", user, group)
-    file_details.chmod("job", mode)
+    file_details.make_folder(path, 0o700)
+    file_details.chown(path, user, group)
+    file_details.chmod(path, mode)
   })
 }
 
@@ -713,4 +713,59 @@ test "a reprint doesn't clear away its own job as a killed save's leftovers" wit
 
     expect job_files(left_over) == before
   })
+}
+
+// The reprint's folder is new, or is an empty one with the writer's group or the press's.
+type Target = new | own | press
+
+fn with_target(target: Target, scene: fn()) {
+  group = if target == :press { press_group } else { 0 }
+  with_job(() => {
+    if target != :new { make_empty_folder(0o2775, 0, group, "torn") }
+    on_machine(() => io.sync_tree("."))
+    before = job_files()
+    scene()
+    expect job_files() == before
+    if target != :new { expect access_to("torn") == (0, group, 0o2775) }
+  })
+}
+
+fn reprint_paths() -> List<Text> { everything().filter(path => path.starts_with("torn")) }
+
+test "a reprint that fails leaves nothing in its place, whichever disk call fails" with scenarios {
+  call = each(0..160)
+  target = each(Target.all)
+  with_target(target, () => {
+    before = reprint_paths()
+    main_host().edit_disk(disk => { disk.failing_calls = [call] })
+    outcome = run_command(reprint())
+    was_reached = main_host().edit_disk(disk => replace(edit disk.failing_calls, []).is_empty())
+    expect call < 159 or not was_reached
+    expect outcome.stdout == if outcome.exit_code == 0 { torn_report } else { "" }
+
+    // A save that fails in its last step can't tell whether the folder is its own or another run's.
+    is_unsure = outcome == refusal(2, "can't write torn: it may or may not have been done")
+
+    // Only taking the files one by one would empty the press's folder, and could leave half of
+    // them.
+    is_stuck =
+      target == :press and outcome.stderr.ends_with("couldn't be removed: access is denied\n")
+    if outcome.exit_code == 0 or is_stuck or (is_unsure and reprint_paths() != before) {
+      expect run_command(check_again()) == CommandResult { stdout: torn_report }
+    } else {
+      expect outcome.exit_code == 2 and reprint_paths() == before
+    }
+  })
+}
+
+// The files are compared, and not check-reprint's message. That differs for the empty folder that
+// stays if a reprint is killed while it withdraws.
+test "whatever fails, the folder has the whole reprint or none of it" with scenarios {
+  set_time_limit(120s)
+  with_target(each(Target.all), () => check_all_or_nothing(reprint()))
+}
+
+test "two commands at once never mix their reprints" with scenarios {
+  second = each(reprint(), reprint("--roll south:1"), check_again())
+  with_target(each(Target.all), () => check_concurrent(reprint(), second, busy: ["busy"]))
 }
