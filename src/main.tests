@@ -6,8 +6,9 @@ import server/scenarios {
   run_command, write_file,
 }
 import unix
-import ./model { keeps_the_rules }
-import ./labels { Sticker }
+import ./model { gives, keeps_the_rules, labels_needed, labels_on }
+import ./labels { Label, Sticker }
+import ./roll_list { damaged_roll_name }
 import ./samples { Drawn, orders_of }
 
 const header = "order,line,supermarket,product,currency,price,stickers,spares\n"
@@ -48,13 +49,7 @@ test "a job is written, and can be checked again" with scenarios {
 type Small = Int where 1 <= it <= 9
 type Orders = List<Drawn> where it.size <= 8
 
-// The model gets the orders themselves, so a mistake in reading them can't cancel out here.
-test "the saved files give each line what was ordered" (
-  drawn: Orders,
-  lanes: Small,
-  capacity: Small,
-) with scenarios {
-  wanted = orders_of(drawn)
+fn order_file_of(wanted: [Order]) -> Text {
   var text: Text = header
   for order in wanted {
     Sticker { order: id, supermarket, product, price } = order.sticker
@@ -63,16 +58,32 @@ test "the saved files give each line what was ordered" (
     text.add("{order.stickers},{order.spares}\n")
   }
 
-  with_tool(() => {
-    write_file("orders.csv", text)
-    expect run_command("write orders.csv job --lanes {lanes} --capacity {capacity}").exit_code == 0
-    list = read_file("job/rolls.csv") else panic("every job has a roll list")
-    var print_files = Map<Text, List<u8>>()
-    while read_file_bytes("job/run-{(print_files.size + 1).zero_pad(3)}.lrn") is some(bytes) {
-      print_files["run-{(print_files.size + 1).zero_pad(3)}.lrn"] = bytes
-    }
+  text
+}
 
-    expect keeps_the_rules(Job { print_files, roll_list: list }, wanted, Press { lanes, capacity })
+fn saved_files(folder: Str, prefix: Str, list: Str, kind: Kind) -> Job {
+  var print_files = Map<Text, List<u8>>()
+  loop {
+    name = "{prefix}-{(print_files.size + 1).zero_pad(3)}.lrn"
+    print_files[name] = read_file_bytes("{folder}/{name}") else break
+  }
+
+  Job { print_files, roll_list: read_file("{folder}/{list}") else panic("it has a list"), kind }
+}
+
+fn saved_job() -> Job { saved_files("job", "run", "rolls.csv", :job) }
+
+// The model gets the orders themselves, so a mistake in reading them can't cancel out here.
+test "the saved files give each line what was ordered" (
+  drawn: Orders,
+  lanes: Small,
+  capacity: Small,
+) with scenarios {
+  wanted = orders_of(drawn)
+  with_tool(() => {
+    write_file("orders.csv", order_file_of(wanted))
+    expect run_command("write orders.csv job --lanes {lanes} --capacity {capacity}").exit_code == 0
+    expect keeps_the_rules(saved_job(), wanted, Press { lanes, capacity })
   })
 }
 
@@ -768,4 +779,68 @@ test "whatever fails, the folder has the whole reprint or none of it" with scena
 test "two commands at once never mix their reprints" with scenarios {
   second = each(reprint(), reprint("--roll south:1"), check_again())
   with_target(each(Target.all), () => check_concurrent(reprint(), second, busy: ["busy"]))
+}
+
+// Each picks a roll, and how many of its labels were used.
+type Tears = List<(u8, u8)> where 1 <= it.size <= 5
+
+test "a line that swaps in the replacements packs just what was ordered" (
+  drawn: Orders,
+  lanes: Small,
+  capacity: Small,
+  tears: Tears,
+) with scenarios {
+  wanted = orders_of(drawn)
+  options = "--lanes {lanes} --capacity {capacity}"
+  with_tool(() => {
+    write_file("orders.csv", order_file_of(wanted))
+    _ = run_command("write orders.csv job {options}")
+    job = saved_job()
+    listed = roll_list.decode(job.roll_list)
+    if listed.is_empty() { return }
+    var used = Map<(Text, Int), Int>()
+    for (pick, taken) in tears {
+      entry = listed[Int(pick) % listed.size]
+      used[(entry.line, entry.roll)] = Int(taken) % (entry.stickers + entry.dividers)
+    }
+
+    rolls = used.map((roll, count) => "--roll '{roll.0}:{roll.1}+{count}'").join(" ")
+    expect run_command("reprint orders.csv job torn {options} {rolls}").exit_code == 0
+    expect saved_job() == job
+    saved = saved_files("torn", "reprint", "reprint.csv", :reprint)
+    expect saved.print_files.size == used.size.ceil_div(lanes)
+
+    replacements = roll_list.decode(saved.roll_list, :reprint)
+    var packed = Map<Text, List<Label>>(), left = Map<Text, List<Label>>()
+    for entry in listed {
+      labels = labels_on(job, entry.line, entry.roll)
+      count = used.get((entry.line, entry.roll)) else labels.size
+      name = damaged_roll_name(entry.line, entry.roll)
+      left[name] = copy labels[count..]
+      edit line = packed.get_or_insert(entry.line, [])
+      line.extend(labels[..count])
+      for number in 1..=replacements.count(one => one.line == name) {
+        line.extend(labels_on(saved, name, number))
+      }
+    }
+
+    expect packed.all((line, labels) => labels == labels_needed(wanted, line))
+    expect gives(saved, left, Press { lanes, capacity })
+  })
+}
+
+test "damaged rolls are cut and laid out just as write does for packing lines" with scenarios {
+  with_job(() => {
+    _ = run_command(reprint("--roll west:1+500 --roll north:5 --roll north:1+80"))
+    write_file(
+      "orders.csv",
+      header
+        + "AH-101,first,Albert Heijn,Roses,EUR,4.99,603,0\n"
+        + "ED-731,fifth,Edeka,Spring mix,EUR,7.49,299,0\n"
+        + "LI-208,west,Lidl,Tulips,EUR,2.99,106,0\n",
+    )
+
+    expect run_command("write orders.csv typed {week_press}").exit_code == 0
+    expect read_file_bytes("torn/reprint-001.lrn") == read_file_bytes("typed/run-001.lrn")
+  })
 }
