@@ -22,8 +22,11 @@ claim before job_folder.save(path, saved) {
   any cli.read<Options>(_, _, _, _, _) returned options {
     match options.command {
       :write(file, folder, given) => path == folder.path() and has_passed(saved, file, given)
-      :reprint(file, original, folder, given, named) =>
-        path == folder.path() and reprint_has_passed(saved, file, original, given, named)
+      :reprint(file, original, folder, given, named) => path == folder.path()
+        and reprint_has_passed(saved, file, original, given, named)
+        and any job_folder.would_disturb(to, from) returned false {
+          to == path and from == original.path()
+        }
       :check(_, _, _) | :check_reprint(_, _, _, _, _) => false
     }
   }
@@ -68,12 +71,23 @@ spec fn reprint_has_passed(
     identical(checked, reprint)
       and press.lanes == given.lanes
       and press.capacity == given.capacity
-      and any damage.remainders(job, _, damages) returned found {
-        identical(found, left)
-          and was_loaded(job, original)
-          and has_passed(job, file, given)
-          and any read_damages(typed) returned parsed { typed == named and parsed == damages }
-      }
+      and were_left(left, file, original, given, named)
+  }
+}
+
+// `left` is what was left on the named rolls, in a job that has passed its check.
+spec fn were_left(
+  left: Sequences,
+  file: cli.File,
+  original: cli.File,
+  given: PressOptions,
+  named: RollOptions,
+) -> Bool {
+  any damage.remainders(job, _, damages) returned found {
+    identical(found, left)
+      and was_loaded(job, original)
+      and has_passed(job, file, given)
+      and any read_damages(typed) returned parsed { identical(typed, named) and parsed == damages }
   }
 }
 
@@ -124,7 +138,7 @@ RollOptions is cli.Cli { rolls as "--roll ROLL" }
 
 fn PressOptions.press(self) -> Press { Press { lanes: @lanes, capacity: @capacity } }
 
-type Failure { exit_code: u8, message: Text }
+type Failure { exit_code: u8, message: Text } where exit_code != 0
 
 fn failed_check(take message: Text) -> Failure { Failure { exit_code: 1, message } }
 fn unusable(take message: Text) -> Failure { Failure { exit_code: 2, message } }
@@ -184,12 +198,14 @@ fn read_damages(named: RollOptions) -> List<Damage> {
 fn read_remainders(
   file: cli.File,
   original: cli.File,
-  press: Press,
+  given: PressOptions,
   named: RollOptions,
 ) -> (Sequences, Form) {
+  claim if succeeds { were_left(result.0, file, original, given, named) }
+
   damages = read_damages(named)
   (wanted, form) = read_orders(file)
-  (job, tallies) = load_checked_job(wanted, original, press)
+  (job, tallies) = load_checked_job(wanted, original, given.press())
   left = damage.remainders(job, tallies.keys(), damages) catch e { fail unusable("{e}") }
   (left, form)
 }
@@ -244,6 +260,8 @@ fn describe(tally: Tally) -> Text {
 }
 
 fn run(command: Command) {
+  claim if succeeds { folder_has_passed(command) }
+
   match command {
     :write(file, folder, options) => {
       (wanted, form) = read_orders(file)
@@ -255,12 +273,12 @@ fn run(command: Command) {
       check_job(wanted, folder, options.press())
     }
     :reprint(file, original, folder, options, named) => {
-      (left, form) = read_remainders(file, original, options.press(), named)
+      (left, form) = read_remainders(file, original, options, named)
       check_apart(folder, original)
       write_reprint(left, folder, options.press(), form)
     }
     :check_reprint(file, original, folder, options, named) => {
-      (left, _) = read_remainders(file, original, options.press(), named)
+      (left, _) = read_remainders(file, original, options, named)
       check_reprint(left, folder, options.press())
     }
   }

@@ -5,7 +5,7 @@ part proofs/rules
 import ./labels { Label, Row, Sheet }
 import ./orders { Order, group_by_line }
 import ./plan { Press }
-import ./roll_list { Entry }
+import ./roll_list { Entry, damaged_roll_name }
 import ./sequence { Sequences, labels_in }
 
 // A print file's name, the sheet that it prints, and its entries in the roll list.
@@ -192,4 +192,56 @@ pub proof fn stickers_reach_their_line(
       needed_sticker_was_ordered(orders.filter(order => order.line == entry.line), label)
     }
   }
+}
+
+// What a line packs if it takes only `used` labels from each damaged roll, and then uses that
+// roll's replacements by their numbers.
+spec fn received_with_swaps(
+  files: [Printed],
+  reprint: Printout,
+  used: Map<Text, Size>,
+  line: Text,
+) -> [Label] {
+  files.flat_map(printed => printed.entries.flat_map(entry => {
+    if entry.line == line { swapped(printed.sheet, entry, reprint, used) } else { [] }
+  }))
+}
+
+spec fn swapped(sheet: Sheet, entry: Entry, reprint: Printout, used: Map<Text, Size>) -> [Label] {
+  roll = slit_roll(sheet, entry.lane)
+  name = damaged_roll_name(entry.line, entry.roll)
+  count = used.get(name) else return roll
+  roll[..min(count, roll.size)] + received(reprint.files, name)
+}
+
+// A line that swaps its damaged rolls for their replacements still packs just what was ordered.
+pub proof fn swaps_change_nothing(
+  job: Printout,
+  orders: [Order],
+  reprint: Printout,
+  remainders: Sequences,
+  used: Map<Text, Size>,
+  press: Press,
+  line: Text,
+) {
+  require is_right(job, orders, press), is_right_reprint(reprint, remainders, press)
+  require every printed in job.files {
+    every entry in printed.entries {
+      name = damaged_roll_name(entry.line, entry.roll)
+      if used.get(name) is some(count) {
+        labels_in(remainders, name) == after_first(slit_roll(printed.sheet, entry.lane), count)
+      }
+    }
+  }
+
+  claim received_with_swaps(job.files, reprint, used, line)
+    == needed_for(orders.filter(order => order.line == line))
+
+  prove every printed in job.files {
+    every entry in printed.entries {
+      swapped(printed.sheet, entry, reprint, used) == slit_roll(printed.sheet, entry.lane)
+    }
+  }
+
+  prove received_with_swaps(job.files, reprint, used, line) == received(job.files, line)
 }
