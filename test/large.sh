@@ -26,6 +26,21 @@ expect_job() {
     }' orders.csv job/rolls.csv
 }
 
+# Reprints every roll of the job that has a label left after its first, and compares the two lists:
+# each roll's replacements hold one label fewer than it did, and end with the same order.
+expect_reprint() {
+  rm -rf torn
+  rolls=$(awk -F, 'NR > 1 && $6 + $7 > 1 { printf "--roll=%s:%s+1 ", $3, $4 }' job/rolls.csv)
+  "$PROGRAM" reprint orders.csv job torn --lanes "$1" --capacity "$2" $rolls > out
+  grep -q "every roll unwinds in packing order" out
+  awk -F, 'NR > 1 && $6 + $7 > 1 { printf "%s:%s %.0f %s\n", $3, $4, $6 + $7 - 1, $10 }' \
+    job/rolls.csv | sort > left
+  awk -F, '
+    NR > 1 { n[$3 ":" $4] += $7 + $8; if ($7 > 0) last[$3 ":" $4] = $11 }
+    END { for (r in n) printf "%s %.0f %s\n", r, n[r], last[r] }' torn/reprint.csv | sort > replaced
+  diff left replaced
+}
+
 # 100,000 orders for 201 packing lines, with about 50 million stickers.
 awk -v header="$header" 'BEGIN {
   print header
@@ -33,11 +48,14 @@ awk -v header="$header" 'BEGIN {
     printf "o%d,line%d,Spar,Roses,EUR,%d.99,%d,%d\n", i, i * i % 401, i % 7, 1 + i * 37 % 1000, i % 9
 }' > orders.csv
 expect_job 8 20000
+expect_reprint 8 20000
 expect_job 255 4294967295
+expect_reprint 255 4294967295
 
 # The most rolls, and then the largest count on rolls that are far too short for it.
 printf '%s\n' "$header" a,north,Spar,Roses,EUR,4.99,200000,0 > orders.csv
 expect_job 4 10
+expect_reprint 4 10
 printf '%s\n' "$header" a,north,Spar,Roses,EUR,4.99,4294967295,0 > orders.csv
 code=0
 "$PROGRAM" write orders.csv refused --lanes 4 --capacity 10 > out 2> err || code=$?
@@ -51,7 +69,19 @@ printf '%s\n' "$header" \
   a,north,Spar,Roses,EUR,42949672.95,4294967295,4294967295 \
   b,north,Spar,Roses,EUR,0,4294967295,4294967295 > orders.csv
 expect_job 1 4294967295
+expect_reprint 1 4294967295
 expect_job 255 1000000
+
+# A reprint whose report is lost has failed, and so isn't kept.
+if [ -e /dev/full ]; then
+  code=0
+  "$PROGRAM" reprint --roll north:1 orders.csv job lost --lanes 255 --capacity 1000000 \
+    > /dev/full 2> err || code=$?
+  test "$code" = 2
+  test ! -e lost
+  test ! -e .partial-tree-of-lost
+  grep -q "nothing was kept: can't print the report" err
+fi
 
 # A damaged print file fails the check.
 printf x >> job/run-001.lrn

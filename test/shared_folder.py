@@ -49,6 +49,13 @@ make_shared("shared")
 expect_kept("shared")
 assert os.stat("shared/run-001.lrn").st_gid == press_group
 
+make_shared("torn")
+before = access_to("torn")
+arguments = "reprint orders.csv shared torn --lanes 2 --capacity 9 --roll north:1+2".split()
+subprocess.run([os.environ["PROGRAM"], *arguments], capture_output=True, check=True)
+assert access_to("torn") == before
+assert os.stat("torn/reprint-001.lrn").st_gid == press_group
+
 # A link can't be replaced, and following the advice gives the press its files.
 make_shared("linked")
 os.symlink("linked", "link")
