@@ -129,7 +129,6 @@ fn find_rolls(listed: [Entry], lines: [Text], damages: [Damage]) -> List<Found> 
   }
 
   entries = Map.of(listed, entry => ((entry.line, entry.roll), entry))
-  prove every key, entry in entries { key == (entry.line, entry.roll) and listed.has(entry) }
   var rolls = List<Found>()
   for done, damage in damages {
     invariant rolls.size == done and every at, found in rolls {

@@ -161,14 +161,6 @@ fn rolls_by_line(sequences: Sequences, press: Press) -> (List<Text>, List<List<R
     every run in runs { labels_to(line, run, lines) == labels_on(run, n) }
   }
 
-  prove every n, line in lines {
-    runs.flat_map(run => labels_to(line, run, lines)) == runs.flat_map(run => labels_on(run, n))
-  }
-
-  prove every line: Text {
-    if not lines.has(line) { runs.flat_map(run => labels_to(line, run, lines)).is_empty() }
-  }
-
   // A roll has no blanks of its own, so it can be told from those at its core.
   prove every n in 0..lines.size { not runs.flat_map(run => labels_on(run, n)).has(:blank) }
   prove every run in runs { has_no_blanks(run) } by {

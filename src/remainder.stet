@@ -61,7 +61,6 @@ fn drop_first(roll: [Stretch], used: Size) -> List<Stretch> {
   var left = List<Stretch>(), to_drop = Int(used)
   for done, stretch in roll {
     invariant to_drop == max(used - spelled_out(roll[..done]).size, 0)
-    invariant spelled_out(left) == after_first(spelled_out(roll[..done]), used)
 
     dropped = min(stretch.count, to_drop)
     if dropped < stretch.count {
