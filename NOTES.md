@@ -62,8 +62,8 @@
 - A `write` that's killed may leave part of its job in `.partial-tree-of-FOLDER`, beside the folder,
   until the next `write` to that folder.
 - With nothing to print, a job has a roll list with no rolls, and no print files.
-- A malformed `--roll` is refused first. Then comes the job's check, then a line that the job lacks
-  or a roll that's named twice, and last a roll that the job lacks or that has nothing left.
+- A malformed `--roll` is refused first. Then comes the job's check, then a line or roll that the
+  job lacks, then a roll that's named twice, and last one that has nothing left.
 - What a damaged roll held is read from the job's saved files, however they were cut. Its
   replacements neither add nor drop a spare or a divider, so one may hold just a divider.
 - Damaged rolls are taken by line, in the order of the job's report, and then by number. Each is cut

@@ -34,7 +34,7 @@ top down. These columns are required, and others are ignored. A price may be `4.
     order,line,supermarket,product,currency,price,stickers,spares
     AH-101,north,Albert Heijn,Roses,EUR,4.99,1200,12
 
-Two mistakes can't be told from a good order file, so neither command notices them:
+Two mistakes can't be told from a good order file, so no command notices them:
 - A file that's cut off at a row's end, or inside its last number, loses what came after.
 - In a file with commas, an unquoted `4,50` in a row that also omits its last, ignored cell is read
   as two cells, and shifts those after it. Write `4.50` or `"4,50"` there.
@@ -57,6 +57,35 @@ The format allows 255 lanes, and 4,294,967,295 labels on a roll. A job is held i
 orders on 8 lanes take about a second and 100 MB, and on 255 lanes up to 6 seconds and 650 MB.
 Planning takes time for each packing line in each print file, which shows from about 10,000 lines.
 
+## Reprinting a damaged roll
+Give `--roll LINE:NUMBER` for each damaged roll, with its number from the job's roll list. If labels
+had already been taken off it, add `+USED`, counting dividers too. The job has to pass `check`
+first, and is left as it is. The new folder follows the same rules as `write`'s.
+
+    $ tmp/stickers reprint example/orders.csv tmp/job tmp/torn --lanes 4 --capacity 1000 \
+        --roll north:3+149 --roll west:1+600
+    line north, roll 3: 533 stickers and 1 divider on 3 rolls
+    line west, roll 1: 6 stickers and 0 dividers on 1 roll
+    1 print file: every roll unwinds in packing order
+
+The print files begin with reprint-001.lrn, and the list is reprint.csv. In place of the roll that
+`replaces` names, the line uses its replacements by their numbers, and then goes on with the job.
+
+    file,lane,line,replaces,roll,of,stickers,dividers,blanks,first_order,last_order
+    reprint-001.lrn,1,north,3,1,3,177,1,0,ED-731,ED-731
+
+**If a replacement tears,** name the original roll again, with a larger USED and another folder. Add
+every label that was taken off its replacements, and throw away what's left of them. So if the line
+used the 178 labels of the first replacement above and 20 of the second, give `--roll north:3+347`.
+
+`check-reprint` takes the same arguments, and checks a reprint again without writing anything. Both
+commands have the exit codes above, with 2 for a `--roll` that's malformed, isn't in the job, is
+named twice or has nothing left. They also exit with 2 if the report can't be printed. A `reprint`
+that fails keeps nothing, apart from the rare cases at the top of NOTES.md.
+
+Each damaged roll takes as long to plan as a packing line. Reprinting every roll of the large jobs
+above takes up to 8 seconds, and 20,000 rolls on one lane about 11.
+
 ## How sure it is
 src/rules.stet says what makes a job right, one label at a time:
 - The rolls that the roll list sends to a line, taken by their numbers and unwound last label first,
@@ -72,10 +101,23 @@ src/rules.stet says what makes a job right, one label at a time:
 - The check passes only a job that's right, and reports the true numbers of stickers and dividers
   (src/unwind.stet). The proof starts from the sheets and entries that were decoded from the files.
 - A job is only saved by `write`, to the folder that it names, and after passing the check against
-  the order file, `--lanes` and `--capacity` on the command line. Apart from `--help`, either
-  command exits with 0 only if the job that it loaded from the folder has passed that check too
+  the order file, `--lanes` and `--capacity` on the command line. Apart from `--help`, `write` and
+  `check` exit with 0 only if the job that they loaded from the folder has passed that check too
   (src/main.stet). Loading leaves out no `.lrn` file that the folder lists, and gives each file
   the contents that were read under its own name (src/job_folder.stet).
+- What's left of a damaged roll is the labels after the first USED, without the blanks, in the file
+  and lane that the job's list gives for it. That's found for each named roll and no other
+  (src/damage.stet). Reading LINE, NUMBER and USED from `--roll` is only tested.
+- In every reprint that's made, and every one that passes its check, each damaged roll's
+  replacements give exactly what was left of it, and there are no other rolls. The sheets fit the
+  press, and the list is true. These proofs stop and start where a job's do, and know a damaged
+  roll by a name such as `north, roll 3`. Turning that into `line` and `replaces` is only tested.
+- A line that swaps a right job's rolls for such replacements packs just what was ordered, in order
+  (src/rules.stet). That proof assumes that what's left was read from the very sheets that
+  passed the check. The program decodes the same bytes again for that.
+- A reprint is only saved by `reprint`, to the folder that it names, after the job has passed its
+  check and the reprint its own. Both reprint commands exit with 0 only if those checks passed on
+  what they loaded. Only a reprint that the same run has saved is ever withdrawn (src/main.stet).
 - No job is begun that needs more than 20,000 rolls, and that limit refuses no other job
   (src/main.stet).
 - If an order file is accepted, each row below the header that isn't blank has a cell for each
@@ -87,10 +129,11 @@ src/rules.stet says what makes a job right, one label at a time:
 
 These are about runs that finish. It isn't proved that the program never panics, or always ends.
 
-**Checked on every run:** that the job is still right once it has been encoded, read by the old
-decoder, and saved and loaded again. `write` and `check` read the orders by the same code, so this
-can't notice a mistake in reading the order file. Before an empty folder is replaced, `write` also
-checks that the new one has its owner, group, mode and access lists.
+**Checked on every run:** that the job or reprint is still right once it has been encoded, read by
+the old decoder, and saved and loaded again. `write` and `check` read the orders by the same code,
+so this can't notice a mistake in reading the order file. The same goes for what's left of a damaged
+roll. Before an empty folder is replaced, the program also checks that the new one has its owner,
+group, mode and access lists.
 
 **Only tested:**
 - Finding the separator, giving the roll list the form that suits it, and that a valid order file
@@ -106,5 +149,8 @@ checks that the new one has its owner, group, mode and access lists.
   that a crash or a second run never leaves half a job in the folder.
 - That an empty folder's permissions can be copied, and that a refused `write` leaves nothing. Other
   users and mount points are only tried on a simulated disk, and access lists only on Linux.
+- The refusals of `--roll`, the order of the damaged rolls, that a reprint leaves the job's files
+  alone, and that a failed one leaves nothing. The saved replacements are also swapped into
+  generated jobs, and compared with the plain model.
 - The printed report, and that a job takes the fewest print files. The number of blanks is kept
   low, but isn't always the least possible.

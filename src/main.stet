@@ -32,7 +32,7 @@ claim before job_folder.save(path, saved) {
   }
 }
 
-// Nothing is ever removed but a reprint that this run has just saved.
+// Nothing is ever withdrawn but a reprint that this run has just saved.
 claim before job_folder.withdraw(path, withdrawn, _) {
   any job_folder.save(to, saved) returned _ {
     to == path and identical(saved, withdrawn) and saved.kind == :reprint
