@@ -116,8 +116,9 @@ src/rules.stet says what makes a job right, one label at a time:
   (src/rules.stet). That proof assumes that what's left was read from the very sheets that
   passed the check. The program decodes the same bytes again for that.
 - A reprint is only saved by `reprint`, to the folder that it names, after the job has passed its
-  check and the reprint its own. Both reprint commands exit with 0 only if those checks passed on
-  what they loaded. Only a reprint that the same run has saved is ever withdrawn (src/main.stet).
+  check and the reprint its own. Apart from `--help`, both reprint commands exit with 0 only if
+  those checks passed on what they loaded. Only a reprint that the same run has saved is ever
+  withdrawn (src/main.stet).
 - No job is begun that needs more than 20,000 rolls, and that limit refuses no other job
   (src/main.stet).
 - If an order file is accepted, each row below the header that isn't blank has a cell for each
