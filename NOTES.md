@@ -1,19 +1,16 @@
 # Notes
 
 ## Open questions
-- **May a reprint that fails after it was saved stay whole, where it can't be removed at once?** It
-  does, and the message says so, since removing it file by file could leave the press half of it
-  (rule 7). That takes a disk error or a report that can't be printed, in a folder that's shared
-  with a group which a new folder there wouldn't get. It also stays if the disk fails in the save's
-  last step, when it can't be told from another run's. And a disk error may leave
-  `.partial-tree-of-FOLDER`, as it may for `write`.
+- **Does the leader count toward `--capacity`?** It does, since rule 5 counts blanks. So a roll
+  holds N fewer stickers and dividers, and a job may take more rolls and print files. If N is the
+  capacity or more, nothing fits, and `write` refuses with exit 2 unless there's nothing to print.
 
 ## Rules that must always hold
 1. Each order gets exactly the stickers that it asked for, plus its spares.
 2. A packing line's rolls unwind in the order that the line packs.
 3. There's a divider wherever the price changes, and nowhere else.
 4. Stickers for different packing lines never share a roll.
-5. No roll is longer than the roll capacity, counting its dividers and blanks.
+5. No roll is longer than the roll capacity, counting its leader, dividers and other blanks.
 6. The old decoder reads every print file, and the roll list says what's really on each roll.
 7. The press never gets half a job, a mix of two jobs, or a job that failed its check.
 8. One packing line never becomes two, and one order is never printed twice, because of capitals.
@@ -24,6 +21,10 @@
 12. A reprint never changes the job's files.
 13. Rules 4 to 7 and 9 hold for a reprint too, and a failed one leaves nothing behind, unless
     removing it could break rule 7.
+14. Every listed roll, of a job or a reprint, begins with exactly the N blanks of `--leader N`.
+    Throwing those away never costs a line a sticker or a divider, and leaves it no blank before the
+    roll's core.
+15. Without `--leader`, or with 0, every job, reprint and report is as it was before that option.
 
 ## Other rules
 - A job takes the fewest print files that can hold it. Within those, a line's labels are spread over
@@ -46,8 +47,10 @@
 - A price with three decimals is refused, since `1.500` may mean 1500.
 - The same amount in another currency is a different price. An order with no stickers and no
   spares prints nothing, and causes no divider.
-- A roll that's shorter than its neighbors is filled up with blanks at the core, so it begins with
-  a label that's needed. A lane that's all blanks isn't in the roll list.
+- A roll that's shorter than its neighbors is filled up with blanks at the core, so its leader is
+  followed by a label that's needed. A lane that's all blanks isn't in the roll list.
+- Only `write` refuses a leader for being as long as the capacity. To the other commands it's a
+  leader that the job's rolls don't have, so they exit with 1.
 - `write` unwinds a job twice: before saving it, so that a bad job never reaches the disk, and then
   from the saved files.
 - `check` reads every `.lrn` file in the folder, even one that says `.LRN`, in the order of their
@@ -73,4 +76,7 @@
 - A reprint's folder may be inside the job's, unless its name ends in `.lrn`, since the job would
   then fail its check. A job inside `.partial-tree-of-FOLDER` is refused, since saving clears that.
 - If a saved reprint fails its second check, or its report can't be printed, it's removed all at
-  once, apart from the cases in the open question.
+  once. Where it can't be, it stays whole and the message says so, as the owner has settled. That
+  takes a folder that's shared with a group which a new folder there wouldn't get. It also stays if
+  the disk fails in the save's last step, when it can't be told from another run's. And a disk error
+  may leave `.partial-tree-of-FOLDER`, as it may for `write`.

@@ -81,7 +81,7 @@ used the 178 labels of the first replacement above and 20 of the second, give `-
 `check-reprint` takes the same arguments, and checks a reprint again without writing anything. Both
 commands have the exit codes above, with 2 for a `--roll` that's malformed, isn't in the job, is
 named twice or has nothing left. They also exit with 2 if the report can't be printed. A `reprint`
-that fails keeps nothing, apart from the rare cases at the top of NOTES.md.
+that fails keeps nothing, apart from the rare cases at the end of NOTES.md.
 
 Each damaged roll takes as long to plan as a packing line. Reprinting every roll of the large jobs
 above takes up to 8 seconds, and 20,000 rolls on one lane about 11.
