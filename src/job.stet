@@ -87,7 +87,7 @@ fn print_sequences(sequences: Sequences, press: Press, form: Form, kind: Kind) -
     }
 
     file = print_file_name(kind, done + 1, runs.size)
-    sheet = lay_out(run, press.lanes)
+    sheet = lay_out(run, press.lanes, press.leader)
     prove every lane in 1..=press.lanes { slit_roll(sheet, lane) == roll_in(run, lane - 1) } by {
       rules.core_comes_off(
         roll_in(run, lane - 1),
@@ -132,7 +132,7 @@ pub fn rolls_needed(orders: [Order], press: Press) -> Int {
 
   group_by_line(orders)
     .values()
-    .sum(own => { label_count(packing_sequence(own)).ceil_div(press.capacity) })
+    .sum(own => { label_count(packing_sequence(own)).ceil_div(press.room()) })
 }
 
 // Returns the lines' names, which a roll's `line` indexes, and the runs of the press.

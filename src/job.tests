@@ -1,7 +1,7 @@
 import ./labels { Label }
 import ./model { keeps_the_rules }
 import ./roll_list { damaged_roll_name }
-import ./samples { Drawn, order, orders_of }
+import ./samples { Drawn, Setup, order, orders_of }
 import ./sequence { Stretch }
 
 test "the roll list says where each roll goes and what's on it" {
@@ -33,11 +33,18 @@ test "with nothing to print, there are no print files" {
   expect job.print_files.is_empty() and job.roll_list.lines().size == 1
 }
 
-type Small = Int where 1 <= it <= 9
+test "a leader takes up room on each roll, and is listed among its blanks" {
+  orders = [order("a", "north", 499, 4), order("c", "south", 499, 1)]
+  expect make_job(orders, Press { lanes: 3, capacity: 4, leader: 2 }).roll_list.lines()[1..] == [
+    "run-001.lrn,1,north,1,2,2,0,2,a,a",
+    "run-001.lrn,2,north,2,2,2,0,2,a,a",
+    "run-001.lrn,3,south,1,1,1,0,3,c,c",
+  ]
+}
 
-test "each line gets what a plain model says" (drawn: List<Drawn>, lanes: Small, capacity: Small) {
+test "each line gets what a plain model says" (drawn: List<Drawn>, setup: Setup) {
   orders = orders_of(drawn)
-  press = Press { lanes, capacity }
+  press = setup.press()
   expect keeps_the_rules(make_job(orders, press), orders, press)
 }
 

@@ -1,23 +1,26 @@
 // Lays a run's rolls side by side on the sheet. A roll unwinds last label first, so each is printed
 // backwards. Its blanks are printed first, which puts them at the core, out of the packers' way.
-import ./labels { Label, Lanes, Length, Row, Sheet }
+// The leaders are printed last, as one blank row across the sheet.
+import ./labels { Label, Lanes, Leader, Length, Row, Sheet }
 import ./rolls { Roll, label_count }
 import ./rules { sheet_length, unwound }
 import ./sequence { Stretch, spelled_out }
 
-pub fn lay_out(rolls: [Roll], lanes: Lanes) -> Sheet {
+pub fn lay_out(rolls: [Roll], lanes: Lanes, leader: Leader = 0) -> Sheet {
   require 1 <= rolls.size <= lanes
 
   claim result.lanes == lanes
 
-  // The sheet is as long as its longest roll.
+  // The sheet is as long as a leader and its longest roll.
   claim any roll in rolls {
-    spelled_out(roll.stretches).size == sheet_length(result.rows)
+    leader + spelled_out(roll.stretches).size == sheet_length(result.rows)
   }
 
-  // Each lane unwinds as its roll, and then as nothing but blanks.
+  // Each lane unwinds as its leader, then as its roll, and then as nothing but blanks.
   claim every lane in 0..lanes {
-    unwound(result.rows, lane) == padded(roll_in(rolls, lane), sheet_length(result.rows))
+    unwound(result.rows, lane)
+      == [Label.blank].repeat(leader)
+        + padded(roll_in(rolls, lane), sheet_length(result.rows) - leader)
   }
 
   length = longest(rolls)
@@ -36,6 +39,10 @@ pub fn lay_out(rolls: [Roll], lanes: Lanes) -> Sheet {
     row = next_row(edit unprinted)
     left -= row.repeat
     rows.push(row)
+  }
+
+  if leader > 0 {
+    rows.push(Row { repeat: Length(leader), labels: List.filled(lanes, Label.blank) })
   }
 
   Sheet { lanes, rows }

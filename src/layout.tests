@@ -16,3 +16,10 @@ test "the longest roll takes a single row" {
   stretches = packing_sequence([order("a", "north", 499, 0xffff_ffff)])
   expect sketches(lay_out([Roll { line: 0, stretches }], 1)) == ["4294967295 a"]
 }
+
+test "the leaders are printed last, even for a short roll" {
+  north = packing_sequence([order("a", "north", 499, 5)])
+  south = packing_sequence([order("c", "south", 499, 2)])
+  rolls = [Roll { line: 0, stretches: north }, Roll { line: 1, stretches: south }]
+  expect sketches(lay_out(rolls, 3, leader: 4)) == ["3 a..", "2 ac.", "4 ..."]
+}

@@ -20,7 +20,8 @@ pub fn labels_needed(orders: [Order], line: Str) -> List<Label> {
   labels
 }
 
-data Spool { file: Text, lane: Int, labels: List<Label>, blanks: Int }
+// `leader` counts the blanks before `labels`, and `blanks` counts those at the core too.
+data Spool { file: Text, lane: Int, leader: Int, labels: List<Label>, blanks: Int }
 
 // Prints each lane one label at a time onto a stack, and takes labels off until only blanks are
 // left. A lane that's all blanks is left out.
@@ -34,12 +35,18 @@ fn spools_of(job: Job) -> List<Spool> {
         for _ in 0..row.repeat { stack.push(row.labels[lane - 1]) }
       }
 
+      var leader = 0
+      while stack.last() is some(:blank) {
+        _ = stack.pop()
+        leader += 1
+      }
+
       while stack.any(label => label != :blank) and stack.pop() is some(label) {
         labels.push(label)
       }
 
       if labels.size > 0 {
-        spools.push(Spool { file, lane, labels, blanks: stack.size })
+        spools.push(Spool { file, lane, leader, labels, blanks: leader + stack.size })
       }
     }
   }
@@ -107,6 +114,7 @@ pub fn gives(job: Job, needed: Map<Text, List<Label>>, press: Press) -> Bool {
   var received = Map<Text, List<Label>>()
   for line, _ in needed { received[line] = [] }
   for spool in spools_of(job) {
+    if spool.leader != press.leader { return false }
     received.get_or_insert(line_of(spool, listed), []).extend(spool.labels)
   }
 

@@ -1,8 +1,15 @@
 // Decides how long each roll is, and which rolls are printed side by side.
-import ./labels { Lanes, Length }
+import ./labels { Lanes, Leader, Length }
 
-// `capacity` is the most labels that fit on a roll.
-pub data Press { lanes: Lanes, capacity: Length }
+// `capacity` is the most labels that fit on a roll, counting its leader.
+pub data Press { lanes: Lanes, capacity: Length, leader: Leader = 0 }
+
+// The most stickers and dividers that fit on a roll.
+pub fn Press.room(self) -> Length {
+  require @leader < @capacity
+
+  @capacity - @leader
+}
 
 // A roll that holds a line's next `length` labels.
 pub data Cut { line: Size, length: Length }
@@ -13,6 +20,8 @@ pub data Cut { line: Size, length: Length }
 // It takes the fewest runs possible. Each is as short as it can be without costing another, which
 // keeps the blanks down, though not always to the fewest possible.
 pub fn plan_runs(needs: [Size], press: Press) -> List<List<Cut>> {
+  require press.leader < press.capacity or needs.all(need => need == 0)
+
   claim every run in result { fits(run, press, needs.size) }
   claim every line, need in needs { result.sum(run => labels_for(run, line)) == need }
 
@@ -29,8 +38,9 @@ pub fn plan_runs(needs: [Size], press: Press) -> List<List<Cut>> {
 }
 
 spec fn fits(run: [Cut], press: Press, line_count: Int) -> Bool {
-  1 <= run.size <= press.lanes
-    and every cut in run { cut.length <= press.capacity and cut.line < line_count }
+  1 <= run.size <= press.lanes and every cut in run {
+    press.leader + cut.length <= press.capacity and cut.line < line_count
+  }
 }
 
 pub spec fn labels_for(run: [Cut], line: Int) -> Int {
@@ -58,10 +68,10 @@ fn fill_lanes(edit left: [Size], lanes: Lanes, limit: Length) -> List<Cut> {
 
 // Returns the shortest that rolls can be kept, without needing more runs than full rolls would.
 fn shortest_roll_limit(left: [Size], press: Press) -> Length {
-  claim result <= press.capacity
+  claim press.leader + result <= press.capacity
 
-  available = rolls_needed(left, press.capacity).round_up(press.lanes)
-  var low: Length = 1, high = press.capacity
+  available = rolls_needed(left, press.room()).round_up(press.lanes)
+  var low: Length = 1, high = press.room()
   while low < high {
     middle = (low + high) / 2
     if rolls_needed(left, middle) <= available { high = middle } else { low = middle + 1 }

@@ -1,5 +1,10 @@
-fn planned(needs: [Size], lanes: Lanes, capacity: Length) -> List<List<(Int, Int)>> {
-  plan_runs(needs, Press { lanes, capacity })
+fn planned(
+  needs: [Size],
+  lanes: Lanes,
+  capacity: Length,
+  leader: Leader = 0,
+) -> List<List<(Int, Int)>> {
+  plan_runs(needs, Press { lanes, capacity, leader })
     .map(run => run.map(cut => (Int(cut.line), Int(cut.length))))
 }
 
@@ -19,6 +24,12 @@ test "a little too much for a roll goes with the short ones" {
   expect planned([1000, 1010, 10], 2, 1000) == [[(0, 1000), (1, 1000)], [(1, 10), (2, 10)]]
 }
 
+test "a roll is cut short enough to leave room for its leader" {
+  expect planned([990], 1, 1000, leader: 10) == [[(0, 990)]]
+  expect planned([991], 1, 1000, leader: 10) == [[(0, 496)], [(0, 495)]]
+  expect planned([2], 1, 1000, leader: 999) == [[(0, 1)], [(0, 1)]]
+}
+
 test "a line that needs nothing gets no roll" {
   expect planned([0, 1], 3, 10) == [[(1, 1)]]
   expect planned([], 3, 10) == []
@@ -27,13 +38,13 @@ test "a line that needs nothing gets no roll" {
 type Need = Int where 0 <= it <= 60
 type Small = Int where 1 <= it <= 12
 
-test "no plan could have fewer runs" (needs: List<Need>, lanes: Small, capacity: Small) {
+test "no plan could have fewer runs" (needs: List<Need>, lanes: Small, room: Small, leader: Need) {
   // A roll serves one line, so the fewest rolls come from filling each before starting the next.
   var rolls = 0
   for need in needs {
-    for _ in 0..need by capacity { rolls += 1 }
+    for _ in 0..need by room { rolls += 1 }
   }
 
-  runs = plan_runs(needs.map(need => Size(need)), Press { lanes, capacity })
+  runs = plan_runs(needs.map(need => Size(need)), Press { lanes, capacity: leader + room, leader })
   expect (runs.size - 1) * lanes < rolls <= runs.size * lanes
 }

@@ -94,6 +94,7 @@ pub spec fn labels_on(run: [Roll], line: Int) -> [Label] {
 }
 
 pub spec fn fits(run: [Roll], press: Press) -> Bool {
-  1 <= run.size <= press.lanes
-    and every roll in run { 1 <= spelled_out(roll.stretches).size <= press.capacity }
+  1 <= run.size <= press.lanes and every roll in run {
+    1 <= spelled_out(roll.stretches).size <= press.capacity - press.leader
+  }
 }

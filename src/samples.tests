@@ -1,6 +1,7 @@
-// Orders for the tests of several modules.
+// Orders and presses for the tests of several modules.
 import ./labels { Label, Price, Sticker }
 import ./orders { Order }
+import ./plan { Press }
 
 pub fn order(
   id: Str,
@@ -36,4 +37,14 @@ pub fn orders_of(drawn: [Drawn]) -> List<Order> {
     currency = if one.is_sterling { "GBP" } else { "EUR" }
     order("o{at}", "line {one.line}", u32(one.cents), one.stickers, u32(one.spares), currency)
   })
+}
+
+type Small = Int where 1 <= it <= 9
+type ShortLeader = Int where 0 <= it <= 3
+
+// A generated press, whose rolls have `room` for some labels after their leader.
+pub data Setup { lanes: Small, room: Small, leader: ShortLeader }
+
+pub fn Setup.press(self) -> Press {
+  Press { lanes: @lanes, capacity: @leader + @room, leader: @leader }
 }
