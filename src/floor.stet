@@ -101,13 +101,15 @@ fn count_listed(listed: [Entry]) -> Map<Text, Int> {
   by_line
 }
 
-fn Floor.deliver_sheet(edit self, file: Text, sheet: Sheet, entries: Places) {
+fn Floor.deliver_sheet(edit self, file: Text, sheet: Sheet, entries: Places, leader: Leader) {
   proved require is_by_place(entries)
 
   spec own = entries_on(file, sheet.lanes, entries)
   claim identical(@start, old @start) and @listed == old @listed
   claim if succeeds {
-    @delivered == old @delivered + own and is_listed_truly(Printed { file, sheet, entries: own })
+    @delivered == old @delivered + own
+      and is_listed_truly(Printed { file, sheet, entries: own })
+      and has_leaders(sheet, leader)
   }
 
   claim if succeeds {
@@ -126,14 +128,14 @@ fn Floor.deliver_sheet(edit self, file: Text, sheet: Sheet, entries: Places) {
 
     invariant every lane in 1..=done {
       if entries.get((file, lane)) is some(entry) {
-        describes(entry, sheet)
+        describes(entry, sheet) and leading_blanks(unwound(sheet.rows, lane - 1)) == leader
       } else {
         slit_roll(sheet, lane).is_empty()
       }
     }
 
     lane = done + 1
-    @deliver(slit(sheet, lane), entries.get((file, lane))) catch e {
+    @deliver(slit(sheet, lane), entries.get((file, lane)), leader) catch e {
       fail Mismatch { place: "{file}, lane {lane}", problem: e.problem }
     }
   }
@@ -142,12 +144,13 @@ fn Floor.deliver_sheet(edit self, file: Text, sheet: Sheet, entries: Places) {
 }
 
 // Unwinds a roll on the line that its entry names.
-fn Floor.deliver(edit self, roll: [(Label, Length)], entry: (read Entry)?) {
-  spec labels = rules.without_core(off_the_top(roll))
+fn Floor.deliver(edit self, roll: [(Label, Length)], entry: (read Entry)?, leader: Leader) {
+  spec labels = trimmed(off_the_top(roll))
   claim identical(@start, old @start) and @listed == old @listed
   claim if succeeds {
     if entry is some(listed) {
       not labels.is_empty()
+        and leading_blanks(off_the_top(roll)) == leader
         and sums_up(listed, labels)
         and listed.blanks == off_the_top(roll).size - labels.size
         and @delivered == old @delivered + [listed]
@@ -175,8 +178,25 @@ fn Floor.deliver(edit self, roll: [(Label, Length)], entry: (read Entry)?) {
 
   edit line = @lines.get(listed.line) else fail not_wanted(@kind, listed.line)
 
-  line.use_roll(roll[core..], roll[..core].sum(((_, count)) => Int(count)), listed)
+  outer = (roll.find_last_where(((label, _)) => label != :blank) else panic("it has a label")) + 1
+  found = length_of(roll[outer..])
+  if found != leader { fail wrong_leader(found, leader) }
+
+  line.use_roll(roll[core..outer], found + length_of(roll[..core]), listed)
   @delivered = proof_only(@delivered + [listed])
+}
+
+fn length_of(roll: [(Label, Length)]) -> Int { roll.sum(((_, count)) => Int(count)) }
+
+// Without a leader, a blank at the outer end is like any other that's out of place.
+fn wrong_leader(found: Int, leader: Leader) -> Objection {
+  if leader == 0 {
+    return Objection { problem: "there's a blank before the roll's last label" }
+  }
+
+  Objection {
+    problem: "the roll begins with {found.with_noun("blank")}, not {leader.with_commas()}",
+  }
 }
 
 fn not_wanted(kind: Kind, line: Str) -> Objection {

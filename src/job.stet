@@ -7,8 +7,8 @@ import ./print_file
 import ./roll_list { Entry, Form, Kind }
 import ./rolls { Roll, cut_rolls, label_count, labels_on }
 import ./rules {
-  Printed, Printout, entries_of, fewest_rolls, is_listed_truly, is_numbered_in_turn, is_right,
-  is_right_reprint, is_usable, needed_for, received, rolls_for, sheet_length, slit_roll,
+  Printed, Printout, entries_of, fewest_rolls, has_leaders, is_listed_truly, is_numbered_in_turn,
+  is_right, is_right_reprint, is_usable, needed_for, received, rolls_for, sheet_length, slit_roll,
 }
 import ./sequence { Sequences, labels_in, packing_sequence, spelled_out }
 
@@ -71,7 +71,9 @@ fn print_sequences(sequences: Sequences, press: Press, form: Form, kind: Kind) -
     }
 
     invariant every printed in files {
-      rules.fits(printed.sheet, press) and is_listed_truly(printed)
+      rules.fits(printed.sheet, press)
+        and has_leaders(printed.sheet, press.leader)
+        and is_listed_truly(printed)
     }
 
     invariant every line: Text {

@@ -28,15 +28,26 @@ pub spec fn is_right_reprint(printout: Printout, remainders: Sequences, press: P
   }
 }
 
-// The sheets fit the press and the roll list is true, whatever is on the rolls.
+// The sheets fit the press, the rolls have their leaders and the roll list is true, whatever else
+// is on the rolls.
 pub spec fn is_usable(printout: Printout, press: Press) -> Bool {
-  (every printed in printout.files { fits(printed.sheet, press) and is_listed_truly(printed) })
-    and is_numbered_in_turn(entries_of(printout.files))
+  (every printed in printout.files {
+    fits(printed.sheet, press)
+      and has_leaders(printed.sheet, press.leader)
+      and is_listed_truly(printed)
+  }) and is_numbered_in_turn(entries_of(printout.files))
 }
 
-// A roll is as long as its sheet, counting its dividers and blanks.
+// A roll is as long as its sheet, counting its leader, dividers and other blanks.
 pub spec fn fits(sheet: Sheet, press: Press) -> Bool {
   sheet.lanes == press.lanes and sheet_length(sheet.rows) <= press.capacity
+}
+
+// Each lane that isn't all blanks begins with exactly `leader` of them.
+pub spec fn has_leaders(sheet: Sheet, leader: Int) -> Bool {
+  every lane in 1..=sheet.lanes {
+    slit_roll(sheet, lane).is_empty() or leading_blanks(unwound(sheet.rows, lane - 1)) == leader
+  }
 }
 
 // Each entry describes a lane of its own, and the other lanes are blank.
@@ -95,9 +106,13 @@ pub spec fn received_from(sheet: Sheet, entries: [Entry], line: Text) -> [Label]
   entries.flat_map(entry => if entry.line == line { slit_roll(sheet, entry.lane) } else { [] })
 }
 
-// The labels that a lane's roll gives, apart from the blanks at its core. Lanes count from 1.
-pub spec fn slit_roll(sheet: Sheet, lane: Int) -> [Label] {
-  without_core(unwound(sheet.rows, lane - 1))
+// The labels that a lane's roll gives, apart from the blanks at either end. Lanes count from 1.
+pub spec fn slit_roll(sheet: Sheet, lane: Int) -> [Label] { trimmed(unwound(sheet.rows, lane - 1)) }
+
+pub spec fn trimmed(labels: [Label]) -> [Label] { without_core(labels[leading_blanks(labels)..]) }
+
+pub spec fn leading_blanks(labels: [Label]) -> Int {
+  labels.find_where(label => label != :blank) else labels.size
 }
 
 pub spec fn without_core(labels: [Label]) -> [Label] {
@@ -135,7 +150,11 @@ pub spec fn needed_for(orders: [Order]) -> [Label] {
 
 // No job for these orders can have fewer rolls, since lines never share one.
 pub spec fn fewest_rolls(orders: [Order], press: Press) -> Int {
-  group_by_line(orders).values().sum(own => needed_for(own).size.ceil_div(press.capacity))
+  require press.leader < press.capacity
+
+  group_by_line(orders)
+    .values()
+    .sum(own => needed_for(own).size.ceil_div(press.capacity - press.leader))
 }
 
 pub spec fn ordered(order: Order) -> Int { order.stickers + order.spares }

@@ -4,7 +4,7 @@
 part floor, proofs/unwind
 
 import ./job { Job }
-import ./labels { Label, Length, Sheet }
+import ./labels { Label, Leader, Length, Sheet }
 import ./matcher { Matcher }
 import ./orders { Order, group_by_line }
 import ./packer { Objection, Packer }
@@ -12,9 +12,9 @@ import ./plan { Press }
 import ./print_file
 import ./roll_list { Entry, Kind }
 import ./rules {
-  Printed, Printout, describes, entries_of, fits, is_listed_truly, is_right, is_right_reprint,
-  is_usable, needed_for, orders_on, received, received_from, rolls_for, sheet_length, slit_roll,
-  sums_up, unwound,
+  Printed, Printout, describes, entries_of, fits, has_leaders, is_listed_truly, is_right,
+  is_right_reprint, is_usable, leading_blanks, needed_for, orders_on, received, received_from,
+  rolls_for, sheet_length, slit_roll, sums_up, trimmed, unwound,
 }
 import ./sequence { Sequences, labels_in }
 
@@ -101,7 +101,12 @@ fn act_out(job: Job, take receivers: Receivers, press: Press) -> Map<Text, Tally
   spec var files = List<Printed>()
   for file, bytes in job.print_files {
     invariant were_decoded(job, files)
-    invariant every printed in files { fits(printed.sheet, press) and is_listed_truly(printed) }
+    invariant every printed in files {
+      fits(printed.sheet, press)
+        and has_leaders(printed.sheet, press.leader)
+        and is_listed_truly(printed)
+    }
+
     invariant floor.delivered == entries_of(files)
       and floor.listed == listed
       and identical(floor.start, old receivers)
@@ -112,7 +117,7 @@ fn act_out(job: Job, take receivers: Receivers, press: Press) -> Map<Text, Tally
     }
 
     sheet = read_sheet(file, bytes, press)
-    floor.deliver_sheet(file, sheet, entries)
+    floor.deliver_sheet(file, sheet, entries, press.leader)
     prove every entry: Entry {
       entries_on(file, sheet.lanes, entries).count_of(entry)
         == if entry.file == file { listed.count_of(entry) } else { 0 }

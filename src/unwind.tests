@@ -3,13 +3,13 @@ import ./job { make_job, make_reprint }
 import ./labels { Row }
 import ./model { gives, keeps_the_rules, labels_on, true_entries }
 import ./roll_list { damaged_roll_name }
-import ./samples { Drawn, order, orders_of }
+import ./samples { Drawn, Setup, order, orders_of }
 
 type Small = Int where 1 <= it <= 9
 
-test "every job that's made passes" (drawn: List<Drawn>, lanes: Small, capacity: Small) {
+test "every job that's made passes" (drawn: List<Drawn>, setup: Setup) {
   orders = orders_of(drawn)
-  press = Press { lanes, capacity }
+  press = setup.press()
   job = make_job(orders, press)
   for line, tally in verify(job, orders, press) {
     own = orders.filter(one => one.line == line)
@@ -32,8 +32,8 @@ fn verdict(job: Job, orders: [Order] = sample_orders(), press: Press = two_lanes
   "fine"
 }
 
-fn with_rows(file: Str, change: fn(edit List<Row>)) -> Job {
-  var job = sample_job()
+fn with_rows(file: Str, change: fn(edit List<Row>), press: Press = two_lanes) -> Job {
+  var job = make_job(sample_orders(), press)
   var rows = print_file.decode(job.print_files.get(file) else panic("it's in the job")).rows
   change(edit rows)
   job.print_files[file] = print_file.encode(Sheet { lanes: 2, rows })
@@ -71,6 +71,49 @@ test "a job for another press is caught" {
 
   expect verdict(sample_job(), press: Press { lanes: 3, capacity: 4 })
     == "run-001.lrn: it has 2 lanes, not 3"
+}
+
+// It has as much room as `two_lanes`, and so cuts the same rolls.
+const with_leader = Press { lanes: 2, capacity: 6, leader: 2 }
+
+test "a job passes with just the leader that it was made with" {
+  made = each(0..=3)
+  asked = each(0, 1, 2, 3, 7, Int.max_value())
+  job = make_job(sample_orders(), Press { lanes: 2, capacity: 7, leader: made })
+  expect (verdict(job, press: Press { lanes: 2, capacity: 7, leader: asked }) == "fine")
+    == (made == asked)
+}
+
+test "one roll whose leader is too short or too long is caught" {
+  short = with_rows("run-002.lrn", (edit rows) => {
+    // The second lane's innermost label moves into its leader.
+    rows[2].repeat = 1
+    rows.insert(2, rows[0])
+    rows[0].labels[1] = :blank
+  }, with_leader)
+
+  expect verdict(short, press: with_leader)
+    == "run-002.lrn, lane 2: the roll begins with 1 blank, not 2"
+
+  long = with_rows("run-002.lrn", (edit rows) => rows.swap(0, 1), with_leader)
+  expect verdict(long, press: with_leader)
+    == "run-002.lrn, lane 1: the roll begins with 3 blanks, not 2"
+}
+
+test "a leader may be stored as several rows" {
+  split = with_rows("run-002.lrn", (edit rows) => {
+    rows[2].repeat = 1
+    rows.push(rows[2])
+  }, with_leader)
+
+  expect verdict(split, press: with_leader) == "fine"
+}
+
+test "a leader counts toward the capacity" {
+  job = make_job(sample_orders(), with_leader)
+  expect verdict(job, press: Press { ..with_leader, capacity: 5 }) == "fine"
+  expect verdict(job, press: Press { ..with_leader, capacity: 4 })
+    == "run-001.lrn: its rolls have 5 labels, over 4"
 }
 
 test "a damaged or missing print file is caught" {
@@ -205,12 +248,11 @@ fn apply(change: Edit, edit job: Job, edit orders: List<Order>) {
 
 test "an edited job passes just when a plain model says that it's right" (
   drawn: Orders,
-  lanes: Small,
-  capacity: Small,
+  setup: Setup,
   edits: Edits,
   is_relisted: Bool,
 ) {
-  press = Press { lanes, capacity }
+  press = setup.press()
   var orders = orders_of(drawn)
   var job = make_job(orders, press)
   for change in edits { apply(change, edit job, edit orders) }
