@@ -8,7 +8,8 @@ import ./roll_list { Entry, damaged_roll_name }
 import ./rules { after_first, slit_roll }
 import ./sequence { Sequences, labels_in }
 
-// `used` counts the labels that were taken off the roll, and `typed` is how it was named.
+// `used` counts the stickers and dividers that were taken off the roll, and `typed` is how it was
+// named.
 pub data Damage { typed: Text, line: Text, roll: Size, used: Size }
 
 pub data BadRoll { typed: Text, problem: Text }

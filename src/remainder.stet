@@ -1,15 +1,16 @@
 // Reads what's left on a roll from the sheet that it was slit from.
 import ./labels { Label, Sheet }
-import ./rules { after_first, slit_roll, unwound, without_core }
+import ./rules { after_first, leading_blanks, slit_roll, unwound, without_core }
 import ./sequence { Stretch, spelled_out }
 
-// Returns a lane's labels once `used` have been taken off its roll, without the blanks at its core.
+// Returns a lane's labels once `used` have been taken off its roll, without its blanks. The leader
+// doesn't count toward `used`.
 pub fn left_on(sheet: Sheet, lane: Int, used: Size) -> List<Stretch> {
   require 1 <= lane <= sheet.lanes
 
   claim spelled_out(result) == after_first(slit_roll(sheet, lane), used)
 
-  drop_first(drop_core(unwind_lane(sheet, lane)), used)
+  drop_first(drop_core(drop_leader(unwind_lane(sheet, lane))), used)
 }
 
 // A row also ends where another lane changes, so equal neighbors are joined again. Otherwise the
@@ -40,6 +41,13 @@ fn add_labels(edit roll: List<Stretch>, label: Label, count: Int) {
   } else {
     roll.push(Stretch { label, count })
   }
+}
+
+fn drop_leader(take roll: List<Stretch>) -> List<Stretch> {
+  spec labels = spelled_out(old roll)
+  claim spelled_out(result) == labels[leading_blanks(labels)..]
+
+  roll.split_off(roll.find_where(stretch => stretch.label != :blank) else roll.size)
 }
 
 fn drop_core(take roll: List<Stretch>) -> List<Stretch> {

@@ -1,8 +1,8 @@
 import ./labels { Row }
 import ./samples { order, sketch }
 
-// The first lane unwinds as |aaab| and then two blanks. The second is all blanks.
-fn left_after(used: Size, lane: Int = 1) -> Text {
+// The first lane unwinds as its leader, |aaab| and then two blanks. The second is all blanks.
+fn left_after(used: Size, lane: Int = 1, leader: Size = 0) -> Text {
   a = Label.sticker(Frozen.of(order("a", "north", 499, 3).sticker))
   b = Label.sticker(Frozen.of(order("b", "north", 499, 1).sticker))
   printed: List<(Label, Int)> = [
@@ -15,7 +15,11 @@ fn left_after(used: Size, lane: Int = 1) -> Text {
     (:divider, 1),
   ]
 
-  rows = printed.map(((label, repeat)) => Row { repeat, labels: [label, :blank] })
+  rows = (printed + List.filled(leader, (Label.blank, 1))).map(((label, repeat)) => Row {
+    repeat,
+    labels: [label, :blank],
+  })
+
   stretches = left_on(Sheet { lanes: 2, rows }, lane, used)
   stretches.map(stretch => sketch(stretch.label).repeat(stretch.count)).join(" ")
 }
@@ -26,3 +30,9 @@ expect left_after(3) == "a b |"
 expect left_after(5) == "|"
 expect left_after(each(6, 7, 8, 9, Size.largest())) == ""
 expect left_after(0, lane: 2) == ""
+
+test "a leader is neither counted as used nor left on the roll" {
+  used = each(0..=7)
+  lane = each(1, 2)
+  expect left_after(used, lane, leader: each(1, 3)) == left_after(used, lane)
+}

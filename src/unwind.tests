@@ -303,13 +303,12 @@ type Tears = List<(Pick, Pick)> where 1 <= it.size <= 4
 
 test "an edited reprint passes just when a plain model says that it's right" (
   drawn: Orders,
-  lanes: Small,
-  capacity: Small,
+  setup: Setup,
   tears: Tears,
   edits: Edits,
   is_relisted: Bool,
 ) {
-  press = Press { lanes, capacity }
+  press = setup.press()
   orders = orders_of(drawn)
   job = make_job(orders, press)
   listed = roll_list.decode(job.roll_list)
