@@ -2,17 +2,19 @@
 // stickers check ORDERS FOLDER --lanes N --capacity N
 // stickers reprint ORDERS JOB FOLDER --lanes N --capacity N --roll LINE:NUMBER[+USED]...
 // stickers check-reprint ORDERS JOB FOLDER --lanes N --capacity N --roll LINE:NUMBER[+USED]...
+//
+// Each also takes --leader N.
 import cli
 import io
 import system
 import ./damage { Damage }
 import ./job { Job, make_job, make_reprint, rolls_needed }
 import ./job_folder
-import ./labels { Lanes, Length }
+import ./labels { Lanes, Leader, Length }
 import ./orders { Order }
 import ./plan { Press }
 import ./roll_list { Form, Kind }
-import ./rules { fewest_rolls }
+import ./rules { fewest_rolls, ordered }
 import ./sequence { Sequences }
 import ./unwind { Mismatch, Tally, verify, verify_reprint }
 
@@ -42,13 +44,23 @@ claim before job_folder.withdraw(path, withdrawn, _) {
 claim never uses files except [files.read, job_folder.save, job_folder.withdraw]
 
 // A job is made in memory, so none is even begun if it needs too many rolls.
-claim before make_job(wanted, press, _) { fewest_rolls(wanted, press) <= 20_000 }
+claim before make_job(wanted, press, _) { is_within_limit(wanted, press) }
+
+// If a leader fills a whole roll, no number of rolls can hold a sticker.
+spec fn is_within_limit(wanted: [Order], press: Press) -> Bool {
+  if press.leader < press.capacity {
+    fewest_rolls(wanted, press) <= 20_000
+  } else {
+    every order in wanted { ordered(order) == 0 }
+  }
+}
 
 spec fn has_passed(job: Job, file: cli.File, given: PressOptions) -> Bool {
   any verify(checked, wanted, press) returned _ {
     identical(checked, job)
       and press.lanes == given.lanes
       and press.capacity == given.capacity
+      and press.leader == given.leader
       and were_read(wanted, file)
   }
 }
@@ -71,6 +83,7 @@ spec fn reprint_has_passed(
     identical(checked, reprint)
       and press.lanes == given.lanes
       and press.capacity == given.capacity
+      and press.leader == given.leader
       and were_left(left, file, original, given, named)
   }
 }
@@ -124,8 +137,9 @@ type Command =
   | check_reprint(orders: cli.File, job: cli.File, folder: cli.File, PressOptions, RollOptions)
 
 data PressOptions {
-  lanes: Lanes,      // how many stickers are printed abreast
-  capacity: Length,  // the most labels that fit on a roll
+  lanes: Lanes,        // how many stickers are printed abreast
+  capacity: Length,    // the most labels that fit on a roll, counting its leader
+  leader: Leader = 0,  // how many blanks each roll begins with
 }
 
 data RollOptions {
@@ -133,10 +147,16 @@ data RollOptions {
 }
 
 Options is cli.Cli { command as "COMMAND" }
-PressOptions is cli.Cli { lanes as "--lanes N", capacity as "--capacity N" }
+
+PressOptions is cli.Cli {
+  lanes as "--lanes N", capacity as "--capacity N", leader as "--leader N"
+}
+
 RollOptions is cli.Cli { rolls as "--roll ROLL" }
 
-fn PressOptions.press(self) -> Press { Press { lanes: @lanes, capacity: @capacity } }
+fn PressOptions.press(self) -> Press {
+  Press { lanes: @lanes, capacity: @capacity, leader: @leader }
+}
 
 type Failure { exit_code: u8, message: Text } where exit_code != 0
 
@@ -153,7 +173,12 @@ fn read_orders(file: cli.File) -> (List<Order>, Form) {
 const max_rolls = 20_000
 
 fn check_size(wanted: [Order], press: Press) {
-  claim fails == (fewest_rolls(wanted, press) > 20_000)
+  claim succeeds == is_within_limit(wanted, press)
+
+  if press.leader >= press.capacity {
+    if wanted.all(order => order.stickers == 0 and order.spares == 0) { return }
+    fail unusable("--leader must be less than --capacity, to leave room for a sticker")
+  }
 
   rolls = rolls_needed(wanted, press)
   if rolls > max_rolls {

@@ -9,7 +9,7 @@ import unix
 import ./model { gives, keeps_the_rules, labels_needed, labels_on }
 import ./labels { Label, Sticker }
 import ./roll_list { damaged_roll_name }
-import ./samples { Drawn, orders_of }
+import ./samples { Drawn, Setup, orders_of }
 
 const header = "order,line,supermarket,product,currency,price,stickers,spares\n"
 
@@ -46,7 +46,6 @@ test "a job is written, and can be checked again" with scenarios {
   })
 }
 
-type Small = Int where 1 <= it <= 9
 type Orders = List<Drawn> where it.size <= 8
 
 fn order_file_of(wanted: [Order]) -> Text {
@@ -73,17 +72,19 @@ fn saved_files(folder: Str, prefix: Str, list: Str, kind: Kind) -> Job {
 
 fn saved_job() -> Job { saved_files("job", "run", "rolls.csv", :job) }
 
+fn options_for(press: Press) -> Text {
+  leader = if press.leader == 0 { "" } else { " --leader {press.leader}" }
+  "--lanes {press.lanes} --capacity {press.capacity}{leader}"
+}
+
 // The model gets the orders themselves, so a mistake in reading them can't cancel out here.
-test "the saved files give each line what was ordered" (
-  drawn: Orders,
-  lanes: Small,
-  capacity: Small,
-) with scenarios {
+test "the saved files give each line what was ordered" (drawn: Orders, setup: Setup)
+    with scenarios {
   wanted = orders_of(drawn)
   with_tool(() => {
     write_file("orders.csv", order_file_of(wanted))
-    expect run_command("write orders.csv job --lanes {lanes} --capacity {capacity}").exit_code == 0
-    expect keeps_the_rules(saved_job(), wanted, Press { lanes, capacity })
+    expect run_command("write orders.csv job {options_for(setup.press())}").exit_code == 0
+    expect keeps_the_rules(saved_job(), wanted, setup.press())
   })
 }
 
@@ -527,15 +528,19 @@ const torn_list = """
 
   """
 
-fn with_job(scene: fn(), order_file: Str = week) {
+const week_report = """
+  line north: 3,030 stickers and 1 divider on 5 rolls
+  line south: 1,365 stickers and 1 divider on 2 rolls
+  line west: 606 stickers and 0 dividers on 1 roll
+  2 print files: every roll unwinds in packing order
+
+  """
+
+fn with_job(scene: fn(), order_file: Str = week, options: Str = "") {
   with_tool(() => {
     write_file("orders.csv", order_file)
-    expect run_command("write orders.csv job {week_press}") == CommandResult {
-      stdout: "line north: 3,030 stickers and 1 divider on 5 rolls\n"
-        + "line south: 1,365 stickers and 1 divider on 2 rolls\n"
-        + "line west: 606 stickers and 0 dividers on 1 roll\n"
-        + "2 print files: every roll unwinds in packing order\n",
-    }
+    expect run_command("write orders.csv job {week_press} {options}")
+      == CommandResult { stdout: week_report }
 
     scene()
   })
@@ -786,12 +791,11 @@ type Tears = List<(u8, u8)> where 1 <= it.size <= 5
 
 test "a line that swaps in the replacements packs just what was ordered" (
   drawn: Orders,
-  lanes: Small,
-  capacity: Small,
+  setup: Setup,
   tears: Tears,
 ) with scenarios {
   wanted = orders_of(drawn)
-  options = "--lanes {lanes} --capacity {capacity}"
+  options = options_for(setup.press())
   with_tool(() => {
     write_file("orders.csv", order_file_of(wanted))
     _ = run_command("write orders.csv job {options}")
@@ -808,7 +812,7 @@ test "a line that swaps in the replacements packs just what was ordered" (
     expect run_command("reprint orders.csv job torn {options} {rolls}").exit_code == 0
     expect saved_job() == job
     saved = saved_files("torn", "reprint", "reprint.csv", :reprint)
-    expect saved.print_files.size == used.size.ceil_div(lanes)
+    expect saved.print_files.size == used.size.ceil_div(setup.lanes)
 
     replacements = roll_list.decode(saved.roll_list, :reprint)
     var packed = Map<Text, List<Label>>(), left = Map<Text, List<Label>>()
@@ -825,7 +829,7 @@ test "a line that swaps in the replacements packs just what was ordered" (
     }
 
     expect packed.all((line, labels) => labels == labels_needed(wanted, line))
-    expect gives(saved, left, Press { lanes, capacity })
+    expect gives(saved, left, setup.press())
   })
 }
 
@@ -842,5 +846,110 @@ test "damaged rolls are cut and laid out just as write does for packing lines" w
 
     expect run_command("write orders.csv typed {week_press}").exit_code == 0
     expect read_file_bytes("torn/reprint-001.lrn") == read_file_bytes("typed/run-001.lrn")
+  })
+}
+
+fn with_leader_job(scene: fn()) { with_job(scene, options: "--leader 10") }
+
+test "a job's rolls begin with a leader, and it passes with no other" with scenarios {
+  with_leader_job(() => {
+    rows = (read_file("job/rolls.csv") else panic("it has a list")).lines()
+    expect rows.has("run-001.lrn,3,north,3,5,682,1,10,AH-102,ED-731")
+    expect rows.has("run-002.lrn,2,north,5,5,299,0,394,ED-731,ED-731")
+    expect run_command("check orders.csv job {week_press} --leader 10")
+      == CommandResult { stdout: week_report }
+
+    before = everything()
+    for (option, problem) in [
+      ("", "there's a blank before the roll's last label"),
+      ("--leader 9", "the roll begins with 10 blanks, not 9"),
+      ("--leader 11", "the roll begins with 10 blanks, not 11"),
+      ("--leader 1000", "the roll begins with 10 blanks, not 1,000"),
+    ] {
+      refused = refusal(1, "don't print job: run-001.lrn, lane 1: {problem}")
+      for command in ["check orders.csv job {week_press}", reprint(), check_again()] {
+        expect run_command("{command} {option}") == refused
+      }
+    }
+
+    expect everything() == before
+  })
+}
+
+test "each replacement gets a whole leader, and USED doesn't count the old one" with scenarios {
+  rolls = "--leader 10 --roll north:3+149 --roll west:1+600"
+  with_leader_job(() => {
+    expect run_command(reprint(rolls)) == CommandResult { stdout: torn_report }
+    expect read_file("torn/reprint.csv")
+      == torn_list.replace(",0,ED", ",10,ED").replace("172", "182")
+    expect run_command(check_again(rolls)) == CommandResult { stdout: torn_report }
+    expect run_command(reprint("--leader 10 --roll west:1+606", "again"))
+      == refusal(2, "--roll west:1+606: there's nothing left, since the roll has 606 labels")
+  })
+}
+
+test "a reprint fails its check unless it has the job's leader" with scenarios {
+  with_leader_job(() => {
+    _ = run_command("write orders.csv plain {week_press}")
+    expect run_command("reprint orders.csv plain torn {week_press} {torn_rolls}").exit_code == 0
+    expect run_command(check_again("--leader 10 {torn_rolls}")) == refusal(
+      1,
+      "don't print torn: reprint-001.lrn, lane 1: the roll begins with 0 blanks, not 10",
+    )
+  })
+}
+
+test "a leader of 0 is the same as none" with scenarios {
+  with_job(() => {
+    expect run_command("write orders.csv zero {week_press} --leader 0")
+      == CommandResult { stdout: week_report }
+    expect job_files("zero") == job_files()
+    expect run_command(reprint("--leader 0 {torn_rolls}")) == CommandResult { stdout: torn_report }
+    expect read_file("torn/reprint.csv") == torn_list
+  })
+}
+
+test "every command refuses a leader that isn't a whole number" with scenarios {
+  typed = each("2.5", "-1", "ten", "1e3", "1,000", "''", "")
+  with_job(() => {
+    before = everything()
+    for command in [
+      "write orders.csv other {week_press}",
+      "check orders.csv job {week_press}",
+      reprint(),
+      check_again(),
+    ] {
+      outcome = run_command("{command} --leader {typed}")
+      expect outcome.exit_code == 2 and outcome.stdout == "" and outcome.stderr.contains("--leader")
+    }
+
+    expect everything() == before
+  })
+}
+
+test "a leader that fills the roll is refused, unless there's nothing to print" with scenarios {
+  leader = each(4, 5, 0x1_0000_0000, Int.max_value())
+  with_tool(() => {
+    before = everything()
+    for counts in ["1,0", "0,1"] {
+      write_file("orders.csv", "{header}a,north,Spar,Roses,EUR,4.99,{counts}\n")
+      expect run_command("{write} --leader {leader}")
+        == refusal(2, "--leader must be less than --capacity, to leave room for a sticker")
+    }
+
+    expect everything() == before
+    write_file("orders.csv", "{header}a,north,Spar,Roses,EUR,4.99,0,0\n")
+    expect run_command("{write} --leader {leader}") == CommandResult {
+      stdout: "line north: 0 stickers and 0 dividers on 0 rolls\n"
+        + "0 print files: every roll unwinds in packing order\n",
+    }
+  })
+}
+
+test "the limit of 20,000 rolls counts those that a leader adds" with scenarios {
+  with_tool(() => {
+    write_file("orders.csv", "{header}A1,north,Spar,Roses,EUR,4.99,20000,1\n")
+    expect run_command("write orders.csv job --lanes 250 --capacity 10 --leader 9")
+      == too_many_rolls(20_001)
   })
 }
