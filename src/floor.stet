@@ -163,12 +163,12 @@ fn Floor.deliver(edit self, roll: [(Label, Length)], entry: (read Entry)?, leade
   }
 
   core = roll.find_where(((label, _)) => label != :blank) else roll.size
-  proof core_is_first(roll, core)
   listed = entry else {
     if core < roll.size {
       fail Objection { problem: "the roll isn't in the roll list" }
     }
 
+    proof lane_is_blank(roll)
     return
   }
 
@@ -179,6 +179,7 @@ fn Floor.deliver(edit self, roll: [(Label, Length)], entry: (read Entry)?, leade
   edit line = @lines.get(listed.line) else fail not_wanted(@kind, listed.line)
 
   outer = (roll.find_last_where(((label, _)) => label != :blank) else panic("it has a label")) + 1
+  proof blanks_are_at_the_ends(roll, core, outer)
   found = length_of(roll[outer..])
   if found != leader { fail wrong_leader(found, leader) }
 

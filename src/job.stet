@@ -1,5 +1,5 @@
 // Turns the orders into a job, or damaged rolls into a reprint: its print files and its roll list.
-import ./layout { lay_out, roll_in }
+import ./layout { lay_out, slits_into_rolls }
 import ./listing { Numbers, labels_to, list_rolls, rolls_to }
 import ./orders { Order, group_by_line }
 import ./plan { Press }
@@ -8,7 +8,7 @@ import ./roll_list { Entry, Form, Kind }
 import ./rolls { Roll, cut_rolls, label_count, labels_on }
 import ./rules {
   Printed, Printout, entries_of, fewest_rolls, has_leaders, is_listed_truly, is_numbered_in_turn,
-  is_right, is_right_reprint, is_usable, needed_for, received, rolls_for, sheet_length, slit_roll,
+  is_right, is_right_reprint, is_usable, needed_for, received, rolls_for,
 }
 import ./sequence { Sequences, labels_in, packing_sequence, spelled_out }
 
@@ -90,12 +90,7 @@ fn print_sequences(sequences: Sequences, press: Press, form: Form, kind: Kind) -
 
     file = print_file_name(kind, done + 1, runs.size)
     sheet = lay_out(run, press.lanes, press.leader)
-    prove every lane in 1..=press.lanes { slit_roll(sheet, lane) == roll_in(run, lane - 1) } by {
-      rules.core_comes_off(
-        roll_in(run, lane - 1),
-        max(sheet_length(sheet.rows) - roll_in(run, lane - 1).size, 0),
-      )
-    }
+    proof slits_into_rolls(sheet, run, press.leader)
 
     prove not print_files.has(file)
     print_files[file] = print_file.encode(sheet)
@@ -130,11 +125,20 @@ spec fn encodes_files(print_files: Map<Text, List<u8>>, files: [Printed]) -> Boo
 // Returns how many rolls the job would have if each were filled, without making any. `make_job` may
 // add a few, in lanes that would be blank.
 pub fn rolls_needed(orders: [Order], press: Press) -> Int {
+  require press.leader < press.capacity
+
   claim result == fewest_rolls(orders, press)
 
-  group_by_line(orders)
-    .values()
-    .sum(own => { label_count(packing_sequence(own)).ceil_div(press.room()) })
+  lines = group_by_line(orders).values()
+  var total = 0
+  for done, own in lines {
+    invariant total
+      == lines[..done].sum(one => needed_for(one).size.ceil_div(press.capacity - press.leader))
+
+    total += label_count(packing_sequence(own)).ceil_div(press.room())
+  }
+
+  total
 }
 
 // Returns the lines' names, which a roll's `line` indexes, and the runs of the press.

@@ -3,7 +3,7 @@
 // The leaders are printed last, as one blank row across the sheet.
 import ./labels { Label, Lanes, Leader, Length, Row, Sheet }
 import ./rolls { Roll, label_count }
-import ./rules { sheet_length, unwound }
+import ./rules { has_leaders, leading_blanks, sheet_length, slit_roll, unwound }
 import ./sequence { Stretch, spelled_out }
 
 pub fn lay_out(rolls: [Roll], lanes: Lanes, leader: Leader = 0) -> Sheet {
@@ -46,6 +46,31 @@ pub fn lay_out(rolls: [Roll], lanes: Lanes, leader: Leader = 0) -> Sheet {
   }
 
   Sheet { lanes, rows }
+}
+
+// Such a sheet gives back its rolls, each behind exactly its leader.
+pub proof fn slits_into_rolls(sheet: Sheet, rolls: [Roll], leader: Leader) {
+  require every roll in rolls { not spelled_out(roll.stretches).has(:blank) }
+  require every lane in 0..sheet.lanes {
+    unwound(sheet.rows, lane)
+      == [Label.blank].repeat(leader)
+        + padded(roll_in(rolls, lane), sheet_length(sheet.rows) - leader)
+  }
+
+  claim every lane in 1..=sheet.lanes { slit_roll(sheet, lane) == roll_in(rolls, lane - 1) }
+  claim has_leaders(sheet, leader)
+
+  prove every lane in 1..=sheet.lanes {
+    slit_roll(sheet, lane) == roll_in(rolls, lane - 1)
+      and (roll_in(rolls, lane - 1).is_empty()
+        or leading_blanks(unwound(sheet.rows, lane - 1)) == leader)
+  } by {
+    rules.ends_come_off(
+      leader,
+      roll_in(rolls, lane - 1),
+      max(sheet_length(sheet.rows) - leader - roll_in(rolls, lane - 1).size, 0),
+    )
+  }
 }
 
 pub spec fn roll_in(rolls: [Roll], lane: Int) -> [Label] {

@@ -43,11 +43,14 @@ fn add_labels(edit roll: List<Stretch>, label: Label, count: Int) {
   }
 }
 
-fn drop_leader(take roll: List<Stretch>) -> List<Stretch> {
-  spec labels = spelled_out(old roll)
+fn drop_leader(roll: [Stretch]) -> List<Stretch> {
+  spec labels = spelled_out(roll)
   claim spelled_out(result) == labels[leading_blanks(labels)..]
 
-  roll.split_off(roll.find_where(stretch => stretch.label != :blank) else roll.size)
+  start = roll.find_where(stretch => stretch.label != :blank) else roll.size
+  prove labels == spelled_out(roll[..start]) + spelled_out(roll[start..])
+  proof rules.leader_comes_off(spelled_out(roll[..start]), spelled_out(roll[start..]))
+  copy roll[start..]
 }
 
 fn drop_core(take roll: List<Stretch>) -> List<Stretch> {

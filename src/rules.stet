@@ -204,7 +204,7 @@ pub proof fn stickers_reach_their_line(
 
   if label is :sticker(_) {
     printed_label_unwinds(printed.sheet.rows, row, lane - 1)
-    core_is_blank(unwound(printed.sheet.rows, lane - 1), label)
+    ends_are_blank(unwound(printed.sheet.rows, lane - 1), label)
     if printed.entries.first_where(entry => entry.lane == lane) is some(entry) {
       prove received_from(printed.sheet, printed.entries, entry.line).has(label)
       prove received(printout.files, entry.line).has(label)
@@ -260,6 +260,12 @@ pub proof fn swaps_change_nothing(
     every entry in printed.entries {
       swapped(printed.sheet, entry, reprint, used) == slit_roll(printed.sheet, entry.lane)
     }
+  }
+
+  prove every printed in job.files {
+    printed.entries.flat_map(entry => {
+      if entry.line == line { swapped(printed.sheet, entry, reprint, used) } else { [] }
+    }) == received_from(printed.sheet, printed.entries, line)
   }
 
   prove received_with_swaps(job.files, reprint, used, line) == received(job.files, line)

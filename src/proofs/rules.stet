@@ -13,6 +13,14 @@ proof fn core_is_blank(labels: [Label], label: Label) {
   claim without_core(labels).has(label)
 }
 
+proof fn ends_are_blank(labels: [Label], label: Label) {
+  require labels.has(label), label != :blank
+
+  claim trimmed(labels).has(label)
+
+  core_is_blank(labels[leading_blanks(labels)..], label)
+}
+
 proof fn needed_sticker_was_ordered(orders: [Order], label: Label) {
   require needed_for(orders).has(label), label is :sticker(_)
 
@@ -35,6 +43,32 @@ pub proof fn core_comes_off(roll: [Label], blanks: Int) {
   require blanks >= 0, roll.last() is not some(:blank)
 
   claim without_core(roll + [Label.blank].repeat(blanks)) == roll
+}
+
+pub proof fn leader_comes_off(leader: [Label], rest: [Label]) {
+  require every label in leader { label == :blank }
+  require rest.first() is not some(:blank)
+
+  claim leading_blanks(leader + rest) == leader.size
+
+  prove rest.is_empty() or (leader + rest)[leader.size] != :blank
+}
+
+pub proof fn ends_come_off(leader: Int, roll: [Label], core: Int) {
+  require leader >= 0, core >= 0, roll.first() is not some(:blank), roll.last() is not some(:blank)
+
+  spec labels = [Label.blank].repeat(leader) + roll + [Label.blank].repeat(core)
+  claim trimmed(labels) == roll
+  claim roll.is_empty() or leading_blanks(labels) == leader
+
+  core_comes_off(roll, core)
+  if roll.is_empty() {
+    prove leading_blanks(labels) == labels.size
+  } else {
+    prove labels[leader] != :blank
+    prove leading_blanks(labels) == leader
+    prove labels[leader..] == roll + [Label.blank].repeat(core)
+  }
 }
 
 pub proof fn blanks_come_off(labels: [Label], blanks: Int) {

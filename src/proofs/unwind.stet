@@ -43,17 +43,31 @@ proof fn all_blank(core: [(Label, Length)]) {
   claim off_the_top(core) == [Label.blank].repeat(core.sum(((_, count)) => Int(count)))
 }
 
-proof fn core_is_first(roll: [(Label, Length)], core: Int) {
-  require 0 <= core <= roll.size, every at in 0..core { roll[at].0 == :blank }
-  require core == roll.size or roll[core].0 != :blank
+proof fn lane_is_blank(roll: [(Label, Length)]) {
+  require every (label, _) in roll { label == :blank }
 
-  claim rules.without_core(off_the_top(roll)) == off_the_top(roll[core..])
-  claim off_the_top(roll).size
-    == off_the_top(roll[core..]).size + roll[..core].sum(((_, count)) => Int(count))
-  claim off_the_top(roll[core..]).is_empty() == (core == roll.size)
+  claim trimmed(off_the_top(roll)).is_empty()
+
+  all_blank(roll)
+  rules.ends_come_off(0, [], roll.sum(((_, count)) => Int(count)))
+}
+
+proof fn blanks_are_at_the_ends(roll: [(Label, Length)], core: Int, outer: Int) {
+  require 0 <= core < outer <= roll.size, roll[core].0 != :blank, roll[outer - 1].0 != :blank
+  require every at in 0..core { roll[at].0 == :blank }
+  require every at in outer..roll.size { roll[at].0 == :blank }
+
+  spec labels = off_the_top(roll[core..outer])
+  spec leader = roll[outer..].sum(((_, count)) => Int(count))
+  spec filling = roll[..core].sum(((_, count)) => Int(count))
+  claim trimmed(off_the_top(roll)) == labels and not labels.is_empty()
+  claim leading_blanks(off_the_top(roll)) == leader
+  claim off_the_top(roll).size == leader + labels.size + filling
 
   off_the_top_of_both(roll[..core], roll[core..])
+  off_the_top_of_both(roll[core..outer], roll[outer..])
   all_blank(roll[..core])
-  if core < roll.size { going_deeper(roll, core) }
-  rules.core_comes_off(off_the_top(roll[core..]), roll[..core].sum(((_, count)) => Int(count)))
+  all_blank(roll[outer..])
+  going_deeper(roll[core..outer], 0)
+  rules.ends_come_off(leader, labels, filling)
 }
