@@ -2,7 +2,7 @@
 // none of the code that it judges.
 part proofs/rules
 
-import ./labels { Label, Row, Sheet }
+import ./labels { Label, Leader, Row, Sheet }
 import ./orders { Order, group_by_line }
 import ./plan { Press }
 import ./roll_list { Entry, damaged_roll_name }
@@ -211,6 +211,48 @@ pub proof fn stickers_reach_their_line(
       needed_sticker_was_ordered(orders.filter(order => order.line == entry.line), label)
     }
   }
+}
+
+// What a lane's roll gives up to its core, if its first `count` labels are thrown away unseen.
+spec fn threaded(sheet: Sheet, lane: Int, count: Leader) -> [Label] {
+  labels = unwound(sheet.rows, lane - 1)
+  without_core(labels[min(count, labels.size)..])
+}
+
+spec fn received_after_threading(files: [Printed], line: Text, count: Leader) -> [Label] {
+  files.flat_map(printed => printed.entries.flat_map(entry => {
+    if entry.line == line { threaded(printed.sheet, entry.lane, count) } else { [] }
+  }))
+}
+
+// In a job or a reprint, threading spoils no sticker or divider, and leaves none of the leader.
+pub proof fn threading_spoils_only_the_leader(printout: Printout, press: Press, line: Text) {
+  require is_usable(printout, press)
+
+  claim received_after_threading(printout.files, line, press.leader)
+    == received(printout.files, line)
+
+  prove every printed in printout.files {
+    every entry in printed.entries {
+      threaded(printed.sheet, entry.lane, press.leader) == slit_roll(printed.sheet, entry.lane)
+    }
+  }
+
+  prove every printed in printout.files {
+    printed.entries.flat_map(entry => {
+      if entry.line == line { threaded(printed.sheet, entry.lane, press.leader) } else { [] }
+    }) == received_from(printed.sheet, printed.entries, line)
+  }
+}
+
+// So a line that threads every roll packs all that was ordered, and meets no blank before a core.
+pub proof fn threading_costs_nothing(job: Printout, orders: [Order], press: Press, line: Text) {
+  require is_right(job, orders, press)
+
+  spec packed = received_after_threading(job.files, line, press.leader)
+  claim packed == needed_for(orders.filter(order => order.line == line)) and not packed.has(:blank)
+
+  threading_spoils_only_the_leader(job, press, line)
 }
 
 // What a line packs if it takes only `used` labels from each damaged roll, and then uses that
