@@ -5,10 +5,11 @@ set -eu
 header=order,line,supermarket,product,currency,price,stickers,spares
 
 # Writes a job, and compares the roll list with the order file: each line's stickers, and that each
-# roll begins and ends with the orders that its line is packing by then.
+# roll begins and ends with the orders that its line is packing by then. It takes the lanes, the
+# capacity and any leader.
 expect_job() {
   rm -rf job
-  "$PROGRAM" write orders.csv job --lanes "$1" --capacity "$2" > out
+  "$PROGRAM" write orders.csv job --lanes "$1" --capacity "$2" ${3:+--leader "$3"} > out
   grep -q "every roll unwinds in packing order" out
   awk -F, 'NR > 1 { n[$2] += $7 + $8 } END { for (l in n) printf "%s %.0f\n", l, n[l] }' \
     orders.csv | sort > ordered
@@ -31,7 +32,8 @@ expect_job() {
 expect_reprint() {
   rm -rf torn
   rolls=$(awk -F, 'NR > 1 && $6 + $7 > 1 { printf "--roll=%s:%s+1 ", $3, $4 }' job/rolls.csv)
-  "$PROGRAM" reprint orders.csv job torn --lanes "$1" --capacity "$2" $rolls > out
+  "$PROGRAM" reprint orders.csv job torn --lanes "$1" --capacity "$2" \
+    ${3:+--leader "$3"} $rolls > out
   grep -q "every roll unwinds in packing order" out
   awk -F, 'NR > 1 && $6 + $7 > 1 { printf "%s:%s %.0f %s\n", $3, $4, $6 + $7 - 1, $10 }' \
     job/rolls.csv | sort > left
@@ -51,11 +53,17 @@ expect_job 8 20000
 expect_reprint 8 20000
 expect_job 255 4294967295
 expect_reprint 255 4294967295
+expect_job 8 20000 500
+expect_reprint 8 20000 500
 
 # The most rolls, and then the largest count on rolls that are far too short for it.
 printf '%s\n' "$header" a,north,Spar,Roses,EUR,4.99,200000,0 > orders.csv
 expect_job 4 10
 expect_reprint 4 10
+
+# The same with the longest leader that leaves room for those ten labels.
+expect_job 4 4294967295 4294967285
+expect_reprint 4 4294967295 4294967285
 printf '%s\n' "$header" a,north,Spar,Roses,EUR,4.99,4294967295,0 > orders.csv
 code=0
 "$PROGRAM" write orders.csv refused --lanes 4 --capacity 10 > out 2> err || code=$?
