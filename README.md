@@ -28,6 +28,16 @@ The exit code is 0 if the job is right, 1 if it fails the check, and 2 for bad i
 can't be read or written. If the report can't be printed, it's 101, or 141 for a closed pipe, and
 `write` has saved its job by then.
 
+**A leader** is a stretch of blanks that comes off a roll first, so that threading the labeler
+spoils no stickers. With `--leader N`, every roll begins with exactly N blanks. Without it, N is 0.
+
+    $ tmp/stickers write example/orders.csv tmp/led --lanes 4 --capacity 1000 --leader 10
+
+The leader counts toward the capacity, so these rolls hold up to 990 stickers and dividers, and
+`write` refuses a leader that leaves no room for them. Give the same `--leader` to all four
+commands, since a roll that begins with more or fewer blanks fails the check. If you leave it out,
+the check says that "there's a blank before the roll's last label".
+
 **The orders** are a UTF-8 CSV file, with commas or semicolons. Each line packs its orders from the
 top down. These columns are required, and others are ignored. A price may be `4.99` or `4,99`.
 
@@ -41,7 +51,7 @@ Two mistakes can't be told from a good order file, so no command notices them:
 
 **The job** has a print file for each run of the press, from run-001.lrn on, in the format that
 legacy/lanerun.h describes. Its roll list, rolls.csv, says where each lane's roll goes. A line uses
-its rolls by their numbers, and `stickers` includes the spares.
+its rolls by their numbers, `stickers` includes the spares, and `blanks` includes the leader.
 
     file,lane,line,roll,of,stickers,dividers,blanks,first_order,last_order
     run-001.lrn,3,north,3,5,682,1,0,AH-102,ED-731
@@ -50,8 +60,9 @@ If the order file has semicolons, so does the roll list, which then begins with 
 for Excel. `check` reads either form, with or without the mark, whatever the order file has.
 
 `write` refuses a job that needs more than 20,000 rolls, which catches a badly mistyped count. For
-that, each line's stickers, spares and dividers are divided by the capacity and rounded up. A job
-may get a few more rolls than it needs, in lanes that would be blank. `check` has no such limit.
+that, each line's stickers, spares and dividers are divided by the capacity less the leader, and
+rounded up. A job may get a few more rolls than it needs, in lanes that would be blank. `check` has
+no such limit.
 
 The format allows 255 lanes, and 4,294,967,295 labels on a roll. A job is held in memory: 100,000
 orders on 8 lanes take about a second and 100 MB, and on 255 lanes up to 6 seconds and 650 MB.
@@ -74,9 +85,15 @@ The print files begin with reprint-001.lrn, and the list is reprint.csv. In plac
     file,lane,line,replaces,roll,of,stickers,dividers,blanks,first_order,last_order
     reprint-001.lrn,1,north,3,1,3,177,1,0,ED-731,ED-731
 
+**With a leader,** USED counts only the stickers and dividers that were taken off, never the leader.
+So if a roll with `--leader 10` tears after 159 labels in all, give `+149`, and if it tears within
+its leader, give no USED. One `--leader` serves both the job and the reprint, and each replacement
+gets a whole leader.
+
 **If a replacement tears,** name the original roll again, with a larger USED and another folder. Add
-every label that was taken off its replacements, and throw away what's left of them. So if the line
-used the 178 labels of the first replacement above and 20 of the second, give `--roll north:3+347`.
+every sticker and divider that was taken off its replacements, and throw away what's left of them.
+So if the line used the 178 labels of the first replacement above and 20 of the second, give
+`--roll north:3+347`.
 
 `check-reprint` takes the same arguments, and checks a reprint again without writing anything. Both
 commands have the exit codes above, with 2 for a `--roll` that's malformed, isn't in the job, is
@@ -90,9 +107,11 @@ above takes up to 8 seconds, and 20,000 rolls on one lane about 11.
 src/rules.stet says what makes a job right, one label at a time:
 - The rolls that the roll list sends to a line, taken by their numbers and unwound last label first,
   give exactly its orders' stickers and spares, in its packing order. There's one divider between
-  different prices, and none elsewhere. Blanks are only at the core.
+  different prices, and none elsewhere. Blanks are only in the leader and at the core.
+- Each listed roll begins with exactly the leader's blanks. So a line that throws away that many
+  labels from every roll loses no sticker or divider, and meets no blank before a roll's core.
 - So each sticker that's printed is on a roll that goes to a line that ordered it.
-- Every sheet has the press's lanes, and no roll is over capacity.
+- Every sheet has the press's lanes, and no roll is over capacity, counting its leader.
 - Each lane that isn't all blanks is in the roll list once, and every column there is true.
 
 **Proved:**
@@ -101,17 +120,18 @@ src/rules.stet says what makes a job right, one label at a time:
 - The check passes only a job that's right, and reports the true numbers of stickers and dividers
   (src/unwind.stet). The proof starts from the sheets and entries that were decoded from the files.
 - A job is only saved by `write`, to the folder that it names, and after passing the check against
-  the order file, `--lanes` and `--capacity` on the command line. Apart from `--help`, `write` and
-  `check` exit with 0 only if the job that they loaded from the folder has passed that check too
-  (src/main.stet). Loading leaves out no `.lrn` file that the folder lists, and gives each file
-  the contents that were read under its own name (src/job_folder.stet).
-- What's left of a damaged roll is the labels after the first USED, without the blanks, in the file
-  and lane that the job's list gives for it. That's found for each named roll and no other
+  the order file, `--lanes`, `--capacity` and `--leader` on the command line. Apart from `--help`,
+  `write` and `check` exit with 0 only if the job that they loaded from the folder has passed that
+  check too (src/main.stet). Loading leaves out no `.lrn` file that the folder lists, and gives each
+  file the contents that were read under its own name (src/job_folder.stet).
+- What's left of a damaged roll is its stickers and dividers after the first USED, in the file and
+  lane that the job's list gives for it. That's found for each named roll and no other
   (src/damage.stet). Reading LINE, NUMBER and USED from `--roll` is only tested.
 - In every reprint that's made, and every one that passes its check, each damaged roll's
-  replacements give exactly what was left of it, and there are no other rolls. The sheets fit the
-  press, and the list is true. These proofs stop and start where a job's do, and know a damaged
-  roll by a name such as `north, roll 3`. Turning that into `line` and `replaces` is only tested.
+  replacements give exactly what was left of it, and there are no other rolls. Each begins with
+  exactly the leader, so throwing that away loses nothing. The sheets fit the press, and the list is
+  true. These proofs stop and start where a job's do, and know a damaged roll by a name such as
+  `north, roll 3`. Turning that into `line` and `replaces` is only tested.
 - A line that swaps a right job's rolls for such replacements packs just what was ordered, in order
   (src/rules.stet). That proof assumes that what's left was read from the very sheets that
   passed the check. The program decodes the same bytes again for that.
@@ -119,8 +139,8 @@ src/rules.stet says what makes a job right, one label at a time:
   check and the reprint its own. Apart from `--help`, both reprint commands exit with 0 only if
   those checks passed on what they loaded. Only a reprint that the same run has saved is ever
   withdrawn (src/main.stet).
-- No job is begun that needs more than 20,000 rolls, and that limit refuses no other job
-  (src/main.stet).
+- No job is begun that needs more than 20,000 rolls, or whose leader leaves no room for its
+  stickers, and those limits refuse no other job (src/main.stet).
 - If an order file is accepted, each row below the header that isn't blank has a cell for each
   heading, and gave one order, in its place. Each field comes from the cell under its heading,
   and counts and prices are the numbers written there (src/orders.stet). The proof starts from the
@@ -153,5 +173,6 @@ group, mode and access lists.
 - The refusals of `--roll`, the order of the damaged rolls, that a reprint leaves the job's files
   alone, and that a failed one leaves nothing. The saved replacements are also swapped into
   generated jobs, and compared with the plain model.
+- Reading N from `--leader`, and that a leader of 0 changes no file or report.
 - The printed report, and that a job takes the fewest print files. The number of blanks is kept
   low, but isn't always the least possible.
