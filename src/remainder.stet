@@ -48,7 +48,6 @@ fn drop_leader(roll: [Stretch]) -> List<Stretch> {
   claim spelled_out(result) == labels[leading_blanks(labels)..]
 
   start = roll.find_where(stretch => stretch.label != :blank) else roll.size
-  prove labels == spelled_out(roll[..start]) + spelled_out(roll[start..])
   proof rules.leader_comes_off(spelled_out(roll[..start]), spelled_out(roll[start..]))
   copy roll[start..]
 }

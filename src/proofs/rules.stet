@@ -7,18 +7,10 @@ proof fn printed_label_unwinds(rows: [Row], row: Row, lane: Int) {
   claim unwound(rows, lane).has(row.labels[lane])
 }
 
-proof fn core_is_blank(labels: [Label], label: Label) {
-  require labels.has(label), label != :blank
-
-  claim without_core(labels).has(label)
-}
-
 proof fn ends_are_blank(labels: [Label], label: Label) {
   require labels.has(label), label != :blank
 
   claim trimmed(labels).has(label)
-
-  core_is_blank(labels[leading_blanks(labels)..], label)
 }
 
 proof fn needed_sticker_was_ordered(orders: [Order], label: Label) {
@@ -50,8 +42,6 @@ pub proof fn leader_comes_off(leader: [Label], rest: [Label]) {
   require rest.first() is not some(:blank)
 
   claim leading_blanks(leader + rest) == leader.size
-
-  prove rest.is_empty() or (leader + rest)[leader.size] != :blank
 }
 
 pub proof fn ends_come_off(leader: Int, roll: [Label], core: Int) {
@@ -60,15 +50,6 @@ pub proof fn ends_come_off(leader: Int, roll: [Label], core: Int) {
   spec labels = [Label.blank].repeat(leader) + roll + [Label.blank].repeat(core)
   claim trimmed(labels) == roll
   claim roll.is_empty() or leading_blanks(labels) == leader
-
-  core_comes_off(roll, core)
-  if roll.is_empty() {
-    prove leading_blanks(labels) == labels.size
-  } else {
-    prove labels[leader] != :blank
-    prove leading_blanks(labels) == leader
-    prove labels[leader..] == roll + [Label.blank].repeat(core)
-  }
 }
 
 pub proof fn blanks_come_off(labels: [Label], blanks: Int) {

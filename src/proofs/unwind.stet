@@ -47,9 +47,6 @@ proof fn lane_is_blank(roll: [(Label, Length)]) {
   require every (label, _) in roll { label == :blank }
 
   claim trimmed(off_the_top(roll)).is_empty()
-
-  all_blank(roll)
-  rules.ends_come_off(0, [], roll.sum(((_, count)) => Int(count)))
 }
 
 proof fn blanks_are_at_the_ends(roll: [(Label, Length)], core: Int, outer: Int) {
