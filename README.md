@@ -114,41 +114,46 @@ src/rules.stet says what makes a job right, one label at a time:
 - Every sheet has the press's lanes, and no roll is over capacity, counting its leader.
 - Each lane that isn't all blanks is in the roll list once, and every column there is true.
 
-**Proved:**
-- Every job that's made is right for its orders and press (src/job.stet). The proof stops where the
-  sheets and the roll list's entries are handed over to be turned into bytes and CSV.
-- The check passes only a job that's right, and reports the true numbers of stickers and dividers
-  (src/unwind.stet). The proof starts from the sheets and entries that were decoded from the files.
-- A job is only saved by `write`, to the folder that it names, and after passing the check against
-  the order file, `--lanes`, `--capacity` and `--leader` on the command line. Apart from `--help`,
-  `write` and `check` exit with 0 only if the job that they loaded from the folder has passed that
-  check too (src/main.stet). Loading leaves out no `.lrn` file that the folder lists, and gives each
-  file the contents that were read under its own name (src/job_folder.stet).
-- What's left of a damaged roll is its stickers and dividers after the first USED, in the file and
-  lane that the job's list gives for it. That's found for each named roll and no other
-  (src/damage.stet). Reading LINE, NUMBER and USED from `--roll` is only tested.
-- In every reprint that's made, and every one that passes its check, each damaged roll's
-  replacements give exactly what was left of it, and there are no other rolls. Each begins with
-  exactly the leader, so throwing that away loses nothing. The sheets fit the press, and the list is
-  true. These proofs stop and start where a job's do, and know a damaged roll by a name such as
-  `north, roll 3`. Turning that into `line` and `replaces` is only tested.
-- A line that swaps a right job's rolls for such replacements packs just what was ordered, in order
-  (src/rules.stet). That proof assumes that what's left was read from the very sheets that
-  passed the check. The program decodes the same bytes again for that.
-- A reprint is only saved by `reprint`, to the folder that it names, after the job has passed its
-  check and the reprint its own. Apart from `--help`, both reprint commands exit with 0 only if
-  those checks passed on what they loaded. Only a reprint that the same run has saved is ever
-  withdrawn (src/main.stet).
+**Proved, of a job:**
+- Every job that's made is right for its orders and press (src/job.stet).
+- The check passes only a job that's right, and counts each line's stickers and dividers correctly
+  (src/unwind.stet).
+- Only `write` saves a job, to the folder that it names. The job has first passed the check, against
+  the order file, `--lanes`, `--capacity` and `--leader` that were given (src/main.stet).
+- Apart from `--help`, `write` and `check` exit with 0 only if the job that they loaded from the
+  folder has passed that check (src/main.stet). Every `.lrn` file there is loaded, each under its
+  own name (src/job_folder.stet).
 - No job is begun that needs more than 20,000 rolls, or whose leader leaves no room for its
   stickers, and those limits refuse no other job (src/main.stet).
-- If an order file is accepted, each row below the header that isn't blank has a cell for each
-  heading, and gave one order, in its place. Each field comes from the cell under its heading,
-  and counts and prices are the numbers written there (src/orders.stet). The proof starts from the
-  file's text, whose rows and cells are as the csv library defines them.
-- In an accepted file, no two orders look the same, and packing lines that look the same are typed
-  the same (src/orders.stet). Which names look the same is only tested.
 
-These are about runs that finish. It isn't proved that the program never panics, or always ends.
+**Proved, of an order file that's accepted** (src/orders.stet):
+- Each row below the header that isn't blank has a cell for each heading, and gives one order, in
+  its place. Each field comes from the cell under its heading, and counts and prices are the numbers
+  written there. Rows and cells are as the csv library defines them, so this doesn't rule out the
+  two mistakes under "The orders".
+- No two orders look the same, and packing lines that look the same are typed the same.
+
+**Proved, of a reprint:**
+- What's left of a damaged roll is its stickers and dividers after the first USED, in the file and
+  lane that the job's list gives for it. That's found for each named roll and no other
+  (src/damage.stet).
+- In every reprint that's made, and every one that passes its check, each damaged roll's
+  replacements give exactly what was left of it, and there are no other rolls. Each begins with
+  exactly the leader, the sheets fit the press, and the list is true (src/job.stet,
+  src/unwind.stet).
+- A line that swaps in those replacements packs just what was ordered, in order (src/rules.stet).
+  This assumes that what's left is read from the same sheets that passed the job's check. The
+  program gets them by decoding the same bytes a second time.
+- Only `reprint` saves a reprint, to the folder that it names, after the job has passed its check
+  and the reprint its own. Apart from `--help`, both reprint commands exit with 0 only if those
+  checks passed on what they loaded (src/main.stet).
+- A run that fails only tries to remove a reprint from the folder where it has just saved one
+  (src/main.stet). That doesn't prove whose files it removes: if another reprint has taken that
+  folder's place meanwhile, it can be deleted instead (bug 1 in REVIEWS.md).
+
+The proofs know the sheets and the roll list as they are in memory. Turning those into files, and
+reading them back, is checked and tested as below. It also isn't proved that the program never
+panics, or always ends.
 
 **Checked on every run:** that the job or reprint is still right once it has been encoded, read by
 the old decoder, and saved and loaded again. `write` and `check` read the orders by the same code,
@@ -160,7 +165,8 @@ group, mode and access lists.
 - Finding the separator, giving the roll list the form that suits it, and that a valid order file
   is accepted. The tests write files of many orders, in many styles, without the csv library.
 - That a file is refused if two stray quotes have turned some of its orders into one cell.
-- Which names look the same, such as `north` and `North`.
+- Which names look the same, such as `north` and `North`. That also decides which line a `--roll`
+  names.
 - That the check accepts every right job whose rolls are numbered in the order of printing. It's
   compared with a plain model (src/model.tests) on generated jobs and edits, and so are the files
   that the whole command saves.
@@ -170,9 +176,10 @@ group, mode and access lists.
   that a crash or a second run never leaves half a job in the folder.
 - That an empty folder's permissions can be copied, and that a refused `write` leaves nothing. Other
   users and mount points are only tried on a simulated disk, and access lists only on Linux.
-- The refusals of `--roll`, the order of the damaged rolls, that a reprint leaves the job's files
-  alone, and that a failed one leaves nothing. The saved replacements are also swapped into
-  generated jobs, and compared with the plain model.
+- Reading LINE, NUMBER and USED from `--roll`, its refusals, and the order of the damaged rolls.
+- That `line` and `replaces` in reprint.csv name the right damaged roll. The saved replacements are
+  swapped into generated jobs, and compared with the plain model.
+- That a reprint leaves the job's files alone, and that a failed one leaves nothing.
 - Reading N from `--leader`, and that a leader of 0 changes no file or report.
 - The printed report, and that a job takes the fewest print files. The number of blanks is kept
   low, but isn't always the least possible.
