@@ -3,8 +3,9 @@ import csv
 import file_details
 import server/scenarios {
   CommandResult, check_all_or_nothing, check_concurrent, main_host, read_file, read_file_bytes,
-  run_command, write_file,
+  run_command, start_command, write_file,
 }
+import sim
 import unix
 import ./model { gives, keeps_the_rules, labels_needed, labels_on }
 import ./labels { Label, Sticker }
@@ -784,6 +785,86 @@ test "whatever fails, the folder has the whole reprint or none of it" with scena
 test "two commands at once never mix their reprints" with scenarios {
   second = each(reprint(), reprint("--roll south:1"), check_again())
   with_target(each(Target.all), () => check_concurrent(reprint(), second, busy: ["busy"]))
+}
+
+// What someone may do to a folder while its run is still going. Whatever they put there is a copy,
+// so its names and bytes don't give it away.
+type Meddling = move | replace | move_files | replace_files | overwrite | add_file
+
+fn meddle(meddling: Meddling, folder: Path) {
+  names = io.list_names(folder)
+  match meddling {
+    :move | :replace => io.rename(folder, "sent")
+    :move_files | :replace_files => {
+      io.make_folders("sent")
+      for name in names { io.rename("{folder}/{name}", "sent/{name}") }
+    }
+    :overwrite => io.open_to_write("{folder}/{names[0]}").write_at(0, "LRN1")
+    :add_file => io.save("{folder}/note.txt", "for the night shift")
+  }
+
+  if meddling is :replace | :replace_files {
+    io.make_folders(folder)
+    for name in names { io.copy_file("sent/{name}", "{folder}/{name}") }
+  }
+}
+
+fn is_private(path: Str) -> Bool { path.contains(".partial-tree-") }
+
+// Every file on the machine, apart from a save's private ones and those with no name left.
+fn all_files() -> Map<Text, List<u8>> {
+  var files = main_host().edit_disk(disk => disk.files)
+  files.retain((path, _) => not is_private(path) and not path.starts_with("\0"))
+  files
+}
+
+// Returns the files that this leaves, or none if it did nothing. As README.md says, a change inside
+// the folder isn't noticed in the last steps of removing it, so none is made during a swap.
+fn meddle_if_saved(meddling: Meddling, folder: Path) -> Map<Text, List<u8>>? {
+  if on_machine(() => not io.exists(folder) or io.list_names(folder).is_empty()) { return none }
+  if meddling is not :move | :replace and everything().any(path => is_private(path)) { return none }
+  main_host().edit_disk(disk => { disk.time += 1 })
+  on_machine(() => meddle(meddling, folder))
+  all_files()
+}
+
+fn run_with_lost_report(command: Str) -> CommandResult {
+  process = start_command(command)
+  process.close_output()
+  exit_code = process.wait_for_exit(1m) else panic("it ends")
+  CommandResult { exit_code, stdout: process.stdout(), stderr: process.stderr() }
+}
+
+test "a failing run removes nothing once its folder has been meddled with" with scenarios {
+  set_time_limit(120s)
+  meddling = each(Meddling.all)
+  operation = each(1..=220)
+  was_there = each(false, true)
+  with_job(() => {
+    if was_there { make_empty_folder(0o2775, 0, 0, "torn") }
+    (outcome, paused) = sim.pause_at_file_operation(
+      operation,
+      1m,
+      () => run_with_lost_report(reprint()),
+      _ => meddle_if_saved(meddling, "torn"),
+    )
+
+    if operation == 220 { expect paused is none }  // So no operation was left out.
+    expect outcome.exit_code == 2
+    if paused is some(some(files)) {
+      expect all_files() == files
+      expect outcome.stderr.contains(
+        if meddling == :add_file {
+          "couldn't be removed"
+        } else {
+          "this run's files weren't removed"
+        }
+      )
+    } else {
+      expect outcome.stderr.starts_with("stickers: nothing was kept: ")
+      expect all_files().all((path, _) => not path.starts_with("torn"))
+    }
+  })
 }
 
 // Each picks a roll, and how many of its labels were used.
