@@ -25,6 +25,7 @@
     Throwing those away never costs a line a sticker or a divider, and leaves it no blank before the
     roll's core.
 15. Without `--leader`, or with 0, every job, reprint and report is as it was before that option.
+16. No run removes files that it didn't save.
 
 ## Other rules
 - A job takes the fewest print files that can hold it. Within those, a line's labels are spread over
@@ -80,3 +81,7 @@
   takes a folder that's shared with a group which a new folder there wouldn't get. It also stays if
   the disk fails in the save's last step, when it can't be told from another run's. And a disk error
   may leave `.partial-tree-of-FOLDER`, as it may for `write`.
+- A failing run removes nothing if its folder was moved or replaced, or if it holds any file that
+  someone else has added, written to, renamed or given other permissions. If files have only been
+  taken out, it removes the rest, and says so. It can't tell its own files, and so leaves them, in a
+  new folder whose name has over 238 bytes.

@@ -103,6 +103,12 @@ that fails keeps nothing, apart from the rare cases at the end of NOTES.md.
 Each damaged roll takes as long to plan as a packing line. Reprinting every roll of the large jobs
 above takes up to 8 seconds, and 20,000 rolls on one lane about 11.
 
+## When a run fails after saving
+A run only removes its own files, which it knows by their inodes and times of last change. If it
+finds its folder moved or replaced, even by a copy, it removes nothing and says so. One swap can't
+be noticed: a file that's put into the run's own folder, or over one of its files, in the moment
+between its last look and the removal goes with the rest.
+
 ## How sure it is
 src/rules.stet says what makes a job right, one label at a time:
 - The rolls that the roll list sends to a line, taken by their numbers and unwound last label first,
@@ -147,9 +153,8 @@ src/rules.stet says what makes a job right, one label at a time:
 - Only `reprint` saves a reprint, to the folder that it names, after the job has passed its check
   and the reprint its own. Apart from `--help`, both reprint commands exit with 0 only if those
   checks passed on what they loaded (src/main.stet).
-- A run that fails only tries to remove a reprint from the folder where it has just saved one
-  (src/main.stet). That doesn't prove whose files it removes: if another reprint has taken that
-  folder's place meanwhile, it can be deleted instead (bug 1 in REVIEWS.md).
+- A run only tries to remove what it has just saved (src/main.stet). Telling those files from others
+  is only tested.
 
 The proofs know the sheets and the roll list as they are in memory. Turning those into files, and
 reading them back, is checked and tested as below. It also isn't proved that the program never
@@ -180,6 +185,7 @@ group, mode and access lists.
 - That `line` and `replaces` in reprint.csv name the right damaged roll. The saved replacements are
   swapped into generated jobs, and compared with the plain model.
 - That a reprint leaves the job's files alone, and that a failed one leaves nothing.
+- That a failing run removes nothing once its folder has been moved, replaced or changed.
 - Reading N from `--leader`, and that a leader of 0 changes no file or report.
 - The printed report, and that a job takes the fewest print files. The number of blanks is kept
   low, but isn't always the least possible.

@@ -81,7 +81,7 @@ fn open_in(folder: OpenFile, name: [u8]) -> OpenFile {
   }
 }
 
-fn entries_of(folder: OpenFile) -> List<unix.Entry> {
+pub fn entries_of(folder: OpenFile) -> List<unix.Entry> {
   match FileInfo.read_folder(folder) {
     :ok(entries) => entries
     :failed(reason) => fail reason

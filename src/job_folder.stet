@@ -4,6 +4,7 @@ import file_trees
 import io
 import system
 import ./folder_access { confirm_access, copy_access, open_replacement, private_prefix }
+import ./folder_stamps { Stamps, stamps_in }
 import ./job { Job, print_file_suffix }
 import ./roll_list { Kind }
 
@@ -16,22 +17,42 @@ CannotReplace is Shown {
   }
 }
 
+// What a save has put in a folder. `stamps` is none if they couldn't be taken.
+pub type Saved { pub readonly folder: Path, was_there: Bool, stamps: Stamps? }
+
 // The folder appears whole or not at all. It mustn't hold anything yet, since the press may be
 // working from an earlier job there.
-pub fn save(folder: Path, job: Job) {
-  if is_empty_folder(folder) { return replace_empty(folder, job) }
-  file_trees.save_tree_with(folder, tree_options(), (edit tree) => add_files(edit tree, job))
+pub fn save(folder: Path, job: Job) -> Saved {
+  claim if succeeds { result.folder == folder }
+
+  was_there = is_empty_folder(folder)
+  stamps = if was_there { replace_empty(folder, job) } else { create(folder, job) }
+  Saved { folder, was_there, stamps }
 }
 
-fn replace_empty(folder: Path, job: Job) {
+// The stamps are taken while the files are still private, so they can't be anyone else's.
+fn create(folder: Path, job: Job) -> Stamps? {
+  var stamps: Stamps? = none
+  file_trees.save_tree_with(folder, tree_options(), (edit tree) => {
+    // This can't be found if the folder's name is very long, which is no reason to refuse it.
+    replacement = some(open_replacement(folder)) catch _ { none }
+    add_files(edit tree, job)
+    if replacement is some(opened) { stamps = stamps_in(opened) }
+  })
+
+  stamps
+}
+
+fn replace_empty(folder: Path, job: Job) -> Stamps? {
   options = system.TreeOptions { ..tree_options(), allow_empty_target: true }
-  var has_begun = false
+  var has_begun = false, stamps: Stamps? = none
   file_trees.save_tree_with(folder, options, (edit tree) => {
     has_begun = true
     replacement = open_replacement(folder)
     copy_access(folder, replacement)  // This comes first, since the files inherit from it.
     add_files(edit tree, job)
     confirm_access(folder, replacement)
+    stamps = stamps_in(replacement)
   }) catch e {
     failure = match e {
       error.Error(failure) => failure
@@ -49,25 +70,80 @@ fn replace_empty(folder: Path, job: Job) {
     if is_obstacle and is_empty_folder(folder) { fail CannotReplace {} }
     fail failure
   }
+
+  stamps
 }
 
-// Undoes a `save` that succeeded. The files all go at once, by a swap with an empty folder, which
-// stays if the folder `was_there` before. The library won't swap a folder that's shared with
-// another group. That then stays whole, since a kill while removing its files would leave half a
-// reprint.
-pub fn withdraw(folder: Path, job: Job, was_there: Bool) {
-  if not io.list_names(folder)
-      .all(name => job.print_files.has(name) or name == job.kind.list_name) {
-    fail io.error(folder, :changed)
+pub type Withdrawal =
+  | removed
+  | rest_removed  // Some of the files had left the folder already.
+  | displaced     // The folder was moved or replaced, or its files were, so nothing was removed.
+  | stuck(Text)   // It stays whole, for this reason.
+
+// Undoes a `save`, if the folder holds nothing but what that put there.
+pub fn withdraw(saved: Saved) -> Withdrawal {
+  remove_own_files(saved) catch e {
+    match e {
+      Withdrawal(outcome) => outcome
+      error.Error(failure) => :stuck("{failure}")
+      io.Error(failure) => :stuck(failure.unquoted())
+      system.FsError(failure) => :stuck("{failure}")
+    }
+  }
+}
+
+fn remove_own_files(saved: Saved) -> Withdrawal {
+  (opened, found) = open_own(saved)
+  swap_for_empty(saved) catch failure {
+    if failure is Withdrawal(_) or has_files(opened) {
+      _ = open_own(saved)  // The swap may have failed because the folder is another's by now.
+      fail failure
+    }
   }
 
-  options = system.TreeOptions { ..tree_options(), replace_target: true }
-  file_trees.save_tree_with(folder, options, (edit tree) => {
-    tree.add_folder("")
-    if was_there { copy_access(folder, open_replacement(folder)) }
-  })
+  // A folder that's moved away just before the swap doesn't make that fail.
+  if has_files(opened) { return :displaced }
 
-  if not was_there { _ = io.remove_folder_if_empty(folder) }
+  // The files have gone, even if this fails.
+  if not saved.was_there {
+    _ = io.remove_folder_if_empty(saved.folder) catch _ { false }
+  }
+
+  if found == saved.stamps { :removed } else { :rest_removed }
+}
+
+// Fails unless the folder has some of the saved files, and no others.
+fn open_own(saved: Saved) -> (io.Folder, Stamps) {
+  own = saved.stamps else fail Withdrawal.stuck("its files can't be told from another run's")
+  opened = io.Folder.open_to_read(saved.folder) catch e {
+    if e.reason is :missing | :not_folder { fail Withdrawal.displaced }
+    fail e
+  }
+
+  found = stamps_in(opened.handle)
+  if not found.is_empty() and own.has_all(found) { return (opened, found) }
+  if found.has_all(own) {
+    fail Withdrawal.stuck("it also holds files that this run didn't save")
+  }
+
+  fail Withdrawal.displaced
+}
+
+fn has_files(folder: io.Folder) -> Bool {
+  not (folder.list_names() catch io.Error { reason: :missing, .. } { [] }).is_empty()
+}
+
+// The files all go at once. The library won't swap a folder that's shared with another group. That
+// then stays whole, since a kill while removing its files would leave half a reprint.
+fn swap_for_empty(saved: Saved) {
+  options = system.TreeOptions { ..tree_options(), replace_target: true }
+  file_trees.save_tree_with(saved.folder, options, (edit tree) => {
+    tree.add_folder("")
+    if saved.was_there { copy_access(saved.folder, open_replacement(saved.folder)) }
+
+    // From here on, no other run can save there, and the library notices a folder that's replaced.
+    _ = open_own(saved)
+  })
 }
 
 fn tree_options() -> system.TreeOptions {
@@ -80,7 +156,7 @@ fn add_files(edit tree: file_trees.TreeWriter, job: Job) {
 }
 
 // What can't be listed doesn't count, and so is never replaced.
-pub fn is_empty_folder(folder: Path) -> Bool {
+fn is_empty_folder(folder: Path) -> Bool {
   io.list_names(folder).is_empty() catch _ { false }
 }
 

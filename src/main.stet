@@ -9,7 +9,7 @@ import io
 import system
 import ./damage { Damage }
 import ./job { Job, make_job, make_reprint, rolls_needed }
-import ./job_folder
+import ./job_folder { Saved }
 import ./labels { Lanes, Leader, Length }
 import ./orders { Order }
 import ./plan { Press }
@@ -34,11 +34,9 @@ claim before job_folder.save(path, saved) {
   }
 }
 
-// Nothing is ever withdrawn but a reprint that this run has just saved.
-claim before job_folder.withdraw(path, withdrawn, _) {
-  any job_folder.save(to, saved) returned _ {
-    to == path and identical(saved, withdrawn) and saved.kind == :reprint
-  }
+// Nothing is ever withdrawn but what this run has just saved.
+claim before job_folder.withdraw(withdrawn) {
+  any job_folder.save(_, _) returned saved { identical(saved, withdrawn) }
 }
 
 claim never uses files except [files.read, job_folder.save, job_folder.withdraw]
@@ -194,7 +192,7 @@ fn write_job(wanted: [Order], folder: cli.File, press: Press, form: Form) {
     fail failed_check("nothing was written, since the job failed its check: {e}")
   }
 
-  job_folder.save(folder.path(), job) catch e { fail unusable("can't write {folder}: {e}") }
+  _ = job_folder.save(folder.path(), job) catch e { fail unusable("can't write {folder}: {e}") }
 }
 
 fn check_job(wanted: [Order], folder: cli.File, press: Press) {
@@ -251,15 +249,25 @@ fn write_reprint(left: Sequences, folder: cli.File, press: Press, form: Form) {
     fail failed_check("nothing was written, since the reprint failed its check: {e}")
   }
 
-  was_there = job_folder.is_empty_folder(folder.path())
-  job_folder.save(folder.path(), reprint) catch e { fail unusable("can't write {folder}: {e}") }
-  check_reprint(left, folder, press) catch failure {
-    job_folder.withdraw(folder.path(), reprint, was_there) catch e {
-      fail Failure { ..failure, message: "{failure.message}, and it couldn't be removed: {e}" }
-    }
-
-    fail Failure { ..failure, message: "nothing was kept: {failure.message}" }
+  saved = job_folder.save(folder.path(), reprint) catch e {
+    fail unusable("can't write {folder}: {e}")
   }
+
+  check_reprint(left, folder, press) catch failure { fail withdraw(saved, folder, failure) }
+}
+
+// Removes what a run saved before it failed, and adds to its message what became of that.
+fn withdraw(saved: Saved, folder: cli.File, failure: Failure) -> Failure {
+  problem = failure.message
+  message = match job_folder.withdraw(saved) {
+    :removed => "nothing was kept: {problem}"
+    :rest_removed =>
+      "nothing was kept, apart from any files that were moved out of {folder}: {problem}"
+    :displaced => "{problem}, and this run's files weren't removed, since {folder} has been moved, replaced or changed, so don't print them"
+    :stuck(reason) => "{problem}, and it couldn't be removed: {reason}"
+  }
+
+  Failure { ..failure, message }
 }
 
 fn check_reprint(left: Sequences, folder: cli.File, press: Press) {
