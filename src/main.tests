@@ -787,6 +787,41 @@ test "two commands at once never mix their reprints" with scenarios {
   with_target(each(Target.all), () => check_concurrent(reprint(), second, busy: ["busy"]))
 }
 
+// Runs a command, and pauses it before its given file operation to call `f`, if it gets that far.
+fn run_pausing<T>(command: Str, operation: Int, f: concurrent fn() -> T) -> (CommandResult, T?) {
+  sim.pause_at_file_operation(operation, 1m, () => run_command(command), _ => f())
+}
+
+// Flips a bit as a bad disk would, leaving no other trace. Returns whether the file was there.
+fn damage_file(path: Str) -> Bool {
+  main_host().edit_disk(disk => {
+    edit bytes = disk.files.get(path) else return false
+    bytes[0] ^= 1
+    true
+  })
+}
+
+// Runs `write`, with a pause as soon as its job is in place. `f` returns false if it isn't yet.
+fn write_pausing(f: concurrent fn() -> Bool) -> CommandResult {
+  for operation in 1..200 {
+    (outcome, was_saved) = run_pausing(write, operation, f)
+    if was_saved == true { return outcome }
+    on_machine(() => io.remove_tree("job"))
+  }
+
+  panic("a job is in place before its second check")
+}
+
+test "a job that the disk has damaged is removed, and can be written again" with scenarios {
+  with_tool(() => {
+    expect write_pausing(() => damage_file("job/run-002.lrn"))
+      == refusal(1, "nothing was kept: don't print job: run-002.lrn: it isn't a print file")
+
+    expect not on_machine(() => io.exists("job"))
+    expect run_command(write) == CommandResult { stdout: report }
+  })
+}
+
 // What someone may do to a folder while its run is still going. Whatever they put there is a copy,
 // so its names and bytes don't give it away.
 type Meddling = move | replace | move_files | replace_files | overwrite | add_file
