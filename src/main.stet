@@ -295,6 +295,13 @@ fn describe(tally: Tally) -> Text {
 fn run(command: Command) {
   claim if succeeds { folder_has_passed(command) }
 
+  // A run that fails never just leaves what it has saved.
+  claim if fails {
+    after job_folder.save(_, _) returned saved {
+      any job_folder.withdraw(withdrawn) returned _ { identical(withdrawn, saved) }
+    }
+  }
+
   match command {
     :write(file, folder, options) => {
       (wanted, form) = read_orders(file)

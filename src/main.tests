@@ -749,28 +749,53 @@ fn with_target(target: Target, scene: fn()) {
 
 fn reprint_paths() -> List<Text> { everything().filter(path => path.starts_with("torn")) }
 
-test "a reprint that fails leaves nothing in its place, whichever disk call fails" with scenarios {
-  call = each(0..160)
+// The two commands that save, each sent to the folder torn.
+data Saver { command: Text, check: Text, report: Text, files: List<Text> }
+
+fn savers() -> List<Saver> {
+  [
+    Saver {
+      command: "write orders.csv torn {week_press}",
+      check: "check orders.csv torn {week_press}",
+      report: week_report,
+      files: ["torn/rolls.csv", "torn/run-001.lrn", "torn/run-002.lrn"],
+    },
+    Saver {
+      command: reprint(),
+      check: check_again(),
+      report: torn_report,
+      files: ["torn/reprint-001.lrn", "torn/reprint.csv"],
+    },
+  ]
+}
+
+// Expects that a run which failed has left its folder as it was `before`, or else says that it
+// hasn't. Returns whether it stays.
+fn expect_withdrawn(outcome: CommandResult, saver: Saver, target: Target, before: [Text]) -> Bool {
+  expect outcome.stdout == ""
+
+  // Only taking the files one by one would empty the press's folder, and could leave half of them.
+  warning = "couldn't be removed: access is denied, so it stays whole in torn: don't print it\n"
+  is_stuck = target == :press and outcome.stderr.ends_with(warning)
+  expect reprint_paths() == if is_stuck { before + saver.files } else { before }
+  expect is_stuck or not outcome.stderr.contains("removed")
+  is_stuck
+}
+
+test "a run that fails leaves nothing in its place, whichever disk call fails" with scenarios {
+  set_time_limit(120s)
+  call = each(0..170)
   target = each(Target.all)
+  saver = each(savers())
   with_target(target, () => {
     before = reprint_paths()
     main_host().edit_disk(disk => { disk.failing_calls = [call] })
-    outcome = run_command(reprint())
+    outcome = run_command(saver.command)
     was_reached = main_host().edit_disk(disk => replace(edit disk.failing_calls, []).is_empty())
-    expect call < 159 or not was_reached
-    expect outcome.stdout == if outcome.exit_code == 0 { torn_report } else { "" }
-
-    // A save that fails in its last step can't tell whether the folder is its own or another run's.
-    is_unsure = outcome == refusal(2, "can't write torn: it may or may not have been done")
-
-    // Only taking the files one by one would empty the press's folder, and could leave half of
-    // them.
-    is_stuck =
-      target == :press and outcome.stderr.ends_with("couldn't be removed: access is denied\n")
-    if outcome.exit_code == 0 or is_stuck or (is_unsure and reprint_paths() != before) {
-      expect run_command(check_again()) == CommandResult { stdout: torn_report }
-    } else {
-      expect outcome.exit_code == 2 and reprint_paths() == before
+    expect call < 169 or not was_reached
+    expect outcome == CommandResult { stdout: saver.report } or outcome.exit_code == 2
+    if outcome.exit_code == 0 or expect_withdrawn(outcome, saver, target, before) {
+      expect run_command(saver.check) == CommandResult { stdout: saver.report }
     }
   })
 }
@@ -819,6 +844,36 @@ test "a job that the disk has damaged is removed, and can be written again" with
 
     expect not on_machine(() => io.exists("job"))
     expect run_command(write) == CommandResult { stdout: report }
+  })
+}
+
+test "a run that finds a file damaged leaves nothing, whenever that happened" with scenarios {
+  set_time_limit(120s)
+  target = each(Target.all)
+  saver = each(savers())
+  file = each(saver.files)
+  with_target(target, () => {
+    before = reprint_paths()
+    var failures = 0
+    for operation in 1..170 {
+      (outcome, was_damaged) = run_pausing(saver.command, operation, () => damage_file(file))
+      if outcome.exit_code != 0 {
+        failures += 1
+        expect outcome.exit_code == 1 and was_damaged == true
+        if not expect_withdrawn(outcome, saver, target, before) {
+          expect outcome.stderr.starts_with("stickers: nothing was kept: ")
+          continue
+        }
+      }
+
+      if was_damaged is none { break }
+      on_machine(() => {
+        for name in io.list_names("torn") { io.remove("torn/{name}") }
+        if target == :new { io.remove("torn") }
+      })
+    }
+
+    expect failures > 0
   })
 }
 
