@@ -12,7 +12,8 @@
 4. Stickers for different packing lines never share a roll.
 5. No roll is longer than the roll capacity, counting its leader, dividers and other blanks.
 6. The old decoder reads every print file, and the roll list says what's really on each roll.
-7. The press never gets half a job, a mix of two jobs, or a job that failed its check.
+7. The press never gets half a job or a mix of two jobs. One that failed its check, or couldn't be
+   checked, is never left for the press unless the message says so.
 8. One packing line never becomes two, and one order is never printed twice, because of capitals.
 9. A refused `write` leaves nothing behind, and no `write` changes who may use an existing folder.
 10. A line that swaps a damaged roll for its replacements packs exactly the labels that it would
@@ -76,11 +77,10 @@
   it exits with 2 if that list is missing, and accepts replacements that were cut another way.
 - A reprint's folder may be inside the job's, unless its name ends in `.lrn`, since the job would
   then fail its check. A job inside `.partial-tree-of-FOLDER` is refused, since saving clears that.
-- If a saved reprint fails its second check, or its report can't be printed, it's removed all at
-  once. Where it can't be, it stays whole and the message says so, as the owner has settled. That
-  takes a folder that's shared with a group which a new folder there wouldn't get. It also stays if
-  the disk fails in the save's last step, when it can't be told from another run's. And a disk error
-  may leave `.partial-tree-of-FOLDER`, as it may for `write`.
+- A job or reprint is also removed if the disk fails in the save's last step. It stays whole, and
+  the message says so, on a full or failing disk, or in a folder that's shared with a group which a
+  new folder there wouldn't get. A disk error may leave `.partial-tree-of-FOLDER`, and a kill during
+  the removal may leave an empty folder.
 - A failing run removes nothing if its folder was moved or replaced, or if it holds any file that
   someone else has added, written to, renamed or given other permissions. If files have only been
   taken out, it removes the rest, and says so. It can't tell its own files, and so leaves them, in a

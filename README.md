@@ -98,12 +98,17 @@ So if the line used the 178 labels of the first replacement above and 20 of the 
 `check-reprint` takes the same arguments, and checks a reprint again without writing anything. Both
 commands have the exit codes above, with 2 for a `--roll` that's malformed, isn't in the job, is
 named twice or has nothing left. They also exit with 2 if the report can't be printed. A `reprint`
-that fails keeps nothing, apart from the rare cases at the end of NOTES.md.
+then keeps nothing.
 
 Each damaged roll takes as long to plan as a packing line. Reprinting every roll of the large jobs
 above takes up to 8 seconds, and 20,000 rolls on one lane about 11.
 
 ## When a run fails after saving
+If a saved job or reprint fails its check or can't be read back, it's removed all at once, and the
+message says that nothing was kept. A folder that was there before is left empty, with its access
+unchanged. Where that can't be done all at once, as on a full disk or in a folder that's shared with
+another group, it stays whole, and the message says so and says not to print it. Remove it by hand.
+
 A run only removes its own files, which it knows by their inodes and times of last change. If it
 finds its folder moved or replaced, even by a copy, it removes nothing and says so. One swap can't
 be noticed: a file that's put into the run's own folder, or over one of its files, in the moment
@@ -153,8 +158,10 @@ src/rules.stet says what makes a job right, one label at a time:
 - Only `reprint` saves a reprint, to the folder that it names, after the job has passed its check
   and the reprint its own. Apart from `--help`, both reprint commands exit with 0 only if those
   checks passed on what they loaded (src/main.stet).
-- A run only tries to remove what it has just saved (src/main.stet). Telling those files from others
-  is only tested.
+
+**Proved, of both** (src/main.stet): a run whose check fails after it has saved tries to remove what
+it saved, and no run tries to remove anything else. The removal itself, and telling the run's own
+files from others, are only tested.
 
 The proofs know the sheets and the roll list as they are in memory. Turning those into files, and
 reading them back, is checked and tested as below. It also isn't proved that the program never
@@ -184,7 +191,8 @@ group, mode and access lists.
 - Reading LINE, NUMBER and USED from `--roll`, its refusals, and the order of the damaged rolls.
 - That `line` and `replaces` in reprint.csv name the right damaged roll. The saved replacements are
   swapped into generated jobs, and compared with the plain model.
-- That a reprint leaves the job's files alone, and that a failed one leaves nothing.
+- That a reprint leaves the job's files alone.
+- That a run which fails leaves nothing or says so, whichever disk call fails or file is damaged.
 - That a failing run removes nothing once its folder has been moved, replaced or changed.
 - Reading N from `--leader`, and that a leader of 0 changes no file or report.
 - The printed report, and that a job takes the fewest print files. The number of blanks is kept

@@ -17,35 +17,51 @@ CannotReplace is Shown {
   }
 }
 
-// What a save has put in a folder. `stamps` is none if they couldn't be taken.
-pub type Saved { pub readonly folder: Path, was_there: Bool, stamps: Stamps? }
+// What a save has put in a folder.
+pub type Saved {
+  pub readonly is_finished: Bool,  // false if the disk failed once the folder had appeared
+  folder: Path,
+  was_there: Bool,
+  stamps: Stamps,  // empty if they couldn't be taken
+}
 
 // The folder appears whole or not at all. It mustn't hold anything yet, since the press may be
 // working from an earlier job there.
 pub fn save(folder: Path, job: Job) -> Saved {
-  claim if succeeds { result.folder == folder }
-
   was_there = is_empty_folder(folder)
-  stamps = if was_there { replace_empty(folder, job) } else { create(folder, job) }
-  Saved { folder, was_there, stamps }
+  var stamps: Stamps? = none, is_finished = true
+  {
+    if was_there {
+      replace_empty(folder, job, edit stamps)
+    } else {
+      create(folder, job, edit stamps)
+    }
+  } catch error.Error(failure) {
+    if stamps is none or failure.had_no_effect() or not may_have_files(folder) { fail failure }
+    is_finished = false
+  }
+
+  Saved { is_finished, folder, was_there, stamps: stamps else panic("the files were added") }
+}
+
+fn may_have_files(folder: Path) -> Bool {
+  names = io.list_names(folder) catch e { return e.reason != :missing }
+  not names.is_empty()
 }
 
 // The stamps are taken while the files are still private, so they can't be anyone else's.
-fn create(folder: Path, job: Job) -> Stamps? {
-  var stamps: Stamps? = none
+fn create(folder: Path, job: Job, edit stamps: Stamps?) {
   file_trees.save_tree_with(folder, tree_options(), (edit tree) => {
     // This can't be found if the folder's name is very long, which is no reason to refuse it.
     replacement = some(open_replacement(folder)) catch _ { none }
     add_files(edit tree, job)
-    if replacement is some(opened) { stamps = stamps_in(opened) }
+    stamps = if replacement is some(opened) { stamps_in(opened) } else { Stamps() }
   })
-
-  stamps
 }
 
-fn replace_empty(folder: Path, job: Job) -> Stamps? {
+fn replace_empty(folder: Path, job: Job, edit stamps: Stamps?) {
   options = system.TreeOptions { ..tree_options(), allow_empty_target: true }
-  var has_begun = false, stamps: Stamps? = none
+  var has_begun = false
   file_trees.save_tree_with(folder, options, (edit tree) => {
     has_begun = true
     replacement = open_replacement(folder)
@@ -70,8 +86,6 @@ fn replace_empty(folder: Path, job: Job) -> Stamps? {
     if is_obstacle and is_empty_folder(folder) { fail CannotReplace {} }
     fail failure
   }
-
-  stamps
 }
 
 pub type Withdrawal =
@@ -114,7 +128,11 @@ fn remove_own_files(saved: Saved) -> Withdrawal {
 
 // Fails unless the folder has some of the saved files, and no others.
 fn open_own(saved: Saved) -> (io.Folder, Stamps) {
-  own = saved.stamps else fail Withdrawal.stuck("its files can't be told from another run's")
+  own = saved.stamps
+  if own.is_empty() {
+    fail Withdrawal.stuck("its files can't be told from another run's")
+  }
+
   opened = io.Folder.open_to_read(saved.folder) catch e {
     if e.reason is :missing | :not_folder { fail Withdrawal.displaced }
     fail e
@@ -134,7 +152,7 @@ fn has_files(folder: io.Folder) -> Bool {
 }
 
 // The files all go at once. The library won't swap a folder that's shared with another group. That
-// then stays whole, since a kill while removing its files would leave half a reprint.
+// then stays whole, since a kill while removing its files would leave half a job.
 fn swap_for_empty(saved: Saved) {
   options = system.TreeOptions { ..tree_options(), replace_target: true }
   file_trees.save_tree_with(saved.folder, options, (edit tree) => {

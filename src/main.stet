@@ -192,7 +192,7 @@ fn write_job(wanted: [Order], folder: cli.File, press: Press, form: Form) {
     fail failed_check("nothing was written, since the job failed its check: {e}")
   }
 
-  _ = job_folder.save(folder.path(), job) catch e { fail unusable("can't write {folder}: {e}") }
+  save_and_check(job, folder, () => check_job(wanted, folder, press))
 }
 
 fn check_job(wanted: [Order], folder: cli.File, press: Press) {
@@ -249,11 +249,21 @@ fn write_reprint(left: Sequences, folder: cli.File, press: Press, form: Form) {
     fail failed_check("nothing was written, since the reprint failed its check: {e}")
   }
 
-  saved = job_folder.save(folder.path(), reprint) catch e {
-    fail unusable("can't write {folder}: {e}")
-  }
+  save_and_check(reprint, folder, () => check_reprint(left, folder, press))
+}
 
-  check_reprint(left, folder, press) catch failure { fail withdraw(saved, folder, failure) }
+// What's saved only stays if `check` succeeds.
+fn save_and_check(take job: Job, folder: cli.File, check: fn() fails Failure) {
+  saved = job_folder.save(folder.path(), job) catch e { fail unusable("can't write {folder}: {e}") }
+  {
+    if not saved.is_finished {
+      fail unusable("can't write {folder}: the disk failed in the last step")
+    }
+
+    check()
+  } catch failure {
+    fail withdraw(saved, folder, failure)
+  }
 }
 
 // Removes what a run saved before it failed, and adds to its message what became of that.
@@ -264,7 +274,8 @@ fn withdraw(saved: Saved, folder: cli.File, failure: Failure) -> Failure {
     :rest_removed =>
       "nothing was kept, apart from any files that were moved out of {folder}: {problem}"
     :displaced => "{problem}, and this run's files weren't removed, since {folder} has been moved, replaced or changed, so don't print them"
-    :stuck(reason) => "{problem}, and it couldn't be removed: {reason}"
+    :stuck(reason) => "{problem}, and it couldn't be removed: {reason}, "
+      + "so it stays whole in {folder}: don't print it"
   }
 
   Failure { ..failure, message }
@@ -306,7 +317,6 @@ fn run(command: Command) {
     :write(file, folder, options) => {
       (wanted, form) = read_orders(file)
       write_job(wanted, folder, options.press(), form)
-      check_job(wanted, folder, options.press())
     }
     :check(file, folder, options) => {
       (wanted, _) = read_orders(file)

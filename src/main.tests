@@ -491,8 +491,10 @@ test "two commands at once never mix their jobs in an empty folder" with scenari
   })
 }
 
-test "whatever fails, the folder has the whole job or isn't there" with scenarios {
-  with_tool(() => check_all_or_nothing(write, reads: [check]))
+// The files are compared, and not check's message. That differs for the empty folder that stays if
+// a run is killed while it withdraws.
+test "whatever fails, a new folder has the whole job or none of it" with scenarios {
+  with_tool(() => check_all_or_nothing(write))
 }
 
 test "two commands at once never mix their jobs" with scenarios {
@@ -800,8 +802,6 @@ test "a run that fails leaves nothing in its place, whichever disk call fails" w
   })
 }
 
-// The files are compared, and not check-reprint's message. That differs for the empty folder that
-// stays if a reprint is killed while it withdraws.
 test "whatever fails, the folder has the whole reprint or none of it" with scenarios {
   set_time_limit(120s)
   with_target(each(Target.all), () => check_all_or_nothing(reprint()))
@@ -874,6 +874,40 @@ test "a run that finds a file damaged leaves nothing, whenever that happened" wi
     }
 
     expect failures > 0
+  })
+}
+
+test "a write that finds another job in its place fails, and leaves both" with scenarios {
+  with_tool(() => {
+    _ = run_command(write_another.replace("job", "other"))
+    outcome = write_pausing(() => on_machine(() => {
+      if not io.exists("job") { return false }
+      io.rename("job", "sent")
+      io.rename("other", "job")
+      true
+    }))
+
+    expect outcome == refusal(
+      1,
+      "don't print job: rolls.csv: the press has no lane 3, and this run's files weren't removed, "
+        + "since job has been moved, replaced or changed, so don't print them",
+    )
+
+    expect run_command(check.replace("job", "sent")) == CommandResult { stdout: report }
+    expect run_command(write_another.replace("write", "check")).exit_code == 0
+  })
+}
+
+test "a job is written to a new folder whose name is as long as can be" with scenarios {
+  with_tool(() => {
+    expect run_command(write.replace("job", "j".repeat(255))) == CommandResult { stdout: report }
+  })
+}
+
+test "a good job stays if its report is lost" with scenarios {
+  with_tool(() => {
+    expect run_with_lost_report(write) == CommandResult { exit_code: 141 }
+    expect run_command(check) == CommandResult { stdout: report }
   })
 }
 
