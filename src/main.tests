@@ -9,6 +9,7 @@ import sim
 import unix
 import ./model { gives, keeps_the_rules, labels_needed, labels_on }
 import ./labels { Label, Sticker }
+import ./old_module { OldModule, Refused, StoredRun, StoredSticker }
 import ./roll_list { damaged_roll_name }
 import ./samples { Drawn, Setup, orders_of }
 
@@ -908,6 +909,58 @@ test "a good job stays if its report is lost" with scenarios {
   with_tool(() => {
     expect run_with_lost_report(write) == CommandResult { exit_code: 141 }
     expect run_command(check) == CommandResult { stdout: report }
+  })
+}
+
+// Says whether the decoder dies in this call.
+port Fate {
+  is_fatal() readonly -> Bool
+}
+
+shared type Countdown { calls_left: Int = -1 }
+
+Countdown is Fate {
+  fn is_fatal(edit self) -> Bool {
+    @calls_left -= 1
+    @calls_left == -1
+  }
+}
+
+// Passes each call on to the real decoder, or else panics, as a call does whose process dies.
+type MortalDecoder {}
+
+MortalDecoder is OldModule {
+  fn encode(self, lanes: u8, stickers: [StoredSticker], codes: [u32]) -> List<u8> fails Refused {
+    OldModule.encode(lanes, stickers, codes)
+  }
+
+  fn decode(self, bytes: [u8]) -> StoredRun fails Refused {
+    if Fate.is_fatal() { panic("the decoder died") }
+    OldModule.decode(bytes)
+  }
+}
+
+const unchecked = "the check couldn't be made: the decoder died or couldn't start"
+
+test "whichever call the decoder dies in, a command says so and keeps nothing"
+    with Fate = Countdown {}, OldModule = MortalDecoder {}, scenarios {
+  call = each(0..7)
+  target = each(Target.all)
+  saver = each(savers())
+  only_checks = each(false, true)
+  sim.allow_panics(1)
+  with_target(target, () => {
+    if only_checks { _ = run_command(saver.command) }
+    before = reprint_paths()
+    Fate.calls_left = call
+    outcome = run_command(if only_checks { saver.check } else { saver.command })
+    if Fate.calls_left >= 0 {
+      expect outcome == CommandResult { stdout: saver.report }
+    } else {
+      expect call < 6  // So no call was left out.
+      expect outcome.exit_code == 2 and outcome.stderr.contains(unchecked)
+      _ = expect_withdrawn(outcome, saver, target, before)
+    }
   })
 }
 
