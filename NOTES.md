@@ -85,3 +85,7 @@
   someone else has added, written to, renamed or given other permissions. If files have only been
   taken out, it removes the rest, and says so. It can't tell its own files, and so leaves them, in a
   new folder whose name has over 238 bytes.
+- A decoder that runs out of memory counts as one that died. One that dies between two calls is
+  started again, and the run goes on, since its check is still made.
+- No stack trace is ever printed. A panic is one line with its place, and exit 101. If the program
+  itself runs out of memory, it exits with 102. Either way, a check that was cut short keeps nothing.

@@ -28,6 +28,11 @@ The exit code is 0 if the job is right, 1 if it fails the check, and 2 for bad i
 can't be read or written. If the report can't be printed, it's 101, or 141 for a closed pipe, and
 `write` has saved its job by then.
 
+If the decoder dies or can't start, every command exits with 2 and says that the check couldn't be
+made. The exception is a decoder that can't even be launched, as when stickers.foreign is missing.
+That's also exit 2, but comes before the program has begun, so the message is the runtime's: "the
+foreign module src/old_module can't start".
+
 **A leader** is a stretch of blanks that comes off a roll first, so that threading the labeler
 spoils no stickers. With `--leader N`, every roll begins with exactly N blanks. Without it, N is 0.
 
@@ -104,7 +109,7 @@ Each damaged roll takes as long to plan as a packing line. Reprinting every roll
 above takes up to 8 seconds, and 20,000 rolls on one lane about 11.
 
 ## When a run fails after saving
-If a saved job or reprint fails its check or can't be read back, it's removed all at once, and the
+If a saved job or reprint fails its check or can't be checked, it's removed all at once, and the
 message says that nothing was kept. A folder that was there before is left empty, with its access
 unchanged. Where that can't be done all at once, as on a full disk or in a folder that's shared with
 another group, it stays whole, and the message says so and says not to print it. Remove it by hand.
@@ -193,6 +198,7 @@ group, mode and access lists.
   swapped into generated jobs, and compared with the plain model.
 - That a reprint leaves the job's files alone.
 - That a run which fails leaves nothing or says so, whichever disk call fails or file is damaged.
+- What happens when the decoder dies, in any of its calls, or can't start.
 - That a failing run removes nothing once its folder has been moved, replaced or changed.
 - Reading N from `--leader`, and that a leader of 0 changes no file or report.
 - The printed report, and that a job takes the fewest print files. The number of blanks is kept

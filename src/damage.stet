@@ -1,6 +1,7 @@
 // Finds the rolls that `--roll` names in a job, and what was left on each.
 import ./job { Job }
 import ./labels { Label, Sheet }
+import ./old_module { Refused }
 import ./orders { appearance }
 import ./print_file
 import ./remainder { left_on }
@@ -150,5 +151,5 @@ fn find_rolls(listed: [Entry], lines: [Text], damages: [Damage]) -> List<Found> 
 
 fn read_sheet(job: Job, file: Text) -> Sheet {
   bytes = job.print_files.get(file) else panic("the check has found every listed file")
-  print_file.decode(bytes) catch _ { panic("the check has decoded every file") }
+  print_file.decode(bytes) catch Refused(_) { panic("the check has decoded every file") }
 }

@@ -6,13 +6,18 @@
 // Each also takes --leader N.
 import cli
 import io
-import system
-import ./damage { Damage }
+import runtime
+import system { Stdout }
+import tasks
+import ./damage { BadRoll, Damage }
+import ./error_output
 import ./job { Job, make_job, make_reprint, rolls_needed }
 import ./job_folder { Saved }
 import ./labels { Lanes, Leader, Length }
+import ./old_module { OldModule }
 import ./orders { Order }
 import ./plan { Press }
+import ./print_file { NoAnswer }
 import ./roll_list { Form, Kind }
 import ./rules { fewest_rolls, ordered }
 import ./sequence { Sequences }
@@ -40,6 +45,9 @@ claim before job_folder.withdraw(withdrawn) {
 }
 
 claim never uses files except [files.read, job_folder.save, job_folder.withdraw]
+
+// The decoder is only called where its dying is contained.
+claim never uses OldModule except [print_file.decode]
 
 // A job is made in memory, so none is even begun if it needs too many rolls.
 claim before make_job(wanted, press, _) { is_within_limit(wanted, press) }
@@ -161,6 +169,27 @@ type Failure { exit_code: u8, message: Text } where exit_code != 0
 fn failed_check(take message: Text) -> Failure { Failure { exit_code: 1, message } }
 fn unusable(take message: Text) -> Failure { Failure { exit_code: 2, message } }
 
+// Turns every way that `f` can end badly into a Failure, so that the caller can clean up and report
+// it. A panic and a lack of memory keep the exit codes that the runtime gives them.
+fn contained(f: concurrent fn() fails Failure | NoAnswer) {
+  tasks.isolated(f) catch e {
+    fail match e {
+      Failure(failure) => failure
+      NoAnswer(why) => unusable("the check couldn't be made: {why.problem}")
+      tasks.StopReport(stop) => stopped(stop.reason)
+    }
+  }
+}
+
+fn stopped(reason: tasks.StopReason) -> Failure {
+  if reason == :memory {
+    return Failure { exit_code: 102, message: "there isn't enough memory" }
+  }
+
+  place = runtime.last_stop().map(stop => " at {stop.file}:{stop.line} {stop.message}") else ""
+  Failure { exit_code: 101, message: "stopped: {reason}{place}" }
+}
+
 // Also returns the form of roll list that suits whoever saved the file.
 fn read_orders(file: cli.File) -> (List<Order>, Form) {
   text = io.read_text(file.path()) catch e { fail unusable(e.unquoted()) }
@@ -188,7 +217,7 @@ fn check_size(wanted: [Order], press: Press) {
 fn write_job(wanted: [Order], folder: cli.File, press: Press, form: Form) {
   check_size(wanted, press)
   job = make_job(wanted, press, form)
-  _ = verify(job, wanted, press) catch e {
+  _ = verify(job, wanted, press) catch Mismatch(e) {
     fail failed_check("nothing was written, since the job failed its check: {e}")
   }
 
@@ -202,7 +231,10 @@ fn check_job(wanted: [Order], folder: cli.File, press: Press) {
 
 fn load_checked_job(wanted: [Order], folder: cli.File, press: Press) -> (Job, Map<Text, Tally>) {
   job = load(folder, :job)
-  tallies = verify(job, wanted, press) catch e { fail failed_check("don't print {folder}: {e}") }
+  tallies = verify(job, wanted, press) catch Mismatch(e) {
+    fail failed_check("don't print {folder}: {e}")
+  }
+
   (job, tallies)
 }
 
@@ -229,7 +261,7 @@ fn read_remainders(
   damages = read_damages(named)
   (wanted, form) = read_orders(file)
   (job, tallies) = load_checked_job(wanted, original, given.press())
-  left = damage.remainders(job, tallies.keys(), damages) catch e { fail unusable("{e}") }
+  left = damage.remainders(job, tallies.keys(), damages) catch BadRoll(e) { fail unusable("{e}") }
   (left, form)
 }
 
@@ -245,7 +277,7 @@ fn check_apart(folder: cli.File, original: cli.File) {
 
 fn write_reprint(left: Sequences, folder: cli.File, press: Press, form: Form) {
   reprint = make_reprint(left, press, form)
-  _ = verify_reprint(reprint, left, press) catch e {
+  _ = verify_reprint(reprint, left, press) catch Mismatch(e) {
     fail failed_check("nothing was written, since the reprint failed its check: {e}")
   }
 
@@ -253,14 +285,18 @@ fn write_reprint(left: Sequences, folder: cli.File, press: Press, form: Form) {
 }
 
 // What's saved only stays if `check` succeeds.
-fn save_and_check(take job: Job, folder: cli.File, check: fn() fails Failure) {
+fn save_and_check(
+  take job: Job,
+  folder: cli.File,
+  check: concurrent fn() fails Failure | NoAnswer,
+) {
   saved = job_folder.save(folder.path(), job) catch e { fail unusable("can't write {folder}: {e}") }
   {
     if not saved.is_finished {
       fail unusable("can't write {folder}: the disk failed in the last step")
     }
 
-    check()
+    contained(check)
   } catch failure {
     fail withdraw(saved, folder, failure)
   }
@@ -283,7 +319,7 @@ fn withdraw(saved: Saved, folder: cli.File, failure: Failure) -> Failure {
 
 fn check_reprint(left: Sequences, folder: cli.File, press: Press) {
   reprint = load(folder, :reprint)
-  tallies = verify_reprint(reprint, left, press) catch e {
+  tallies = verify_reprint(reprint, left, press) catch Mismatch(e) {
     fail failed_check("don't print {folder}: {e}")
   }
 
@@ -334,6 +370,12 @@ fn run(command: Command) {
   }
 }
 
+fn flush_report() {
+  if Stdout.flush() is :failed(reason) {
+    fail Failure { exit_code: 101, message: "can't print the report: {reason}" }
+  }
+}
+
 fn main() -> u8 {
   // A command exits with 0 only if what it read from the folder has passed that same check.
   claim if result == 0 {
@@ -341,8 +383,13 @@ fn main() -> u8 {
   }
 
   options = cli.read<Options>("stickers") catch e { return cli.report(e) }
-  run(options.command) catch failure {
-    return io.report(failure.exit_code, "stickers: {system.unquoted_line(failure.message)}")
+  errors = error_output.take_over()
+  {
+    contained(() => run(options.command))
+    flush_report()
+  } catch failure {
+    errors.print("stickers: {system.unquoted_line(failure.message)}")
+    return failure.exit_code
   }
 
   0

@@ -1,8 +1,9 @@
 // The new writer of print files, and the old decoder's reading of one. legacy/lanerun.h has the
 // format.
 import crc
+import tasks
 import ./labels { Label, Lanes, Length, Price, Row, Sheet, Sticker }
-import ./old_module { OldModule, Refused, StoredSticker }
+import ./old_module { OldModule, Refused, StoredRun, StoredSticker }
 
 const blank_code = 0
 const divider_code = 1
@@ -46,9 +47,15 @@ fn put_text(edit file: List<u8>, text: Str) {
   file.extend(text)
 }
 
+// Why the decoder couldn't say whether a file is damaged.
+pub table NoAnswer | problem: Str {
+  died             | "the decoder died or couldn't start"
+  out_of_memory    | "the decoder ran out of memory"
+}
+
 // Fails with `Refused` if the file is damaged.
 pub fn decode(file: [u8]) -> Sheet {
-  run = OldModule.decode(file)
+  run = run_decoder(file)
   var by_code: List<Label> = [:blank, :divider]
   for stored in run.stickers { by_code.push(:sticker(Frozen.of(read_sticker(stored)))) }
 
@@ -59,6 +66,18 @@ pub fn decode(file: [u8]) -> Sheet {
       repeat: Length(row.repeat),
       labels: row.codes.map(code => by_code[code]),
     }),
+  }
+}
+
+// A call panics if the decoder's process dies or can't start.
+fn run_decoder(file: [u8]) -> StoredRun {
+  tasks.isolated(() => OldModule.decode(file)) catch e {
+    match e {
+      Refused(refused) if refused.reason == "out of memory" => fail NoAnswer.out_of_memory
+      Refused(refused) => fail refused
+      tasks.StopReport(stop) if stop.reason == :memory => fail NoAnswer.out_of_memory
+      tasks.StopReport(_) => fail NoAnswer.died
+    }
   }
 }
 

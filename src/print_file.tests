@@ -77,3 +77,20 @@ test "a sticker in another encoding is refused" {
     reason: "a sticker's text isn't UTF-8",
   }
 }
+
+type StarvedDecoder {}
+
+StarvedDecoder is OldModule {
+  fn encode(self, _lanes: u8, _stickers: [StoredSticker], _codes: [u32]) -> List<u8> fails Refused {
+    fail Refused { reason: "out of memory" }
+  }
+
+  fn decode(self, _bytes: [u8]) -> StoredRun fails Refused {
+    fail Refused { reason: "out of memory" }
+  }
+}
+
+test "a file isn't called damaged because the decoder ran out of memory"
+    with OldModule = StarvedDecoder {} {
+  expect decode(encode(Sheet { lanes: 1, rows: [] })) fails NoAnswer.out_of_memory
+}

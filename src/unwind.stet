@@ -6,6 +6,7 @@ part floor, proofs/unwind
 import ./job { Job }
 import ./labels { Label, Leader, Length, Sheet }
 import ./matcher { Matcher }
+import ./old_module { Refused }
 import ./orders { Order, group_by_line }
 import ./packer { Objection, Packer }
 import ./plan { Press }
@@ -212,7 +213,10 @@ fn read_sheet(file: Str, bytes: [u8], press: Press) -> Sheet {
       and any print_file.decode(given) returned sheet { given == bytes and sheet == result }
   }
 
-  sheet = print_file.decode(bytes) catch e { fail Mismatch { place: file, problem: e.reason } }
+  sheet = print_file.decode(bytes) catch Refused(e) {
+    fail Mismatch { place: file, problem: e.reason }
+  }
+
   if sheet.lanes != press.lanes {
     fail Mismatch { place: file, problem: "it has {sheet.lanes} lanes, not {press.lanes}" }
   }

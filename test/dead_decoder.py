@@ -1,13 +1,11 @@
 #!/usr/bin/env python3
-# Runs the built program, $PROGRAM, with a real decoder that's killed or can't start. Only this
-# shows what the runtime prints by itself.
+# Runs the built program, $PROGRAM, with a real decoder that dies or can't start. Only this shows
+# what the runtime prints by itself.
 import os
 import pathlib
 import resource
 import shutil
-import signal
 import subprocess
-import time
 
 PROGRAM = os.environ["PROGRAM"]
 ORDERS = "order,line,supermarket,product,currency,price,stickers,spares\n"
@@ -26,30 +24,11 @@ def ending(run):
     return run.returncode, output, errors
 
 
-def children_of(pid):
-    return [int(child) for child in subprocess.check_output(["pgrep", "-P", str(pid)]).split()]
-
-
-# The decoder is stopped while the program waits for its orders, so it dies during the first call.
-def with_killed_decoder(command):
-    run = start(command.replace("orders.csv", "orders.pipe"))
-    with open("orders.pipe", "w") as pipe:
-        [loader] = children_of(run.pid)
-        [decoder] = children_of(loader)
-        os.kill(decoder, signal.SIGSTOP)
-        pipe.write(ORDERS)
-
-    time.sleep(3)
-    os.kill(decoder, signal.SIGKILL)
-    return ending(run)
-
-
 def limit_file_size():
     resource.setrlimit(resource.RLIMIT_FSIZE, (51200, 51200))
 
 
 pathlib.Path("orders.csv").write_text(ORDERS)
-os.mkfifo("orders.pipe")
 os.mkdir("alone")
 shutil.copy(PROGRAM, "alone/stickers")
 assert ending(start("write orders.csv job"))[0] == 0
@@ -62,10 +41,25 @@ for command in [
     "reprint orders.csv job new --roll north:1",
     "check-reprint orders.csv job torn --roll north:1",
 ]:
-    for outcome in ending(start(command, preexec_fn=limit_file_size)), with_killed_decoder(command):
+    # Killing the decoder would need timing, since it's just started again between calls. With this
+    # little memory, it dies when it's first called.
+    for fault in {"preexec_fn": limit_file_size}, {"env": {**os.environ, "STET_FOREIGN_MB": "8"}}:
+        outcome = ending(start(command, **fault))
         assert outcome == (2, "", UNCHECKED), outcome
 
     # Without the decoder's folder, the runtime stops the program before it has begun.
     code, output, errors = ending(start(command, "alone/stickers"))
     assert (code, output, errors.count("\n")) == (2, "", 1) and "can't start" in errors, errors
     assert sorted(os.listdir()) == before
+
+# The program itself says what the runtime no longer can.
+rows = "".join(f"B{number},north,Spar,Roses,EUR,4.99,0,0\n" for number in range(100000))
+pathlib.Path("large.csv").write_text(ORDERS + rows)
+outcome = ending(start("write large.csv new", env={**os.environ, "STET_MEMORY": "16M"}))
+assert outcome == (102, "", "stickers: there isn't enough memory\n"), outcome
+if os.path.exists("/dev/full"):
+    with open("/dev/full", "w") as full:
+        outcome = ending(start("write orders.csv new", stdout=full))
+
+    assert outcome == (101, None, "stickers: can't print the report: the disk is full\n"), outcome
+    assert ending(start("check orders.csv new"))[0] == 0
