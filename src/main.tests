@@ -1211,3 +1211,89 @@ test "the limit of 20,000 rolls counts those that a leader adds" with scenarios 
       == too_many_rolls(20_001)
   })
 }
+
+const dated_orders = """
+  order,line,supermarket,product,currency,price,stickers,spares
+  MAR12,north,Spar,Roses,EUR,4.99,10,0
+  12 mei,mrt-1,Jumbo,Lilies,EUR,6.00,8,2
+  SEP-2,north,Spar,Tulips,EUR,2.99,5,0
+  MARKT12,west,Lidl,Tulips,EUR,2.99,3,0
+  AH-101,west,Albert Heijn,Roses,EUR,2.99,4,0
+  """
+
+const dated_list = """
+  file,lane,line,roll,of,stickers,dividers,blanks,first_order,last_order
+  run-001.lrn,1,north,1,1,15,1,0,'MAR12,'SEP-2
+  run-001.lrn,2,'mrt-1,1,1,10,0,6,'12 mei,'12 mei
+  run-001.lrn,3,west,1,1,7,0,9,MARKT12,AH-101
+
+  """
+
+const dated_reprint_list = """
+  file,lane,line,replaces,roll,of,stickers,dividers,blanks,first_order,last_order
+  reprint-001.lrn,1,'mrt-1,1,1,3,2,0,0,'12 mei,'12 mei
+  reprint-001.lrn,2,'mrt-1,1,2,3,2,0,0,'12 mei,'12 mei
+  reprint-001.lrn,3,'mrt-1,1,3,3,2,0,0,'12 mei,'12 mei
+
+  """
+
+const dated_report = """
+  line north: 15 stickers and 1 divider on 1 roll
+  line mrt-1: 10 stickers and 0 dividers on 1 roll
+  line west: 7 stickers and 0 dividers on 1 roll
+  1 print file: every roll unwinds in packing order
+
+  """
+
+const dated_reprint_report = """
+  line mrt-1, roll 1: 6 stickers and 0 dividers on 3 rolls
+  1 print file: every roll unwinds in packing order
+
+  """
+
+const dated_job = "orders.csv job --lanes 3 --capacity 100"
+const dated_reprint = "orders.csv job torn --lanes 3 --capacity 100 --roll mrt-1:1+4"
+
+fn with_dated_job(scene: fn()) {
+  with_tool(() => {
+    write_file("orders.csv", dated_orders)
+    expect run_command("write {dated_job}") == CommandResult { stdout: dated_report }
+    expect run_command("reprint {dated_reprint}") == CommandResult { stdout: dated_reprint_report }
+    scene()
+  })
+}
+
+test "both lists mark the names that would turn into dates" with scenarios {
+  with_dated_job(() => {
+    expect read_file("job/rolls.csv")?.replace("\"", "") == dated_list
+    expect read_file("torn/reprint.csv")?.replace("\"", "") == dated_reprint_list
+  })
+}
+
+test "both checks accept such names marked or unmarked" with scenarios {
+  mark = each("'", "")
+  with_dated_job(() => {
+    write_file("job/rolls.csv", dated_list.replace("'", mark))
+    write_file("torn/reprint.csv", dated_reprint_list.replace("'", mark))
+    expect run_command("check-reprint {dated_reprint}")
+      == CommandResult { stdout: dated_reprint_report }
+
+    expect run_command("write {dated_job}") == refusal(2, "can't write job: it already exists")
+    expect run_command("check {dated_job}") == CommandResult { stdout: dated_report }
+  })
+}
+
+test "a name that has turned into a date fails the check, as does a Mac's stray file"
+    with scenarios {
+  (file, contents, place) = each(
+    ("job/rolls.csv", dated_list.replace("'MAR12", "Mar-12"), "run-001.lrn, lane 1"),
+    ("job/._run-001.lrn", "Mac OS X", "._run-001.lrn"),
+  )
+
+  with_dated_job(() => {
+    write_file(file, contents)
+    outcome = run_command("check {dated_job}")
+    expect outcome.exit_code == 1 and outcome.stdout == ""
+    expect outcome.stderr.starts_with("stickers: don't print job: {place}: ")
+  })
+}
