@@ -59,7 +59,9 @@
   names. It ignores other files apart from `rolls.csv`.
 - The roll list's rows may be in any order for `check`, but a line's rolls have to be numbered in
   the order that they're printed, and from left to right on a sheet.
-- In the roll list, a name that a spreadsheet would run or change, such as `007`, gets a `'`.
+- In both lists, a name that a spreadsheet would run, or change as a number, such as `007`, gets a
+  `'`. A marked row has every cell in quotes. In README.md's rule for dates, a digit is 0 to 9,
+  and a letter may be of any alphabet.
 - An empty folder is replaced by one with the same owner, group, mode, access lists and other
   extended attributes. `write` refuses, and advises a new folder inside it, if the folder is another
   user's, has a group that this user can't give, is `.`, a link or a mount point, is in a folder

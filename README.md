@@ -64,6 +64,13 @@ its rolls by their numbers, `stickers` includes the spares, and `blanks` include
 If the order file has semicolons, so does the roll list, which then begins with a byte-order mark
 for Excel. `check` reads either form, with or without the mark, whatever the order file has.
 
+So that a spreadsheet won't show it as a date, a line or order gets a `'` before it if it has a
+digit, and its only letters are one unbroken word that names a month, in any case. That's an English
+or Dutch month in full, its first three letters, `mrt` or `sept`. So `MAR12` and `12 mei` get one,
+and `AH-101`, `MARKT12` and `mei` don't. A reprint's list does the same, and both checks accept such
+a name marked or unmarked. A spreadsheet may still change other names, such as `WAAR`, `3 PM` or a
+month in another language, and a list that it has saved with such a change fails the check.
+
 `write` refuses a job that needs more than 20,000 rolls, which catches a badly mistyped count. For
 that, each line's stickers, spares and dividers are divided by the capacity less the leader, and
 rounded up. A job may get a few more rolls than it needs, in lanes that would be blank. `check` has
@@ -189,6 +196,7 @@ group, mode and access lists.
   that the whole command saves.
 - Encoding and decoding print files and the roll list, the C module (which runs in a sandbox), and
   that the new writer's bytes equal the old one's.
+- Which names get a `'` in the lists, and that they read back as typed.
 - Saving the files, which names count as `.lrn`, that they're loaded in the order of printing, and
   that a crash or a second run never leaves half a job in the folder.
 - That an empty folder's permissions can be copied, and that a refused `write` leaves nothing. Other

@@ -1,5 +1,6 @@
 // The roll list, which tells whoever slits the sheet where each roll goes.
 import csv
+import unicode
 
 // A reprint's files have names of their own, so that it can't be taken for a job.
 pub table Kind | list_name: Str | print_file_prefix: Str {
@@ -96,15 +97,58 @@ pub fn decode(text: Str, kind: Kind = :job) -> List<Entry> {
   }
 }
 
-// People open the list in a spreadsheet, so a name that could run as a formula is escaped.
-fn encode_rows<Row: csv.Csv>(rows: [Row], form: Form) -> Text {
-  var writer = csv.Writer.for_people(form.separator, line_ending: :lf)
-  writer.write_header<Row>()
+// A row of either list, which has these names in its `name_columns`.
+trait Named { names(self) -> [Str; 3] }
+
+const name_columns: List<Text> = ["line", "first_order", "last_order"]
+
+Entry is Named {
+  fn names(self) -> [Str; 3] { [@line, @first_order, @last_order] }
+}
+
+Replacement is Named {
+  fn names(self) -> [Str; 3] { [@line, @first_order, @last_order] }
+}
+
+// People open the list in a spreadsheet, so a name that it would run or change is marked with a '.
+fn encode_rows<Row: csv.Csv + Named>(rows: [Row], form: Form) -> Text {
+  columns = csv.column_names<Row>()
+  var header = csv.Writer.for_people(form.separator, line_ending: :lf)
+  header.write_header<Row>()
+  var list = form.start + header.take_text()
   for row in rows {
+    // The library only marks a date among :codes, where it marks every name with a digit. So each
+    // row has a writer of its own.
+    formats = columns.map(column => format_for(column, row.names()))
+    var writer = csv.Writer.for_people(form.separator, formats, line_ending: :lf)
+    writer.use_header(columns)
     writer.write_record(row) catch _ { panic("a row has only texts and numbers") }
+    list.add(writer.take_text())
   }
 
-  form.start + writer.take_text()
+  list
+}
+
+fn format_for(column: Str, names: [Str; 3]) -> csv.ColumnFormat {
+  at = name_columns.find(column) else return if column == "file" { :words } else { :general }
+  if looks_like_date(names[at]) { :codes } else { :words }
+}
+
+const months = """
+  january february march april may june july august september october november december
+  januari februari maart april mei juni juli augustus september oktober november december
+  """
+
+const month_names: Set<Text> =
+  Set.of(months.words().list().flat_map(month => ["{month}", "{month[..3]}"]) + ["mrt", "sept"])
+
+// Whether a name has a digit, and its only letters are one unbroken word that names a month.
+fn looks_like_date(name: Str) -> Bool {
+  if not name.bytes.any(byte => byte.is_digit()) { return false }
+  chars = unicode.nfc(name).char_list()
+  first = chars.find_where(unicode.is_letter) else return false
+  last = chars.find_last_where(unicode.is_letter) else panic("it has a letter")
+  month_names.has(chars[first..=last].map(char => "{char.lower_ascii()}").join(""))
 }
 
 // Reads either form, with or without the mark. The header decides, since names can mislead a guess.
