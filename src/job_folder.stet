@@ -19,8 +19,8 @@ CannotReplace is Shown {
 
 // What a save has put in a folder.
 pub type Saved {
+  pub readonly folder: Path,
   pub readonly is_finished: Bool,  // false if the disk failed once the folder had appeared
-  folder: Path,
   was_there: Bool,
   stamps: Stamps,  // empty if they couldn't be taken
 }
@@ -28,6 +28,8 @@ pub type Saved {
 // The folder appears whole or not at all. It mustn't hold anything yet, since the press may be
 // working from an earlier job there.
 pub fn save(folder: Path, job: Job) -> Saved {
+  claim if succeeds { result.folder == folder }
+
   was_there = is_empty_folder(folder)
   var stamps: Stamps? = none, is_finished = true
   {
@@ -41,7 +43,7 @@ pub fn save(folder: Path, job: Job) -> Saved {
     is_finished = false
   }
 
-  Saved { is_finished, folder, was_there, stamps: stamps else panic("the files were added") }
+  Saved { folder, is_finished, was_there, stamps: stamps else panic("the files were added") }
 }
 
 fn may_have_files(folder: Path) -> Bool {

@@ -39,9 +39,9 @@ claim before job_folder.save(path, saved) {
   }
 }
 
-// Nothing is ever withdrawn but what this run has just saved.
+// Nothing is ever withdrawn but what this run has just saved, from the folder that it saved it to.
 claim before job_folder.withdraw(withdrawn) {
-  any job_folder.save(_, _) returned saved { identical(saved, withdrawn) }
+  any job_folder.save(to, _) returned saved { identical(saved, withdrawn) and to == saved.folder }
 }
 
 claim never uses files except [files.read, job_folder.save, job_folder.withdraw]
@@ -309,7 +309,8 @@ fn withdraw(saved: Saved, folder: cli.File, failure: Failure) -> Failure {
     :removed => "nothing was kept: {problem}"
     :rest_removed =>
       "nothing was kept, apart from any files that were moved out of {folder}: {problem}"
-    :displaced => "{problem}, and this run's files weren't removed, since {folder} has been moved, replaced or changed, so don't print them"
+    :displaced => "{problem}, and this run's files weren't removed, "
+      + "since {folder} has been moved, replaced or changed, so don't print them"
     :stuck(reason) => "{problem}, and it couldn't be removed: {reason}, "
       + "so it stays whole in {folder}: don't print it"
   }

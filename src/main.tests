@@ -1012,6 +1012,42 @@ fn run_with_lost_report(command: Str) -> CommandResult {
   CommandResult { exit_code, stdout: process.stdout(), stderr: process.stderr() }
 }
 
+test "if the disk fails while a run withdraws, what stays is whole and comes with a warning"
+    with scenarios {
+  set_time_limit(120s)
+  call = each(0..300)
+  target = each(Target.all)
+  with_target(target, () => {
+    main_host().edit_disk(disk => { disk.failing_calls = [call] })
+    outcome = run_with_lost_report(reprint())
+    was_reached = main_host().edit_disk(disk => replace(edit disk.failing_calls, []).is_empty())
+    expect call < 299 or not was_reached
+    expect outcome.exit_code == 2
+    if all_files().any((path, _) => path.starts_with("torn")) {
+      expect outcome.stderr.ends_with("so it stays whole in torn: don't print it\n")
+      expect run_command(check_again()) == CommandResult { stdout: torn_report }
+    }
+  })
+}
+
+test "a failing run removes the rest of its files if one has been taken out" with scenarios {
+  with_tool(() => {
+    outcome = write_pausing(() => on_machine(() => {
+      if not io.exists("job") { return false }
+      io.rename("job/rolls.csv", "taken.csv")
+      true
+    }))
+
+    expect outcome == refusal(
+      2,
+      "nothing was kept, apart from any files that were moved out of job: "
+        + "can't check job: job/rolls.csv: no such file or folder",
+    )
+
+    expect all_files().keys().sorted() == ["orders.csv", "taken.csv"]
+  })
+}
+
 test "a failing run removes nothing once its folder has been meddled with" with scenarios {
   set_time_limit(120s)
   meddling = each(Meddling.all)
