@@ -1,9 +1,7 @@
 # Notes
 
 ## Open questions
-- **Does the leader count toward `--capacity`?** It does, since rule 5 counts blanks. So a roll
-  holds N fewer stickers and dividers, and a job may take more rolls and print files. If N is the
-  capacity or more, nothing fits, and `write` refuses with exit 2 unless there's nothing to print.
+None.
 
 ## Rules that must always hold
 1. Each order gets exactly the stickers that it asked for, plus its spares.
@@ -21,12 +19,13 @@
 11. No reprint is saved from a job that fails its check, or without passing its own.
 12. A reprint never changes the job's files.
 13. Rules 4 to 7 and 9 hold for a reprint too, and a failed one leaves nothing behind, unless
-    removing it could break rule 7.
+    removing it could break rule 7 or 16.
 14. Every listed roll, of a job or a reprint, begins with exactly the N blanks of `--leader N`.
     Throwing those away never costs a line a sticker or a divider, and leaves it no blank before the
     roll's core.
-15. Without `--leader`, or with 0, every job, reprint and report is as it was before that option.
-16. No run removes files that it didn't save.
+15. Without `--leader`, or with 0, every job, reprint and report is as it was before that option,
+    apart from the `'` before a name that looks like a date.
+16. No run removes files that it didn't save, other than a killed save's private leftovers.
 
 ## Other rules
 - A job takes the fewest print files that can hold it. Within those, a line's labels are spread over
@@ -41,9 +40,9 @@
   line break that the separator splits into eight or more parts, one of them a whole number.
 - Spaces around a cell are dropped, but a quoted cell can't have any outside its quotes.
 - Names look the same if they differ only in case, in invisible characters, in the spaces between
-  their words or in how an accent was typed. `Cafe` and `Café` are two names. Two orders that look
-  the same count as a repeat, and two such packing lines are refused unless they're typed the same.
-  Names are printed as typed. A name with nothing to see is empty.
+  their words or in how an accent was typed. `Cafe` and `Café` are two names, as are `d'r` and
+  `d’r`. Two orders that look the same count as a repeat, and two such packing lines are refused
+  unless they're typed the same. Names are printed as typed. A name with nothing to see is empty.
 - So that capitals never split a line, `ß` counts as `ss`, and `ı` and `İ` as `i`. So `Maße` and
   `Masse` look the same, as do `kır` and `kir`.
 - A price with three decimals is refused, since `1.500` may mean 1500.
@@ -51,12 +50,15 @@
   spares prints nothing, and causes no divider.
 - A roll that's shorter than its neighbors is filled up with blanks at the core, so its leader is
   followed by a label that's needed. A lane that's all blanks isn't in the roll list.
+- If the leader is as long as the capacity, `write` still accepts a job with nothing to print.
+- A repeated `--lanes`, `--capacity` or `--leader` takes its last value.
 - Only `write` refuses a leader for being as long as the capacity. To the other commands it's a
   leader that the job's rolls don't have, so they exit with 1.
 - `write` unwinds a job twice: before saving it, so that a bad job never reaches the disk, and then
   from the saved files.
 - `check` reads every `.lrn` file in the folder, even one that says `.LRN`, in the order of their
-  names. It ignores other files apart from `rolls.csv`.
+  names. So it fails on a Mac's stray `._run-001.lrn`, which the press might read. It ignores other
+  files apart from `rolls.csv`.
 - The roll list's rows may be in any order for `check`, but a line's rolls have to be numbered in
   the order that they're printed, and from left to right on a sheet.
 - In both lists, a name that a spreadsheet would run, or change as a number, such as `007`, gets a
@@ -90,4 +92,4 @@
 - A decoder that runs out of memory counts as one that died. One that dies between two calls is
   started again, and the run goes on, since its check is still made.
 - No stack trace is ever printed. A panic is one line with its place, and exit 101. If the program
-  itself runs out of memory, it exits with 102. Either way, a check that was cut short keeps nothing.
+  itself runs out of memory, it exits with 102. If either cuts a check short, nothing is kept.

@@ -52,7 +52,8 @@ top down. These columns are required, and others are ignored. A price may be `4.
 Two mistakes can't be told from a good order file, so no command notices them:
 - A file that's cut off at a row's end, or inside its last number, loses what came after.
 - In a file with commas, an unquoted `4,50` in a row that also omits its last, ignored cell is read
-  as two cells, and shifts those after it. Write `4.50` or `"4,50"` there.
+  as two cells, and shifts those after it. Write `4.50` or `"4,50"` there. The same goes for a
+  count: `1,200,12` gives 1 sticker and 200 spares, so write `1200`.
 
 **The job** has a print file for each run of the press, from run-001.lrn on, in the format that
 legacy/lanerun.h describes. Its roll list, rolls.csv, says where each lane's roll goes. A line uses
@@ -76,8 +77,9 @@ that, each line's stickers, spares and dividers are divided by the capacity less
 rounded up. A job may get a few more rolls than it needs, in lanes that would be blank. `check` has
 no such limit.
 
-The format allows 255 lanes, and 4,294,967,295 labels on a roll. A job is held in memory: 100,000
-orders on 8 lanes take about a second and 100 MB, and on 255 lanes up to 6 seconds and 650 MB.
+The format allows 255 lanes, and 4,294,967,295 labels on a roll. A job is held in memory. These are
+examples from one machine, and not limits: 100,000 orders took under a second and 140 MB on 8 lanes,
+and 4 seconds and 500 MB on 255. With more varied counts, they took 10 seconds and 1.1 GB there.
 Planning takes time for each packing line in each print file, which shows from about 10,000 lines.
 
 ## Reprinting a damaged roll
@@ -112,14 +114,15 @@ commands have the exit codes above, with 2 for a `--roll` that's malformed, isn'
 named twice or has nothing left. They also exit with 2 if the report can't be printed. A `reprint`
 then keeps nothing.
 
-Each damaged roll takes as long to plan as a packing line. Reprinting every roll of the large jobs
-above takes up to 8 seconds, and 20,000 rolls on one lane about 11.
+Each damaged roll takes as long to plan as a packing line. For example, reprinting every roll of the
+4-second job above took 7 seconds, and 20,000 rolls on one lane took 2.
 
 ## When a run fails after saving
 If a saved job or reprint fails its check or can't be checked, it's removed all at once, and the
 message says that nothing was kept. A folder that was there before is left empty, with its access
 unchanged. Where that can't be done all at once, as on a full disk or in a folder that's shared with
 another group, it stays whole, and the message says so and says not to print it. Remove it by hand.
+A run that's killed removes nothing, so `check` whatever it has left.
 
 A run only removes its own files, which it knows by their inodes and times of last change. If it
 finds its folder moved or replaced, even by a copy, it removes nothing and says so. One swap can't
@@ -171,9 +174,9 @@ src/rules.stet says what makes a job right, one label at a time:
   and the reprint its own. Apart from `--help`, both reprint commands exit with 0 only if those
   checks passed on what they loaded (src/main.stet).
 
-**Proved, of both** (src/main.stet): a run whose check fails after it has saved tries to remove what
-it saved, and no run tries to remove anything else. The removal itself, and telling the run's own
-files from others, are only tested.
+**Proved, of both** (src/main.stet): a run whose check fails after it has saved tries to undo that
+save, and no run tries to undo any other. The removal itself, and telling the run's own files from
+others in that folder, are only tested.
 
 The proofs know the sheets and the roll list as they are in memory. Turning those into files, and
 reading them back, is checked and tested as below. It also isn't proved that the program never

@@ -1,4 +1,5 @@
 # Reviews
+Bugs 1 to 4 below have since been fixed, and the owner has settled the questions (see NOTES.md).
 
 ## 2027-01-09, at e88d70d
 Two bugs, neither of which puts a wrong label on a roll.
