@@ -1,5 +1,5 @@
 #!/usr/bin/env python3
-# Runs the built program, $PROGRAM, on a real disk, which may give a new file a removed one's number.
+# Runs the built program, $PROGRAM, on a real disk, which may reuse a removed file's inode.
 # A reprint's report is held up while its folder is replaced, and is then lost.
 import os
 import pathlib
