@@ -49,6 +49,9 @@ top down. These columns are required, and others are ignored. A price may be `4.
     order,line,supermarket,product,currency,price,stickers,spares
     AH-101,north,Albert Heijn,Roses,EUR,4.99,1200,12
 
+An order may appear only once, and a packing line has to be typed the same way each time. A file
+with both `north` and `North` is refused.
+
 Two mistakes can't be told from a good order file, so no command notices them:
 - A file that's cut off at a row's end, or inside its last number, loses what came after.
 - In a file with commas, an unquoted `4,50` in a row that also omits its last, ignored cell is read
@@ -118,16 +121,22 @@ Each damaged roll takes as long to plan as a packing line. For example, reprinti
 4-second job above took 7 seconds, and 20,000 rolls on one lane took 2.
 
 ## When a run fails after saving
-If a saved job or reprint fails its check or can't be checked, it's removed all at once, and the
-message says that nothing was kept. A folder that was there before is left empty, with its access
-unchanged. Where that can't be done all at once, as on a full disk or in a folder that's shared with
-another group, it stays whole, and the message says so and says not to print it. Remove it by hand.
-A run that's killed removes nothing, so `check` whatever it has left.
+If a saved job or reprint fails its check or can't be checked, or the disk fails in the save's last
+step, it's removed all at once, and the message says that nothing was kept. A folder that was there
+before is left empty, with its access unchanged. If someone has taken some of the files out, the run
+removes the rest, and says so.
 
-A run only removes its own files, which it knows by their inodes and times of last change. If it
-finds its folder moved or replaced, even by a copy, it removes nothing and says so. One swap can't
-be noticed: a file that's put into the run's own folder, or over one of its files, in the moment
-between its last look and the removal goes with the rest.
+In these cases the files stay, and the message says not to print them. Remove them by hand.
+- The disk is full or failing, or the folder is shared with a group that a new folder there wouldn't
+  get, so the files can't go all at once.
+- The folder was moved or replaced, even by a copy, or someone has added, written to, renamed or
+  changed the permissions of a file in it. A run knows its own files by their inodes and times of
+  last change.
+- The folder is new and has a name of over 238 bytes, where the run can't tell its own files.
+
+One change can't be noticed. A file that's put into the run's folder, or over one of its files,
+between its last look and the removal goes with the rest. A run that's killed removes nothing, or
+may leave an empty folder, so `check` whatever it has left.
 
 ## How sure it is
 src/rules.stet says what makes a job right, one label at a time:
