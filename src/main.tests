@@ -1333,3 +1333,81 @@ test "a name that has turned into a date fails the check, as does a Mac's stray 
     expect outcome.stderr.starts_with("stickers: don't print job: {place}: ")
   })
 }
+
+const mixed_orders = """
+  order|line|supermarket|product|currency|price|stickers|spares
+  A1|north|Spar|Roses|EUR|4.99|5|1
+  A2|north|Spar|Lilies|EUR|6.00|0|0
+  A3|north|Lidl|Tulips|eur|4,99|3|0
+  A4|north|Tesco|Roses|GBP|4.99|2|0
+
+  """
+
+const mixed_report = """
+  line north: 11 stickers and 1 divider on 1 roll
+  1 print file: every roll unwinds in packing order
+
+  """
+
+const one_lane = "--lanes 1 --capacity 100"
+
+// Only the change of currency gets a divider.
+fn with_mixed_job(scene: fn()) {
+  with_tool(() => {
+    write_file("orders.csv", mixed_orders)
+    expect run_command("write orders.csv job {one_lane}") == CommandResult { stdout: mixed_report }
+    scene()
+  })
+}
+
+test "a replacement may begin with a divider, and may be saved inside its job" with scenarios {
+  with_mixed_job(() => {
+    expect run_command("reprint orders.csv job job/torn {one_lane} --roll north:1+9")
+      == CommandResult {
+        stdout: "line north, roll 1: 2 stickers and 1 divider on 1 roll\n"
+          + "1 print file: every roll unwinds in packing order\n",
+      }
+
+    expect run_command("reprint orders.csv job job/torn.lrn {one_lane} --roll north:1+9")
+      == refusal(2, "can't write job/torn.lrn: that would change the job's files")
+
+    expect run_command("check orders.csv job {one_lane}") == CommandResult { stdout: mixed_report }
+  })
+}
+
+test "an option that's repeated takes its last value" with scenarios {
+  with_mixed_job(() => {
+    options = "--lanes 4 --capacity 5 --leader 3 {one_lane} --leader 0"
+    expect run_command("check orders.csv job {options}") == CommandResult { stdout: mixed_report }
+  })
+}
+
+test "a + with no USED after it is refused" with scenarios {
+  with_mixed_job(() => {
+    problem = "it must be LINE:NUMBER or LINE:NUMBER+USED, such as north:3+149"
+    expect run_command("reprint orders.csv job again {one_lane} --roll north:1+")
+      == refusal(2, "--roll north:1+: {problem}")
+  })
+}
+
+test "a leader as long as the capacity is refused, unless there's nothing to print" with scenarios {
+  with_mixed_job(() => {
+    command = "write orders.csv other {one_lane} --leader 100"
+    expect run_command(command)
+      == refusal(2, "--leader must be less than --capacity, to leave room for a sticker")
+
+    write_file("orders.csv", "{header}A1,north,Spar,Roses,EUR,4.99,0,0\n".replace(",", "\t"))
+    expect run_command(command) == CommandResult {
+      stdout: "line north: 0 stickers and 0 dividers on 0 rolls\n"
+        + "0 print files: every roll unwinds in packing order\n",
+    }
+  })
+}
+
+test "a price with three decimals is refused" with scenarios {
+  with_tool(() => {
+    write_file("orders.csv", "{header}A1,north,Spar,Roses,EUR,1.500,10,0\n")
+    expect run_command("write orders.csv job {one_lane}")
+      == refusal(2, "orders.csv: line 2: price must be like 4.99 or 4,99, and at most 42949672.95")
+  })
+}
