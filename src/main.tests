@@ -1,16 +1,20 @@
 // These tests run the real main, and the real C decoder, on a simulated machine.
 import csv
 import file_details
+import io
 import server/scenarios {
   CommandResult, check_all_or_nothing, check_concurrent, main_host, read_file, read_file_bytes,
   run_command, start_command, write_file,
 }
 import sim
 import unix
+import ./job { Job, make_job }
 import ./model { gives, keeps_the_rules, labels_needed, labels_on }
 import ./labels { Label, Sticker }
 import ./old_module { OldModule, Refused, StoredRun, StoredSticker }
-import ./roll_list { damaged_roll_name }
+import ./orders { Order }
+import ./plan { Press }
+import ./roll_list { Kind, damaged_roll_name }
 import ./samples { Drawn, Setup, orders_of }
 
 const header = "order,line,supermarket,product,currency,price,stickers,spares\n"
