@@ -1,15 +1,15 @@
-// What each command does.
+// What each command does. A job and a reprint take the same steps, from different demands.
 import cli
 import io
 import ./damage { BadRoll, Damage }
 import ./failure { Failure, contained, failed_check, unusable }
 import ./history { folder_has_passed, were_left }
 import ./job { Job, make_job, make_reprint }
-import ./job_folder { Saved }
+import ./job_folder { Withdrawal }
 import ./options { Command, PressOptions, RollOptions }
 import ./orders { Order }
 import ./plan { Press }
-import ./print_file { NoAnswer }
+import ./report
 import ./roll_list { Form, Kind }
 import ./sequence { Sequences }
 import ./size_limit { check_size }
@@ -28,22 +28,101 @@ pub fn run(command: Command) {
   match command {
     :write(file, folder, options) => {
       (wanted, form) = read_orders(file)
-      write_job(wanted, folder, options.press(), form)
+      write(folder, :orders(wanted), options.press(), form)
     }
     :check(file, folder, options) => {
       (wanted, _) = read_orders(file)
-      check_job(wanted, folder, options.press())
+      check_and_report(folder, :orders(wanted), options.press())
     }
     :reprint(file, original, folder, options, named) => {
       (left, form) = read_remainders(file, original, options, named)
       check_apart(folder, original)
-      write_reprint(left, folder, options.press(), form)
+      write(folder, :remainders(left), options.press(), form)
     }
     :check_reprint(file, original, folder, options, named) => {
       (left, _) = read_remainders(file, original, options, named)
-      check_reprint(left, folder, options.press())
+      check_and_report(folder, :remainders(left), options.press())
     }
   }
+}
+
+// What the rolls have to give: a job's orders, or what was left on a reprint's damaged rolls.
+type Demand = orders(List<Order>) | remainders(Sequences)
+
+fn Demand.kind(self) -> Kind {
+  match self {
+    :orders(_) => :job
+    :remainders(_) => :reprint
+  }
+}
+
+fn Demand.make(self, press: Press, form: Form) -> Job {
+  match self {
+    :orders(wanted) => {
+      check_size(wanted, press)
+      make_job(wanted, press, form)
+    }
+    :remainders(left) => make_reprint(left, press, form)
+  }
+}
+
+fn Demand.check(self, job: Job, press: Press) -> Map<Text, Tally> {
+  match self {
+    :orders(wanted) => verify(job, wanted, press)
+    :remainders(left) => verify_reprint(job, left, press)
+  }
+}
+
+// The first check keeps a bad job off the disk, and the second reads back what was saved.
+fn write(folder: cli.File, demand: Demand, press: Press, form: Form) {
+  job = demand.make(press, form)
+  _ = demand.check(job, press) catch Mismatch(e) {
+    fail failed_check("nothing was written, since the {job.kind.name} failed its check: {e}")
+  }
+
+  saved = job_folder.save(folder.path(), job) catch e { fail unusable("can't write {folder}: {e}") }
+  {
+    if not saved.is_finished {
+      fail unusable("can't write {folder}: the disk failed in the last step")
+    }
+
+    // main contains the whole run too, but a panic or a lack of memory would go straight there,
+    // past this `catch`, and leave an unchecked job for the press.
+    contained(() => check_and_report(folder, demand, press))
+  } catch failure {
+    withdrawal = job_folder.withdraw(saved)
+    fail Failure { ..failure, message: describe_withdrawal(withdrawal, folder, failure.message) }
+  }
+}
+
+// Adds to a run's `problem` what became of the files that it had saved.
+fn describe_withdrawal(withdrawal: Withdrawal, folder: cli.File, problem: Str) -> Text {
+  match withdrawal {
+    :removed => "nothing was kept: {problem}"
+    :rest_removed =>
+      "nothing was kept, apart from any files that were moved out of {folder}: {problem}"
+    :displaced => "{problem}, and this run's files weren't removed, "
+      + "since {folder} has been moved, replaced or changed, so don't print them"
+    :stuck(reason) => "{problem}, and it couldn't be removed: {reason}, "
+      + "so it stays whole in {folder}: don't print it"
+  }
+}
+
+fn check_and_report(folder: cli.File, demand: Demand, press: Press) {
+  (job, tallies) = load_checked(folder, demand, press)
+  report.print(job, tallies)
+}
+
+fn load_checked(folder: cli.File, demand: Demand, press: Press) -> (Job, Map<Text, Tally>) {
+  job = job_folder.load(folder.path(), demand.kind()) catch e {
+    fail unusable("can't check {folder}: {e.unquoted()}")
+  }
+
+  tallies = demand.check(job, press) catch Mismatch(e) {
+    fail failed_check("don't print {folder}: {e}")
+  }
+
+  (job, tallies)
 }
 
 // Also returns the form of roll list that suits whoever saved the file.
@@ -51,41 +130,6 @@ fn read_orders(file: cli.File) -> (List<Order>, Form) {
   text = io.read_text(file.path()) catch e { fail unusable(e.unquoted()) }
   wanted = orders.parse(text) catch e { fail unusable("{file}: {e}") }
   (wanted, roll_list.form_for(orders.separator_of(text)))
-}
-
-fn write_job(wanted: [Order], folder: cli.File, press: Press, form: Form) {
-  check_size(wanted, press)
-  job = make_job(wanted, press, form)
-  _ = verify(job, wanted, press) catch Mismatch(e) {
-    fail failed_check("nothing was written, since the job failed its check: {e}")
-  }
-
-  save_and_check(job, folder, () => check_job(wanted, folder, press))
-}
-
-fn check_job(wanted: [Order], folder: cli.File, press: Press) {
-  (job, tallies) = load_checked_job(wanted, folder, press)
-  for line in report_on(job, tallies) { Console.print(line) }
-}
-
-fn load_checked_job(wanted: [Order], folder: cli.File, press: Press) -> (Job, Map<Text, Tally>) {
-  job = load(folder, :job)
-  tallies = verify(job, wanted, press) catch Mismatch(e) {
-    fail failed_check("don't print {folder}: {e}")
-  }
-
-  (job, tallies)
-}
-
-fn load(folder: cli.File, kind: Kind) -> Job {
-  job_folder.load(folder.path(), kind) catch e {
-    fail unusable("can't check {folder}: {e.unquoted()}")
-  }
-}
-
-fn read_damages(named: RollOptions) -> List<Damage> {
-  if named.rolls.is_empty() { fail unusable("--roll is needed (see --help)") }
-  named.rolls.map(typed => damage.parse(typed.text())) catch e { fail unusable("{e}") }
 }
 
 // Checks the job, and returns what was left on its damaged rolls and the form of roll list to use.
@@ -99,9 +143,14 @@ fn read_remainders(
 
   damages = read_damages(named)
   (wanted, form) = read_orders(file)
-  (job, tallies) = load_checked_job(wanted, original, given.press())
+  (job, tallies) = load_checked(original, :orders(wanted), given.press())
   left = damage.remainders(job, tallies.keys(), damages) catch BadRoll(e) { fail unusable("{e}") }
   (left, form)
+}
+
+fn read_damages(named: RollOptions) -> List<Damage> {
+  if named.rolls.is_empty() { fail unusable("--roll is needed (see --help)") }
+  named.rolls.map(typed => damage.parse(typed.text())) catch e { fail unusable("{e}") }
 }
 
 fn check_apart(folder: cli.File, original: cli.File) {
@@ -112,69 +161,4 @@ fn check_apart(folder: cli.File, original: cli.File) {
   if would_disturb {
     fail unusable("can't write {folder}: that would change the job's files")
   }
-}
-
-fn write_reprint(left: Sequences, folder: cli.File, press: Press, form: Form) {
-  reprint = make_reprint(left, press, form)
-  _ = verify_reprint(reprint, left, press) catch Mismatch(e) {
-    fail failed_check("nothing was written, since the reprint failed its check: {e}")
-  }
-
-  save_and_check(reprint, folder, () => check_reprint(left, folder, press))
-}
-
-// What's saved only stays if `check` succeeds.
-fn save_and_check(
-  take job: Job,
-  folder: cli.File,
-  check: concurrent fn() fails Failure | NoAnswer,
-) {
-  saved = job_folder.save(folder.path(), job) catch e { fail unusable("can't write {folder}: {e}") }
-  {
-    if not saved.is_finished {
-      fail unusable("can't write {folder}: the disk failed in the last step")
-    }
-
-    contained(check)
-  } catch failure {
-    fail withdraw(saved, folder, failure)
-  }
-}
-
-// Removes what a run saved before it failed, and adds to its message what became of that.
-fn withdraw(saved: Saved, folder: cli.File, failure: Failure) -> Failure {
-  problem = failure.message
-  message = match job_folder.withdraw(saved) {
-    :removed => "nothing was kept: {problem}"
-    :rest_removed =>
-      "nothing was kept, apart from any files that were moved out of {folder}: {problem}"
-    :displaced => "{problem}, and this run's files weren't removed, "
-      + "since {folder} has been moved, replaced or changed, so don't print them"
-    :stuck(reason) => "{problem}, and it couldn't be removed: {reason}, "
-      + "so it stays whole in {folder}: don't print it"
-  }
-
-  Failure { ..failure, message }
-}
-
-fn check_reprint(left: Sequences, folder: cli.File, press: Press) {
-  reprint = load(folder, :reprint)
-  tallies = verify_reprint(reprint, left, press) catch Mismatch(e) {
-    fail failed_check("don't print {folder}: {e}")
-  }
-
-  // Console.print would end the program if it failed, with no chance to withdraw the reprint.
-  io.write_stdout(report_on(reprint, tallies).join("\n") + "\n") catch e {
-    fail unusable("can't print the report: {e.unquoted()}")
-  }
-}
-
-fn report_on(job: Job, tallies: Map<Text, Tally>) -> List<Text> {
-  tallies.map((line, tally) => "line {line}: {describe(tally)}")
-    + ["{job.print_files.size.with_noun("print file")}: every roll unwinds in packing order"]
-}
-
-fn describe(tally: Tally) -> Text {
-  stickers = tally.stickers.with_noun("sticker")
-  "{stickers} and {tally.dividers.with_noun("divider")} on {tally.rolls.with_noun("roll")}"
 }

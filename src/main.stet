@@ -5,16 +5,17 @@
 //
 // Each also takes --leader N.
 import cli
-import system { Stdout }
+import system
 import ./commands
 import ./error_output
-import ./failure { Failure, contained }
+import ./failure { contained }
 import ./history { folder_has_passed, has_passed, reprint_has_passed }
 import ./job { make_job }
 import ./job_folder
 import ./old_module { OldModule }
 import ./options { Options }
 import ./print_file
+import ./report
 import ./size_limit { is_within_limit }
 
 // Only `write` and `reprint` save, to the folder that they were given, and only what has passed its
@@ -46,12 +47,6 @@ claim never uses OldModule except [print_file.decode]
 // A job is made in memory, so none is even begun if it needs too many rolls.
 claim before make_job(wanted, press, _) { is_within_limit(wanted, press) }
 
-fn flush_report() {
-  if Stdout.flush() is :failed(reason) {
-    fail Failure { exit_code: 101, message: "can't print the report: {reason}" }
-  }
-}
-
 fn main() -> u8 {
   // A command exits with 0 only if what it read from the folder has passed that same check.
   claim if result == 0 {
@@ -61,8 +56,9 @@ fn main() -> u8 {
   options = cli.read<Options>("stickers") catch e { return cli.report(e) }
   errors = error_output.take_over()
   {
+    // The runtime can no longer report a panic or a lack of memory, so the program has to.
     contained(() => commands.run(options.command))
-    flush_report()
+    report.flush()
   } catch failure {
     errors.print("stickers: {system.unquoted_line(failure.message)}")
     return failure.exit_code

@@ -26,7 +26,7 @@ const sample = """
   b,north,Spar,Freesias,EUR,2.99,2,0
   """
 
-const report = """
+const sample_report = """
   line north: 7 stickers and 1 divider on 3 rolls
   line south: 3 stickers and 0 dividers on 1 roll
   2 print files: every roll unwinds in packing order
@@ -47,8 +47,8 @@ fn refusal(exit_code: u8, message: Str) -> CommandResult {
 
 test "a job is written, and can be checked again" with scenarios {
   with_tool(() => {
-    expect run_command(write) == CommandResult { stdout: report }
-    expect run_command(check) == CommandResult { stdout: report }
+    expect run_command(write) == CommandResult { stdout: sample_report }
+    expect run_command(check) == CommandResult { stdout: sample_report }
   })
 }
 
@@ -115,7 +115,7 @@ test "a job no longer passes once an order is moved, dropped or added" with scen
 
     // Only the order within a line matters.
     write_file("orders.csv", header + [a, b, c].join("\n"))
-    expect run_command(check) == CommandResult { stdout: report }
+    expect run_command(check) == CommandResult { stdout: sample_report }
   })
 }
 
@@ -134,7 +134,7 @@ test "an earlier job is never replaced" with scenarios {
   with_tool(() => {
     _ = run_command(write)
     expect run_command(write_another) == refusal(2, "can't write job: it already exists")
-    expect run_command(check) == CommandResult { stdout: report }
+    expect run_command(check) == CommandResult { stdout: sample_report }
   })
 }
 
@@ -350,7 +350,7 @@ test "an empty folder keeps the press's group and its mode" with scenarios {
   name = each("job", "job/", "./job")
   with_tool(() => {
     make_empty_folder(0o2775)
-    expect run_command(write.replace("job", name)) == CommandResult { stdout: report }
+    expect run_command(write.replace("job", name)) == CommandResult { stdout: sample_report }
     expect access_to("job") == (0, press_group, 0o2775)
 
     // The files get the folder's group, as they would if they'd been made there.
@@ -388,7 +388,7 @@ test "whoever writes, an empty folder gets the job or is refused, and its access
 
     before = everything()
     if owner == writer and (group == writer or writer == :root) {
-      expect run_command(write) == CommandResult { stdout: report }
+      expect run_command(write) == CommandResult { stdout: sample_report }
     } else {
       expect run_command(write) == advice_for("job")
       expect everything() == before
@@ -418,7 +418,7 @@ test "an empty folder keeps its extended attributes" with scenarios {
     })
 
     expect set == :done
-    expect run_command(write) == CommandResult { stdout: report }
+    expect run_command(write) == CommandResult { stdout: sample_report }
     expect on_machine(() => unix.FileInfo.get_attribute(io.Folder.open_to_read("job").handle, name))
       == :ok("the press".bytes)
   })
@@ -444,7 +444,8 @@ test "a folder that can't be replaced is refused, and a new one inside it works"
     before = everything()
     expect run_command(write.replace("job", name)) == advice_for(name)
     expect everything() == before
-    expect run_command(write.replace("job", "{name}/monday")) == CommandResult { stdout: report }
+    expect run_command(write.replace("job", "{name}/monday"))
+      == CommandResult { stdout: sample_report }
     expect access_to("job") == (owner, press_group, 0o2775)
   })
 }
@@ -454,7 +455,12 @@ test "where a disk chooses the mode, a folder is only replaced if it has that on
   with_tool(() => {
     make_empty_folder(0o775)
     main_host().edit_disk(disk => { disk.fixed_mode = chosen })
-    expected = if chosen == 0o775 { CommandResult { stdout: report } } else { advice_for("job") }
+    expected = if chosen == 0o775 {
+      CommandResult { stdout: sample_report }
+    } else {
+      advice_for("job")
+    }
+
     expect run_command(write) == expected
     expect access_to("job") == (0, press_group, 0o775)
   })
@@ -848,7 +854,7 @@ test "a job that the disk has damaged is removed, and can be written again" with
       == refusal(1, "nothing was kept: don't print job: run-002.lrn: it isn't a print file")
 
     expect not on_machine(() => io.exists("job"))
-    expect run_command(write) == CommandResult { stdout: report }
+    expect run_command(write) == CommandResult { stdout: sample_report }
   })
 }
 
@@ -898,21 +904,22 @@ test "a write that finds another job in its place fails, and leaves both" with s
         + "since job has been moved, replaced or changed, so don't print them",
     )
 
-    expect run_command(check.replace("job", "sent")) == CommandResult { stdout: report }
+    expect run_command(check.replace("job", "sent")) == CommandResult { stdout: sample_report }
     expect run_command(write_another.replace("write", "check")).exit_code == 0
   })
 }
 
 test "a job is written to a new folder whose name is as long as can be" with scenarios {
   with_tool(() => {
-    expect run_command(write.replace("job", "j".repeat(255))) == CommandResult { stdout: report }
+    expect run_command(write.replace("job", "j".repeat(255)))
+      == CommandResult { stdout: sample_report }
   })
 }
 
 test "a good job stays if its report is lost" with scenarios {
   with_tool(() => {
     expect run_with_lost_report(write) == CommandResult { exit_code: 141 }
-    expect run_command(check) == CommandResult { stdout: report }
+    expect run_command(check) == CommandResult { stdout: sample_report }
   })
 }
 
