@@ -33,9 +33,30 @@ const sample_report = """
 
   """
 
-const write = "write orders.csv job --lanes 2 --capacity 4"
-const write_another = "write orders.csv job --lanes 3 --capacity 9"
-const check = "check orders.csv job --lanes 2 --capacity 4"
+const sample_press = "--lanes 2 --capacity 4"
+const other_press = "--lanes 3 --capacity 9"
+
+// The four command lines. By default, the first two suit `with_tool`, and the others `with_job`.
+fn write(press: Str = sample_press, folder: Str = "job") -> Text {
+  "write orders.csv {folder} {press}"
+}
+
+fn check(press: Str = sample_press, folder: Str = "job") -> Text {
+  "check orders.csv {folder} {press}"
+}
+
+fn reprint(
+  rolls: Str = torn_rolls,
+  folder: Str = "torn",
+  press: Str = week_press,
+  job: Str = "job",
+) -> Text {
+  "reprint orders.csv {job} {folder} {press} {rolls}"
+}
+
+fn check_reprint(rolls: Str = torn_rolls, folder: Str = "torn", press: Str = week_press) -> Text {
+  "check-{reprint(rolls, folder, press)}"
+}
 
 fn with_tool(scene: fn()) {
   scenarios.run(main, autostart: false, files: [("orders.csv", sample)], scene)
@@ -47,8 +68,8 @@ fn refusal(exit_code: u8, message: Str) -> CommandResult {
 
 test "a job is written, and can be checked again" with scenarios {
   with_tool(() => {
-    expect run_command(write) == CommandResult { stdout: sample_report }
-    expect run_command(check) == CommandResult { stdout: sample_report }
+    expect run_command(write()) == CommandResult { stdout: sample_report }
+    expect run_command(check()) == CommandResult { stdout: sample_report }
   })
 }
 
@@ -89,7 +110,7 @@ test "the saved files give each line what was ordered" (drawn: Orders, setup: Se
   wanted = orders_of(drawn)
   with_tool(() => {
     write_file("orders.csv", order_file_of(wanted))
-    expect run_command("write orders.csv job {options_for(setup.press())}").exit_code == 0
+    expect run_command(write(options_for(setup.press()))).exit_code == 0
     expect keeps_the_rules(saved_job(), wanted, setup.press())
   })
 }
@@ -97,7 +118,7 @@ test "the saved files give each line what was ordered" (drawn: Orders, setup: Se
 test "a job no longer passes once an order is moved, dropped or added" with scenarios {
   [_, a, c, b] = sample.lines() else panic("the sample has three orders")
   with_tool(() => {
-    _ = run_command(write)
+    _ = run_command(write())
     for (rows, problem) in [
       (
         header + [b, c, a].join("\n"),
@@ -110,72 +131,72 @@ test "a job no longer passes once an order is moved, dropped or added" with scen
       ),
     ] {
       write_file("orders.csv", rows)
-      expect run_command(check) == refusal(1, "don't print job: {problem}")
+      expect run_command(check()) == refusal(1, "don't print job: {problem}")
     }
 
     // Only the order within a line matters.
     write_file("orders.csv", header + [a, b, c].join("\n"))
-    expect run_command(check) == CommandResult { stdout: sample_report }
+    expect run_command(check()) == CommandResult { stdout: sample_report }
   })
 }
 
 test "a job is checked against the press that's named" with scenarios {
   with_tool(() => {
-    _ = run_command(write)
-    expect run_command("check orders.csv job --lanes 2 --capacity 2")
+    _ = run_command(write())
+    expect run_command(check("--lanes 2 --capacity 2"))
       == refusal(1, "don't print job: run-001.lrn: its rolls have 3 labels, over 2")
 
-    expect run_command("check orders.csv job --lanes 3 --capacity 4")
+    expect run_command(check("--lanes 3 --capacity 4"))
       == refusal(1, "don't print job: run-001.lrn: it has 2 lanes, not 3")
   })
 }
 
 test "an earlier job is never replaced" with scenarios {
   with_tool(() => {
-    _ = run_command(write)
-    expect run_command(write_another) == refusal(2, "can't write job: it already exists")
-    expect run_command(check) == CommandResult { stdout: sample_report }
+    _ = run_command(write())
+    expect run_command(write(other_press)) == refusal(2, "can't write job: it already exists")
+    expect run_command(check()) == CommandResult { stdout: sample_report }
   })
 }
 
 test "a job no longer passes once a price has changed" with scenarios {
   with_tool(() => {
-    _ = run_command(write)
+    _ = run_command(write())
     write_file("orders.csv", sample.replace("3.50", "3.75"))
     problem = "order c has the wrong supermarket, product or price"
-    expect run_command(check) == refusal(1, "don't print job: run-002.lrn, lane 2: {problem}")
+    expect run_command(check()) == refusal(1, "don't print job: run-002.lrn, lane 2: {problem}")
   })
 }
 
 test "a stray print file fails the check" with scenarios {
   with_tool(() => {
-    _ = run_command(write)
+    _ = run_command(write())
     write_file("job/run-003.lrn", "left over")
-    expect run_command(check) == refusal(1, "don't print job: run-003.lrn: it isn't a print file")
+    expect run_command(check()) == refusal(1, "don't print job: run-003.lrn: it isn't a print file")
   })
 }
 
 test "a print file from another job fails the check, whatever the case of its name" with scenarios {
   name = "z.{each("l", "L")}{each("r", "R")}{each("n", "N")}"
   with_tool(() => {
-    _ = run_command(write)
-    _ = run_command("write orders.csv other --lanes 2 --capacity 4")
+    _ = run_command(write())
+    _ = run_command(write(folder: "other"))
     write_file("job/{name}", read_file_bytes("other/run-001.lrn") else panic("it was written"))
-    expect run_command(check)
+    expect run_command(check())
       == refusal(1, "don't print job: {name}, lane 1: the roll isn't in the roll list")
   })
 }
 
 test "bad input writes nothing" with scenarios {
   with_tool(() => {
-    expect run_command("write orders.csv job --lanes 0 --capacity 4")
+    expect run_command(write("--lanes 0 --capacity 4"))
       == refusal(2, "--lanes must be 1 to 255 (see --help)")
 
     expect run_command("write lost.csv job --lanes 2 --capacity 4")
       == refusal(2, "lost.csv: no such file or folder")
 
     write_file("orders.csv", sample.replace("south", ""))
-    expect run_command(write) == refusal(2, "orders.csv: line 3: line is empty")
+    expect run_command(write()) == refusal(2, "orders.csv: line 3: line is empty")
     expect read_file("job/rolls.csv") is none
   })
 }
@@ -206,8 +227,7 @@ test "a job of over 20,000 rolls is refused, and nothing is written" with scenar
   with_tool(() => {
     write_file("orders.csv", header + rows)
     before = everything()
-    expect run_command("write orders.csv job --lanes {lanes} --capacity 10")
-      == too_many_rolls(rolls)
+    expect run_command(write("--lanes {lanes} --capacity 10")) == too_many_rolls(rolls)
     expect everything() == before
   })
 }
@@ -216,7 +236,7 @@ test "a job of 20,000 rolls is written" with scenarios {
   with_tool(() => {
     rows = "A1,north,Spar,Roses,EUR,4.99,99990,10\nA2,north,Spar,Tulips,EUR,2.99,99999,0\n"
     write_file("orders.csv", header + rows)
-    expect run_command("write orders.csv job --lanes 250 --capacity 10") == CommandResult {
+    expect run_command(write("--lanes 250 --capacity 10")) == CommandResult {
       stdout: "line north: 199,999 stickers and 1 divider on 20,000 rolls\n"
         + "80 print files: every roll unwinds in packing order\n",
     }
@@ -229,7 +249,7 @@ test "a larger job that was written earlier still passes its check" with scenari
     write_file("orders.csv", "{header}A1,north,Spar,Roses,EUR,4.99,20001,0\n")
     write_file("job/rolls.csv", job.roll_list)
     for name, bytes in job.print_files { write_file("job/{name}", bytes) }
-    expect run_command("check orders.csv job --lanes 250 --capacity 1") == CommandResult {
+    expect run_command(check("--lanes 250 --capacity 1")) == CommandResult {
       stdout: "line north: 20,001 stickers and 0 dividers on 20,001 rolls\n"
         + "81 print files: every roll unwinds in packing order\n",
     }
@@ -243,7 +263,7 @@ test "orders with semicolons get a roll list that suits a Dutch Excel" with scen
   with_tool(() => {
     rows = "A1;Café;Spar;Roses;EUR;4,99;100;2\nA2;Cafe;Spar;Tulips;EUR;2,99;50;1\n"
     write_file("orders.csv", dutch_header + rows)
-    expect run_command("write orders.csv job --lanes 2 --capacity 1000") == CommandResult {
+    expect run_command(write("--lanes 2 --capacity 1000")) == CommandResult {
       stdout: "line Café: 102 stickers and 0 dividers on 1 roll\n"
         + "line Cafe: 51 stickers and 0 dividers on 1 roll\n"
         + "1 print file: every roll unwinds in packing order\n",
@@ -261,7 +281,7 @@ test "a roll list with semicolons passes against orders with commas" with scenar
   with_tool(() => {
     write_file("orders.csv", "{header}A1,north,Spar,Roses,EUR,4.99,0,0\n")
     write_file("job/rolls.csv", "\u{feff}{dutch_list_header}")
-    expect run_command("check orders.csv job --lanes 2 --capacity 10") == CommandResult {
+    expect run_command(check("--lanes 2 --capacity 10")) == CommandResult {
       stdout: "line north: 0 stickers and 0 dividers on 0 rolls\n"
         + "0 print files: every roll unwinds in packing order\n",
     }
@@ -311,7 +331,7 @@ test "the roll list follows the order file's separator, and passes in any form" 
 
   with_tool(() => {
     write_file("orders.csv", all_quoted(order_rows, separator.text))
-    expect run_command("write orders.csv job --lanes 1 --capacity 4") == passed
+    expect run_command(write("--lanes 1 --capacity 4")) == passed
     list = read_file_bytes("job/rolls.csv")?.utf8() else panic("every job has a roll list")
     is_dutch = separator == :semicolons
     expect list.starts_with(if is_dutch { "\u{feff}file;" } else { "file," })
@@ -320,7 +340,7 @@ test "the roll list follows the order file's separator, and passes in any form" 
     for start in ["", "\u{feff}"] {
       for saved_with in [",", ";"] {
         write_file("job/rolls.csv", start + all_quoted(listed, saved_with))
-        expect run_command("check orders.csv job --lanes 1 --capacity 4") == passed
+        expect run_command(check("--lanes 1 --capacity 4")) == passed
       }
     }
   })
@@ -350,7 +370,7 @@ test "an empty folder keeps the press's group and its mode" with scenarios {
   name = each("job", "job/", "./job")
   with_tool(() => {
     make_empty_folder(0o2775)
-    expect run_command(write.replace("job", name)) == CommandResult { stdout: sample_report }
+    expect run_command(write(folder: name)) == CommandResult { stdout: sample_report }
     expect access_to("job") == (0, press_group, 0o2775)
 
     // The files get the folder's group, as they would if they'd been made there.
@@ -388,9 +408,9 @@ test "whoever writes, an empty folder gets the job or is refused, and its access
 
     before = everything()
     if owner == writer and (group == writer or writer == :root) {
-      expect run_command(write) == CommandResult { stdout: sample_report }
+      expect run_command(write()) == CommandResult { stdout: sample_report }
     } else {
-      expect run_command(write) == advice_for("job")
+      expect run_command(write()) == advice_for("job")
       expect everything() == before
     }
 
@@ -403,7 +423,7 @@ test "a folder that its owner may not fully use is left as it was" with scenario
   with_tool(() => {
     make_empty_folder(mode)
     before = everything()
-    expect run_command(write).exit_code == 2
+    expect run_command(write()).exit_code == 2
     expect everything() == before and access_to("job") == (0, press_group, mode)
   })
 }
@@ -418,7 +438,7 @@ test "an empty folder keeps its extended attributes" with scenarios {
     })
 
     expect set == :done
-    expect run_command(write) == CommandResult { stdout: sample_report }
+    expect run_command(write()) == CommandResult { stdout: sample_report }
     expect on_machine(() => unix.FileInfo.get_attribute(io.Folder.open_to_read("job").handle, name))
       == :ok("the press".bytes)
   })
@@ -442,10 +462,9 @@ test "a folder that can't be replaced is refused, and a new one inside it works"
     }
 
     before = everything()
-    expect run_command(write.replace("job", name)) == advice_for(name)
+    expect run_command(write(folder: name)) == advice_for(name)
     expect everything() == before
-    expect run_command(write.replace("job", "{name}/monday"))
-      == CommandResult { stdout: sample_report }
+    expect run_command(write(folder: "{name}/monday")) == CommandResult { stdout: sample_report }
     expect access_to("job") == (owner, press_group, 0o2775)
   })
 }
@@ -461,7 +480,7 @@ test "where a disk chooses the mode, a folder is only replaced if it has that on
       advice_for("job")
     }
 
-    expect run_command(write) == expected
+    expect run_command(write()) == expected
     expect access_to("job") == (0, press_group, 0o775)
   })
 }
@@ -471,7 +490,7 @@ test "a full disk isn't blamed on the folder" with scenarios {
     make_empty_folder(0o2775)
     main_host().edit_disk(disk => { disk.free_bytes = 0 })
     before = everything()
-    expect run_command(write) == refusal(2, "can't write job: the disk is full")
+    expect run_command(write()) == refusal(2, "can't write job: the disk is full")
     expect everything() == before
   })
 }
@@ -480,7 +499,7 @@ test "whatever fails, an empty folder keeps its access" with scenarios {
   with_tool(() => {
     make_empty_folder(0o2775)
     on_machine(() => io.sync_tree("."))
-    _ = simulate(() => run_command(write))
+    _ = simulate(() => run_command(write()))
     expect access_to("job") == (0, press_group, 0o2775)
   })
 }
@@ -489,15 +508,15 @@ test "whatever fails, an empty folder gets the whole job or none of it" with sce
   with_tool(() => {
     make_empty_folder(0o2775)
     on_machine(() => io.sync_tree("."))
-    check_all_or_nothing(write, reads: [check])
+    check_all_or_nothing(write(), reads: [check()])
   })
 }
 
 test "two commands at once never mix their jobs in an empty folder" with scenarios {
-  second = each(write_another, check)
+  second = each(write(other_press), check())
   with_tool(() => {
     make_empty_folder(0o2775)
-    check_concurrent(write, second, busy: ["busy"])
+    check_concurrent(write(), second, busy: ["busy"])
     expect access_to("job") == (0, press_group, 0o2775)
   })
 }
@@ -505,12 +524,12 @@ test "two commands at once never mix their jobs in an empty folder" with scenari
 // The files are compared, and not check's message. That differs for the empty folder that stays if
 // a run is killed while it withdraws.
 test "whatever fails, a new folder has the whole job or none of it" with scenarios {
-  with_tool(() => check_all_or_nothing(write))
+  with_tool(() => check_all_or_nothing(write()))
 }
 
 test "two commands at once never mix their jobs" with scenarios {
-  second = each(write_another, check)
-  with_tool(() => check_concurrent(write, second, busy: ["busy"]))
+  second = each(write(other_press), check())
+  with_tool(() => check_concurrent(write(), second, busy: ["busy"]))
 }
 
 const week = """
@@ -553,18 +572,11 @@ const week_report = """
 fn with_job(scene: fn(), order_file: Str = week, options: Str = "") {
   with_tool(() => {
     write_file("orders.csv", order_file)
-    expect run_command("write orders.csv job {week_press} {options}")
-      == CommandResult { stdout: week_report }
+    expect run_command(write("{week_press} {options}")) == CommandResult { stdout: week_report }
 
     scene()
   })
 }
-
-fn reprint(rolls: Str = torn_rolls, folder: Str = "torn") -> Text {
-  "reprint orders.csv job {folder} {week_press} {rolls}"
-}
-
-fn check_again(rolls: Str = torn_rolls) -> Text { "check-{reprint(rolls)}" }
 
 test "whole rolls are reprinted by their numbers" with scenarios {
   with_job(() => {
@@ -581,17 +593,17 @@ test "what was left of a roll is reprinted, and can be checked again" with scena
     expect run_command(reprint()) == CommandResult { stdout: torn_report }
     expect on_machine(() => io.list_names("torn")) == ["reprint-001.lrn", "reprint.csv"]
     expect read_file("torn/reprint.csv") == torn_list
-    expect run_command(check_again("--roll north:3+149 --roll west:1+600"))
+    expect run_command(check_reprint("--roll north:3+149 --roll west:1+600"))
       == CommandResult { stdout: torn_report }
 
     problem = "reprint-001.lrn, lane 1: a divider comes where the damaged roll had order ED-731"
-    expect run_command(check_again("--roll north:3+150 --roll west:1+600"))
+    expect run_command(check_reprint("--roll north:3+150 --roll west:1+600"))
       == refusal(1, "don't print torn: {problem}")
   })
 }
 
 test "a bad --roll is refused by either command, and nothing is written" with scenarios {
-  command = each("", "check-")
+  prefix = each("", "check-")
   with_job(() => {
     before = everything()
     for (rolls, message) in [
@@ -608,7 +620,7 @@ test "a bad --roll is refused by either command, and nothing is written" with sc
         "--roll north:5+299: there's nothing left, since the roll has 299 labels",
       ),
     ] {
-      expect run_command(command + reprint(rolls)) == refusal(2, message)
+      expect run_command(prefix + reprint(rolls)) == refusal(2, message)
     }
 
     expect everything() == before
@@ -616,7 +628,7 @@ test "a bad --roll is refused by either command, and nothing is written" with sc
 }
 
 test "a job that doesn't pass is refused just as check refuses it" with scenarios {
-  command = each("", "check-")
+  prefix = each("", "check-")
   (file, contents, exit_code) = each(
     ("orders.csv", week.replace("6.00", "6.50"), 1),
     ("job/run-003.lrn", "left over", 1),
@@ -627,10 +639,10 @@ test "a job that doesn't pass is refused just as check refuses it" with scenario
   with_job(() => {
     write_file(file, contents)
     before = everything()
-    refused = run_command("check orders.csv job {week_press}")
+    refused = run_command(check(week_press))
     expect refused.exit_code == exit_code
     for rolls in ["--roll west:1", "--roll west:2"] {
-      expect run_command(command + reprint(rolls)) == refused
+      expect run_command(prefix + reprint(rolls)) == refused
     }
 
     expect everything() == before
@@ -640,8 +652,8 @@ test "a job that doesn't pass is refused just as check refuses it" with scenario
 test "a roll is reprinted as it was saved, even if write would cut it another way" with scenarios {
   with_tool(() => {
     // With room for nine labels, write would give north just one roll.
-    _ = run_command("write orders.csv job --lanes 2 --capacity 4")
-    expect run_command("reprint orders.csv job torn --lanes 2 --capacity 9 --roll north:3")
+    _ = run_command(write())
+    expect run_command(reprint("--roll north:3", press: "--lanes 2 --capacity 9"))
       == CommandResult {
         stdout: "line north, roll 3: 2 stickers and 0 dividers on 2 rolls\n"
           + "1 print file: every roll unwinds in packing order\n",
@@ -652,10 +664,10 @@ test "a roll is reprinted as it was saved, even if write would cut it another wa
 test "a reprint can't be taken for a job, nor a job for a reprint" with scenarios {
   with_job(() => {
     _ = run_command(reprint())
-    expect run_command("check orders.csv torn {week_press}")
+    expect run_command(check(week_press, "torn"))
       == refusal(2, "can't check torn: torn/rolls.csv: no such file or folder")
 
-    expect run_command("check-{reprint(folder: "job")}")
+    expect run_command(check_reprint(folder: "job"))
       == refusal(2, "can't check job: job/reprint.csv: no such file or folder")
   })
 }
@@ -665,7 +677,7 @@ test "a stray print file fails a reprint's check" with scenarios {
   with_job(() => {
     _ = run_command(reprint())
     write_file("torn/{name}", read_file_bytes("job/run-001.lrn") else panic("it was written"))
-    expect run_command(check_again())
+    expect run_command(check_reprint())
       == refusal(1, "don't print torn: {name}, lane 1: the roll isn't in the roll list")
   })
 }
@@ -679,7 +691,7 @@ test "every column of a reprint's list is checked" with scenarios {
       var cells = row.split(',').list()
       cells[column] = cell
       write_file("torn/reprint.csv", torn_list.replace(row, cells.join(",")))
-      outcome = run_command(check_again())
+      outcome = run_command(check_reprint())
       expect outcome.exit_code == 1 and outcome.stdout == ""
     }
   })
@@ -690,9 +702,9 @@ test "a reprint's list follows the order file's separator, and passes in either 
   with_job(() => {
     expect run_command(reprint()) == CommandResult { stdout: torn_report }
     expect read_file_bytes("torn/reprint.csv") == concat(["\u{feff}", torn_list.replace(",", ";")])
-    expect run_command(check_again()) == CommandResult { stdout: torn_report }
+    expect run_command(check_reprint()) == CommandResult { stdout: torn_report }
     write_file("torn/reprint.csv", torn_list)
-    expect run_command(check_again()) == CommandResult { stdout: torn_report }
+    expect run_command(check_reprint()) == CommandResult { stdout: torn_report }
   }, week.replace(",", ";"))
 }
 
@@ -725,7 +737,7 @@ test "wherever a reprint is sent, the job's files stay as they were" with scenar
       }
 
     expect job_files() == before
-    expect run_command("check orders.csv job {week_press}").exit_code == 0
+    expect run_command(check(week_press)).exit_code == 0
   })
 }
 
@@ -738,7 +750,7 @@ test "a reprint doesn't clear away its own job as a killed save's leftovers" wit
       io.rename("job", ".partial-tree-of-torn/job")
     })
 
-    expect run_command(reprint().replace("job", left_over))
+    expect run_command(reprint(job: left_over))
       == refusal(2, "can't write torn: that would change the job's files")
 
     expect job_files(left_over) == before
@@ -760,55 +772,69 @@ fn with_target(target: Target, scene: fn()) {
   })
 }
 
-fn reprint_paths() -> List<Text> { everything().filter(path => path.starts_with("torn")) }
+fn torn_paths() -> List<Text> { everything().filter(path => path.starts_with("torn")) }
 
-// The two commands that save, each sent to the folder torn.
-data Saver { command: Text, check: Text, report: Text, files: List<Text> }
+// Saves the week's job, or its reprint, to the folder torn.
+fn save_torn(kind: Kind) -> Text {
+  if kind == :job { write(week_press, "torn") } else { reprint() }
+}
 
-fn savers() -> List<Saver> {
-  [
-    Saver {
-      command: "write orders.csv torn {week_press}",
-      check: "check orders.csv torn {week_press}",
-      report: week_report,
-      files: ["torn/rolls.csv", "torn/run-001.lrn", "torn/run-002.lrn"],
-    },
-    Saver {
-      command: reprint(),
-      check: check_again(),
-      report: torn_report,
-      files: ["torn/reprint-001.lrn", "torn/reprint.csv"],
-    },
-  ]
+fn check_torn(kind: Kind) -> Text {
+  if kind == :job { check(week_press, "torn") } else { check_reprint() }
+}
+
+fn torn_success(kind: Kind) -> CommandResult {
+  CommandResult { stdout: if kind == :job { week_report } else { torn_report } }
+}
+
+fn torn_files(kind: Kind) -> List<Text> {
+  match kind {
+    :job => ["torn/rolls.csv", "torn/run-001.lrn", "torn/run-002.lrn"]
+    :reprint => ["torn/reprint-001.lrn", "torn/reprint.csv"]
+  }
 }
 
 // Expects that a run which failed has left its folder as it was `before`, or else says that it
 // hasn't. Returns whether it stays.
-fn expect_withdrawn(outcome: CommandResult, saver: Saver, target: Target, before: [Text]) -> Bool {
+fn expect_withdrawn(outcome: CommandResult, kind: Kind, target: Target, before: [Text]) -> Bool {
   expect outcome.stdout == ""
 
   // Only taking the files one by one would empty the press's folder, and could leave half of them.
   warning = "couldn't be removed: access is denied, so it stays whole in torn: don't print it\n"
   is_stuck = target == :press and outcome.stderr.ends_with(warning)
-  expect reprint_paths() == if is_stuck { before + saver.files } else { before }
+  expect torn_paths() == if is_stuck { before + torn_files(kind) } else { before }
   expect is_stuck or not outcome.stderr.contains("removed")
   is_stuck
 }
 
+// These tests try a fault at each step of a run, so each bound is a little more than a run takes.
+// A test that reaches its bound fails, since it would otherwise leave the last steps untried.
+const disk_calls_to_save = 170
+const disk_calls_to_save_and_withdraw = 300
+const file_operations_to_save = 170
+const file_operations_to_save_and_withdraw = 220
+const decoder_calls_to_save = 7
+
+// Calls `run` with the given disk call failing, which is one of those below `bound`.
+fn run_failing(call: Int, bound: Int, run: fn() -> CommandResult) -> CommandResult {
+  main_host().edit_disk(disk => { disk.failing_calls = [call] })
+  outcome = run()
+  was_reached = main_host().edit_disk(disk => replace(edit disk.failing_calls, []).is_empty())
+  expect call < bound - 1 or not was_reached
+  outcome
+}
+
 test "a run that fails leaves nothing in its place, whichever disk call fails" with scenarios {
   set_time_limit(120s)
-  call = each(0..170)
+  call = each(0..disk_calls_to_save)
   target = each(Target.all)
-  saver = each(savers())
+  kind = each(Kind.all)
   with_target(target, () => {
-    before = reprint_paths()
-    main_host().edit_disk(disk => { disk.failing_calls = [call] })
-    outcome = run_command(saver.command)
-    was_reached = main_host().edit_disk(disk => replace(edit disk.failing_calls, []).is_empty())
-    expect call < 169 or not was_reached
-    expect outcome == CommandResult { stdout: saver.report } or outcome.exit_code == 2
-    if outcome.exit_code == 0 or expect_withdrawn(outcome, saver, target, before) {
-      expect run_command(saver.check) == CommandResult { stdout: saver.report }
+    before = torn_paths()
+    outcome = run_failing(call, disk_calls_to_save, () => run_command(save_torn(kind)))
+    expect outcome == torn_success(kind) or outcome.exit_code == 2
+    if outcome.exit_code == 0 or expect_withdrawn(outcome, kind, target, before) {
+      expect run_command(check_torn(kind)) == torn_success(kind)
     }
   })
 }
@@ -819,7 +845,7 @@ test "whatever fails, the folder has the whole reprint or none of it" with scena
 }
 
 test "two commands at once never mix their reprints" with scenarios {
-  second = each(reprint(), reprint("--roll south:1"), check_again())
+  second = each(reprint(), reprint("--roll south:1"), check_reprint())
   with_target(each(Target.all), () => check_concurrent(reprint(), second, busy: ["busy"]))
 }
 
@@ -839,8 +865,8 @@ fn damage_file(path: Str) -> Bool {
 
 // Runs `write`, with a pause as soon as its job is in place. `f` returns false if it isn't yet.
 fn write_pausing(f: concurrent fn() -> Bool) -> CommandResult {
-  for operation in 1..200 {
-    (outcome, was_saved) = run_pausing(write, operation, f)
+  for operation in 1..file_operations_to_save {
+    (outcome, was_saved) = run_pausing(write(), operation, f)
     if was_saved == true { return outcome }
     on_machine(() => io.remove_tree("job"))
   }
@@ -854,43 +880,44 @@ test "a job that the disk has damaged is removed, and can be written again" with
       == refusal(1, "nothing was kept: don't print job: run-002.lrn: it isn't a print file")
 
     expect not on_machine(() => io.exists("job"))
-    expect run_command(write) == CommandResult { stdout: sample_report }
+    expect run_command(write()) == CommandResult { stdout: sample_report }
   })
 }
 
 test "a run that finds a file damaged leaves nothing, whenever that happened" with scenarios {
   set_time_limit(120s)
   target = each(Target.all)
-  saver = each(savers())
-  file = each(saver.files)
+  kind = each(Kind.all)
+  file = each(torn_files(kind))
   with_target(target, () => {
-    before = reprint_paths()
-    var failures = 0
-    for operation in 1..170 {
-      (outcome, was_damaged) = run_pausing(saver.command, operation, () => damage_file(file))
+    before = torn_paths()
+    var failures = 0, has_ended = false
+    for operation in 1..file_operations_to_save {
+      (outcome, was_damaged) = run_pausing(save_torn(kind), operation, () => damage_file(file))
       if outcome.exit_code != 0 {
         failures += 1
         expect outcome.exit_code == 1 and was_damaged == true
-        if not expect_withdrawn(outcome, saver, target, before) {
+        if not expect_withdrawn(outcome, kind, target, before) {
           expect outcome.stderr.starts_with("stickers: nothing was kept: ")
           continue
         }
       }
 
-      if was_damaged is none { break }
+      has_ended = was_damaged is none
+      if has_ended { break }
       on_machine(() => {
         for name in io.list_names("torn") { io.remove("torn/{name}") }
         if target == :new { io.remove("torn") }
       })
     }
 
-    expect failures > 0
+    expect failures > 0 and has_ended
   })
 }
 
 test "a write that finds another job in its place fails, and leaves both" with scenarios {
   with_tool(() => {
-    _ = run_command(write_another.replace("job", "other"))
+    _ = run_command(write(other_press, "other"))
     outcome = write_pausing(() => on_machine(() => {
       if not io.exists("job") { return false }
       io.rename("job", "sent")
@@ -904,22 +931,21 @@ test "a write that finds another job in its place fails, and leaves both" with s
         + "since job has been moved, replaced or changed, so don't print them",
     )
 
-    expect run_command(check.replace("job", "sent")) == CommandResult { stdout: sample_report }
-    expect run_command(write_another.replace("write", "check")).exit_code == 0
+    expect run_command(check(folder: "sent")) == CommandResult { stdout: sample_report }
+    expect run_command(check(other_press)).exit_code == 0
   })
 }
 
 test "a job is written to a new folder whose name is as long as can be" with scenarios {
   with_tool(() => {
-    expect run_command(write.replace("job", "j".repeat(255)))
-      == CommandResult { stdout: sample_report }
+    expect run_command(write(folder: "j".repeat(255))) == CommandResult { stdout: sample_report }
   })
 }
 
 test "a good job stays if its report is lost" with scenarios {
   with_tool(() => {
-    expect run_with_lost_report(write) == CommandResult { exit_code: 141 }
-    expect run_command(check) == CommandResult { stdout: sample_report }
+    expect run_with_lost_report(write()) == CommandResult { exit_code: 141 }
+    expect run_command(check()) == CommandResult { stdout: sample_report }
   })
 }
 
@@ -955,22 +981,22 @@ const unchecked = "the check couldn't be made: the decoder died or couldn't star
 
 test "whichever call the decoder dies in, a command says so and keeps nothing"
     with Fate = Countdown {}, OldModule = MortalDecoder {}, scenarios {
-  call = each(0..7)
+  call = each(0..decoder_calls_to_save)
   target = each(Target.all)
-  saver = each(savers())
+  kind = each(Kind.all)
   only_checks = each(false, true)
   sim.allow_panics(1)
   with_target(target, () => {
-    if only_checks { _ = run_command(saver.command) }
-    before = reprint_paths()
+    if only_checks { _ = run_command(save_torn(kind)) }
+    before = torn_paths()
     Fate.calls_left = call
-    outcome = run_command(if only_checks { saver.check } else { saver.command })
+    outcome = run_command(if only_checks { check_torn(kind) } else { save_torn(kind) })
     if Fate.calls_left >= 0 {
-      expect outcome == CommandResult { stdout: saver.report }
+      expect outcome == torn_success(kind)
     } else {
-      expect call < 6  // So no call was left out.
+      expect call < decoder_calls_to_save - 1
       expect outcome.exit_code == 2 and outcome.stderr.contains(unchecked)
-      _ = expect_withdrawn(outcome, saver, target, before)
+      _ = expect_withdrawn(outcome, kind, target, before)
     }
   })
 }
@@ -1026,17 +1052,15 @@ fn run_with_lost_report(command: Str) -> CommandResult {
 test "if the disk fails while a run withdraws, what stays is whole and comes with a warning"
     with scenarios {
   set_time_limit(120s)
-  call = each(0..300)
+  call = each(0..disk_calls_to_save_and_withdraw)
   target = each(Target.all)
   with_target(target, () => {
-    main_host().edit_disk(disk => { disk.failing_calls = [call] })
-    outcome = run_with_lost_report(reprint())
-    was_reached = main_host().edit_disk(disk => replace(edit disk.failing_calls, []).is_empty())
-    expect call < 299 or not was_reached
+    outcome =
+      run_failing(call, disk_calls_to_save_and_withdraw, () => run_with_lost_report(reprint()))
     expect outcome.exit_code == 2
     if all_files().any((path, _) => path.starts_with("torn")) {
       expect outcome.stderr.ends_with("so it stays whole in torn: don't print it\n")
-      expect run_command(check_again()) == CommandResult { stdout: torn_report }
+      expect run_command(check_reprint()) == CommandResult { stdout: torn_report }
     }
   })
 }
@@ -1062,7 +1086,7 @@ test "a failing run removes the rest of its files if one has been taken out" wit
 test "a failing run removes nothing once its folder has been meddled with" with scenarios {
   set_time_limit(120s)
   meddling = each(Meddling.all)
-  operation = each(1..=220)
+  operation = each(1..=file_operations_to_save_and_withdraw)
   was_there = each(false, true)
   with_job(() => {
     if was_there { make_empty_folder(0o2775, 0, 0, "torn") }
@@ -1073,7 +1097,7 @@ test "a failing run removes nothing once its folder has been meddled with" with 
       _ => meddle_if_saved(meddling, "torn"),
     )
 
-    if operation == 220 { expect paused is none }  // So no operation was left out.
+    expect operation < file_operations_to_save_and_withdraw or paused is none
     expect outcome.exit_code == 2
     if paused is some(some(files)) {
       expect all_files() == files
@@ -1103,7 +1127,7 @@ test "a line that swaps in the replacements packs just what was ordered" (
   options = options_for(setup.press())
   with_tool(() => {
     write_file("orders.csv", order_file_of(wanted))
-    _ = run_command("write orders.csv job {options}")
+    _ = run_command(write(options))
     job = saved_job()
     listed = roll_list.decode(job.roll_list)
     if listed.is_empty() { return }
@@ -1114,7 +1138,7 @@ test "a line that swaps in the replacements packs just what was ordered" (
     }
 
     rolls = used.map((roll, count) => "--roll '{roll.0}:{roll.1}+{count}'").join(" ")
-    expect run_command("reprint orders.csv job torn {options} {rolls}").exit_code == 0
+    expect run_command(reprint(rolls, press: options)).exit_code == 0
     expect saved_job() == job
     saved = saved_files("torn", "reprint", "reprint.csv", :reprint)
     expect saved.print_files.size == used.size.ceil_div(setup.lanes)
@@ -1149,7 +1173,7 @@ test "damaged rolls are cut and laid out just as write does for packing lines" w
         + "LI-208,west,Lidl,Tulips,EUR,2.99,106,0\n",
     )
 
-    expect run_command("write orders.csv typed {week_press}").exit_code == 0
+    expect run_command(write(week_press, "typed")).exit_code == 0
     expect read_file_bytes("torn/reprint-001.lrn") == read_file_bytes("typed/run-001.lrn")
   })
 }
@@ -1161,8 +1185,7 @@ test "a job's rolls begin with a leader, and it passes with no other" with scena
     rows = (read_file("job/rolls.csv") else panic("it has a list")).lines()
     expect rows.has("run-001.lrn,3,north,3,5,682,1,10,AH-102,ED-731")
     expect rows.has("run-002.lrn,2,north,5,5,299,0,394,ED-731,ED-731")
-    expect run_command("check orders.csv job {week_press} --leader 10")
-      == CommandResult { stdout: week_report }
+    expect run_command(check("{week_press} --leader 10")) == CommandResult { stdout: week_report }
 
     before = everything()
     for (option, problem) in [
@@ -1172,7 +1195,7 @@ test "a job's rolls begin with a leader, and it passes with no other" with scena
       ("--leader 1000", "the roll begins with 10 blanks, not 1,000"),
     ] {
       refused = refusal(1, "don't print job: run-001.lrn, lane 1: {problem}")
-      for command in ["check orders.csv job {week_press}", reprint(), check_again()] {
+      for command in [check(week_press), reprint(), check_reprint()] {
         expect run_command("{command} {option}") == refused
       }
     }
@@ -1187,7 +1210,7 @@ test "each replacement gets a whole leader, and USED doesn't count the old one" 
     expect run_command(reprint(rolls)) == CommandResult { stdout: torn_report }
     expect read_file("torn/reprint.csv")
       == torn_list.replace(",0,ED", ",10,ED").replace("172", "182")
-    expect run_command(check_again(rolls)) == CommandResult { stdout: torn_report }
+    expect run_command(check_reprint(rolls)) == CommandResult { stdout: torn_report }
     expect run_command(reprint("--leader 10 --roll west:1+606", "again"))
       == refusal(2, "--roll west:1+606: there's nothing left, since the roll has 606 labels")
   })
@@ -1195,9 +1218,9 @@ test "each replacement gets a whole leader, and USED doesn't count the old one" 
 
 test "a reprint fails its check unless it has the job's leader" with scenarios {
   with_leader_job(() => {
-    _ = run_command("write orders.csv plain {week_press}")
-    expect run_command("reprint orders.csv plain torn {week_press} {torn_rolls}").exit_code == 0
-    expect run_command(check_again("--leader 10 {torn_rolls}")) == refusal(
+    _ = run_command(write(week_press, "plain"))
+    expect run_command(reprint(job: "plain")).exit_code == 0
+    expect run_command(check_reprint("--leader 10 {torn_rolls}")) == refusal(
       1,
       "don't print torn: reprint-001.lrn, lane 1: the roll begins with 0 blanks, not 10",
     )
@@ -1206,7 +1229,7 @@ test "a reprint fails its check unless it has the job's leader" with scenarios {
 
 test "a leader of 0 is the same as none" with scenarios {
   with_job(() => {
-    expect run_command("write orders.csv zero {week_press} --leader 0")
+    expect run_command(write("{week_press} --leader 0", "zero"))
       == CommandResult { stdout: week_report }
     expect job_files("zero") == job_files()
     expect run_command(reprint("--leader 0 {torn_rolls}")) == CommandResult { stdout: torn_report }
@@ -1218,12 +1241,7 @@ test "every command refuses a leader that isn't a whole number" with scenarios {
   typed = each("2.5", "-1", "ten", "1e3", "1,000", "''", "")
   with_job(() => {
     before = everything()
-    for command in [
-      "write orders.csv other {week_press}",
-      "check orders.csv job {week_press}",
-      reprint(),
-      check_again(),
-    ] {
+    for command in [write(week_press, "other"), check(week_press), reprint(), check_reprint()] {
       outcome = run_command("{command} --leader {typed}")
       expect outcome.exit_code == 2 and outcome.stdout == "" and outcome.stderr.contains("--leader")
     }
@@ -1238,13 +1256,13 @@ test "a leader that fills the roll is refused, unless there's nothing to print" 
     before = everything()
     for counts in ["1,0", "0,1"] {
       write_file("orders.csv", "{header}a,north,Spar,Roses,EUR,4.99,{counts}\n")
-      expect run_command("{write} --leader {leader}")
+      expect run_command("{write()} --leader {leader}")
         == refusal(2, "--leader must be less than --capacity, to leave room for a sticker")
     }
 
     expect everything() == before
     write_file("orders.csv", "{header}a,north,Spar,Roses,EUR,4.99,0,0\n")
-    expect run_command("{write} --leader {leader}") == CommandResult {
+    expect run_command("{write()} --leader {leader}") == CommandResult {
       stdout: "line north: 0 stickers and 0 dividers on 0 rolls\n"
         + "0 print files: every roll unwinds in packing order\n",
     }
@@ -1254,8 +1272,7 @@ test "a leader that fills the roll is refused, unless there's nothing to print" 
 test "the limit of 20,000 rolls counts those that a leader adds" with scenarios {
   with_tool(() => {
     write_file("orders.csv", "{header}A1,north,Spar,Roses,EUR,4.99,20000,1\n")
-    expect run_command("write orders.csv job --lanes 250 --capacity 10 --leader 9")
-      == too_many_rolls(20_001)
+    expect run_command(write("--lanes 250 --capacity 10 --leader 9")) == too_many_rolls(20_001)
   })
 }
 
@@ -1298,14 +1315,15 @@ const dated_reprint_report = """
 
   """
 
-const dated_job = "orders.csv job --lanes 3 --capacity 100"
-const dated_reprint = "orders.csv job torn --lanes 3 --capacity 100 --roll mrt-1:1+4"
+const dated_press = "--lanes 3 --capacity 100"
+const dated_roll = "--roll mrt-1:1+4"
 
 fn with_dated_job(scene: fn()) {
   with_tool(() => {
     write_file("orders.csv", dated_orders)
-    expect run_command("write {dated_job}") == CommandResult { stdout: dated_report }
-    expect run_command("reprint {dated_reprint}") == CommandResult { stdout: dated_reprint_report }
+    expect run_command(write(dated_press)) == CommandResult { stdout: dated_report }
+    expect run_command(reprint(dated_roll, press: dated_press))
+      == CommandResult { stdout: dated_reprint_report }
     scene()
   })
 }
@@ -1322,11 +1340,11 @@ test "both checks accept such names marked or unmarked" with scenarios {
   with_dated_job(() => {
     write_file("job/rolls.csv", dated_list.replace("'", mark))
     write_file("torn/reprint.csv", dated_reprint_list.replace("'", mark))
-    expect run_command("check-reprint {dated_reprint}")
+    expect run_command(check_reprint(dated_roll, press: dated_press))
       == CommandResult { stdout: dated_reprint_report }
 
-    expect run_command("write {dated_job}") == refusal(2, "can't write job: it already exists")
-    expect run_command("check {dated_job}") == CommandResult { stdout: dated_report }
+    expect run_command(write(dated_press)) == refusal(2, "can't write job: it already exists")
+    expect run_command(check(dated_press)) == CommandResult { stdout: dated_report }
   })
 }
 
@@ -1339,7 +1357,7 @@ test "a name that has turned into a date fails the check, as does a Mac's stray 
 
   with_dated_job(() => {
     write_file(file, contents)
-    outcome = run_command("check {dated_job}")
+    outcome = run_command(check(dated_press))
     expect outcome.exit_code == 1 and outcome.stdout == ""
     expect outcome.stderr.starts_with("stickers: don't print job: {place}: ")
   })
@@ -1366,44 +1384,43 @@ const one_lane = "--lanes 1 --capacity 100"
 fn with_mixed_job(scene: fn()) {
   with_tool(() => {
     write_file("orders.csv", mixed_orders)
-    expect run_command("write orders.csv job {one_lane}") == CommandResult { stdout: mixed_report }
+    expect run_command(write(one_lane)) == CommandResult { stdout: mixed_report }
     scene()
   })
 }
 
 test "a replacement may begin with a divider, and may be saved inside its job" with scenarios {
   with_mixed_job(() => {
-    expect run_command("reprint orders.csv job job/torn {one_lane} --roll north:1+9")
-      == CommandResult {
-        stdout: "line north, roll 1: 2 stickers and 1 divider on 1 roll\n"
-          + "1 print file: every roll unwinds in packing order\n",
-      }
+    expect run_command(reprint("--roll north:1+9", "job/torn", one_lane)) == CommandResult {
+      stdout: "line north, roll 1: 2 stickers and 1 divider on 1 roll\n"
+        + "1 print file: every roll unwinds in packing order\n",
+    }
 
-    expect run_command("reprint orders.csv job job/torn.lrn {one_lane} --roll north:1+9")
+    expect run_command(reprint("--roll north:1+9", "job/torn.lrn", one_lane))
       == refusal(2, "can't write job/torn.lrn: that would change the job's files")
 
-    expect run_command("check orders.csv job {one_lane}") == CommandResult { stdout: mixed_report }
+    expect run_command(check(one_lane)) == CommandResult { stdout: mixed_report }
   })
 }
 
 test "an option that's repeated takes its last value" with scenarios {
   with_mixed_job(() => {
     options = "--lanes 4 --capacity 5 --leader 3 {one_lane} --leader 0"
-    expect run_command("check orders.csv job {options}") == CommandResult { stdout: mixed_report }
+    expect run_command(check(options)) == CommandResult { stdout: mixed_report }
   })
 }
 
 test "a + with no USED after it is refused" with scenarios {
   with_mixed_job(() => {
     problem = "it must be LINE:NUMBER or LINE:NUMBER+USED, such as north:3+149"
-    expect run_command("reprint orders.csv job again {one_lane} --roll north:1+")
+    expect run_command(reprint("--roll north:1+", "again", one_lane))
       == refusal(2, "--roll north:1+: {problem}")
   })
 }
 
 test "a leader as long as the capacity is refused, unless there's nothing to print" with scenarios {
   with_mixed_job(() => {
-    command = "write orders.csv other {one_lane} --leader 100"
+    command = write("{one_lane} --leader 100", "other")
     expect run_command(command)
       == refusal(2, "--leader must be less than --capacity, to leave room for a sticker")
 
@@ -1418,7 +1435,7 @@ test "a leader as long as the capacity is refused, unless there's nothing to pri
 test "a price with three decimals is refused" with scenarios {
   with_tool(() => {
     write_file("orders.csv", "{header}A1,north,Spar,Roses,EUR,1.500,10,0\n")
-    expect run_command("write orders.csv job {one_lane}")
+    expect run_command(write(one_lane))
       == refusal(2, "orders.csv: line 2: price must be like 4.99 or 4,99, and at most 42949672.95")
   })
 }
