@@ -2,20 +2,23 @@
 import csv
 import file_details
 import io
+import sim
 import server/scenarios {
   CommandResult, check_all_or_nothing, check_concurrent, main_host, read_file, read_file_bytes,
   run_command, start_command, write_file,
 }
-import sim
-import unix
 import ./job { Job, make_job }
-import ./model { gives, keeps_the_rules, labels_needed, labels_on }
 import ./labels { Label, Sticker }
+import ./model { gives, keeps_the_rules, labels_needed, labels_on }
 import ./old_module { OldModule, Refused, StoredRun, StoredSticker }
 import ./orders { Order }
 import ./plan { Press }
 import ./roll_list { Kind, damaged_roll_name }
 import ./samples { Drawn, Setup, orders_of }
+import ./scenes/disk {
+  access_to, all_files, everything, is_private, job_files, make_empty_folder, on_machine,
+  press_group,
+}
 
 const header = "order,line,supermarket,product,currency,price,stickers,spares\n"
 
@@ -26,7 +29,7 @@ const sample = """
   b,north,Spar,Freesias,EUR,2.99,2,0
   """
 
-const sample_report = """
+pub const sample_report = """
   line north: 7 stickers and 1 divider on 3 rolls
   line south: 3 stickers and 0 dividers on 1 roll
   2 print files: every roll unwinds in packing order
@@ -34,14 +37,14 @@ const sample_report = """
   """
 
 const sample_press = "--lanes 2 --capacity 4"
-const other_press = "--lanes 3 --capacity 9"
+pub const other_press = "--lanes 3 --capacity 9"
 
 // The four command lines. By default, the first two suit `with_tool`, and the others `with_job`.
-fn write(press: Str = sample_press, folder: Str = "job") -> Text {
+pub fn write(press: Str = sample_press, folder: Str = "job") -> Text {
   "write orders.csv {folder} {press}"
 }
 
-fn check(press: Str = sample_press, folder: Str = "job") -> Text {
+pub fn check(press: Str = sample_press, folder: Str = "job") -> Text {
   "check orders.csv {folder} {press}"
 }
 
@@ -58,11 +61,11 @@ fn check_reprint(rolls: Str = torn_rolls, folder: Str = "torn", press: Str = wee
   "check-{reprint(rolls, folder, press)}"
 }
 
-fn with_tool(scene: fn()) {
+pub fn with_tool(scene: fn()) {
   scenarios.run(main, autostart: false, files: [("orders.csv", sample)], scene)
 }
 
-fn refusal(exit_code: u8, message: Str) -> CommandResult {
+pub fn refusal(exit_code: u8, message: Str) -> CommandResult {
   CommandResult { exit_code, stderr: "stickers: {message}\n" }
 }
 
@@ -151,14 +154,6 @@ test "a job is checked against the press that's named" with scenarios {
   })
 }
 
-test "an earlier job is never replaced" with scenarios {
-  with_tool(() => {
-    _ = run_command(write())
-    expect run_command(write(other_press)) == refusal(2, "can't write job: it already exists")
-    expect run_command(check()) == CommandResult { stdout: sample_report }
-  })
-}
-
 test "a job no longer passes once a price has changed" with scenarios {
   with_tool(() => {
     _ = run_command(write())
@@ -199,11 +194,6 @@ test "bad input writes nothing" with scenarios {
     expect run_command(write()) == refusal(2, "orders.csv: line 3: line is empty")
     expect read_file("job/rolls.csv") is none
   })
-}
-
-// Every file and folder on the machine.
-fn everything() -> List<Text> {
-  main_host().edit_disk(disk => disk.files.keys() + disk.folders.keys()).sorted()
 }
 
 fn too_many_rolls(rolls: Int) -> CommandResult {
@@ -343,155 +333,6 @@ test "the roll list follows the order file's separator, and passes in any form" 
         expect run_command(check("--lanes 1 --capacity 4")) == passed
       }
     }
-  })
-}
-
-const press_group = 50
-
-// Does something on the machine that the test needs to succeed.
-fn on_machine<T, E>(f: fn() -> T fails E) -> T {
-  main_host().run_function(() => f() catch _ { panic("the test couldn't use its disk") })
-}
-
-fn make_empty_folder(mode: Int, user: Int = 0, group: Int = press_group, path: Path = "job") {
-  on_machine(() => {
-    file_details.make_folder(path, 0o700)
-    file_details.chown(path, user, group)
-    file_details.chmod(path, mode)
-  })
-}
-
-fn access_to(path: Path) -> (Int, Int, Int) {
-  metadata = on_machine(() => file_details.metadata(path, false)) else panic("it's there")
-  (metadata.user, metadata.group, metadata.mode)
-}
-
-test "an empty folder keeps the press's group and its mode" with scenarios {
-  name = each("job", "job/", "./job")
-  with_tool(() => {
-    make_empty_folder(0o2775)
-    expect run_command(write(folder: name)) == CommandResult { stdout: sample_report }
-    expect access_to("job") == (0, press_group, 0o2775)
-
-    // The files get the folder's group, as they would if they'd been made there.
-    expect access_to("job/run-001.lrn") == (0, press_group, 0o644)
-  })
-}
-
-fn advice_for(folder: Str) -> CommandResult {
-  problem = "the job can't appear there all at once and keep the folder's group and permissions"
-  refusal(2, "can't write {folder}: {problem}, so name a new folder inside it")
-}
-
-type Mode = Int where 0 <= it <= 0o7777
-type Umask = Int where 0 <= it <= 0o77
-
-// Each has a group with the same number, and is in no other.
-table Person | id: Int {
-  root       | 0
-  clerk      | 1000
-  printer    | press_group
-}
-
-data Sharing { writer: Person, umask: Umask, owner: Person, group: Person, mode: Mode }
-
-test "whoever writes, an empty folder gets the job or is refused, and its access stays" (
-  sharing: Sharing,
-) with scenarios {
-  Sharing { writer, umask, owner, group, .. } = sharing
-  mode = sharing.mode | 0o700  // The next test has the owner's bits.
-  with_tool(() => {
-    make_empty_folder(mode, owner.id, group.id)
-    main_host().edit_disk(disk => {
-      (disk.user, disk.group, disk.default_umask) = (writer.id, writer.id, umask)
-    })
-
-    before = everything()
-    if owner == writer and (group == writer or writer == :root) {
-      expect run_command(write()) == CommandResult { stdout: sample_report }
-    } else {
-      expect run_command(write()) == advice_for("job")
-      expect everything() == before
-    }
-
-    expect access_to("job") == (owner.id, group.id, mode)
-  })
-}
-
-test "a folder that its owner may not fully use is left as it was" with scenarios {
-  mode = each(0..7) << 6 | 0o55
-  with_tool(() => {
-    make_empty_folder(mode)
-    before = everything()
-    expect run_command(write()).exit_code == 2
-    expect everything() == before and access_to("job") == (0, press_group, mode)
-  })
-}
-
-// The simulated disk has no access lists, so test/shared_folder.py tries real ones.
-test "an empty folder keeps its extended attributes" with scenarios {
-  name = "user.shared_with"
-  with_tool(() => {
-    make_empty_folder(0o770)
-    set = on_machine(() => {
-      unix.FileControl.set_attribute(io.Folder.open_to_edit("job").handle, name, "the press")
-    })
-
-    expect set == :done
-    expect run_command(write()) == CommandResult { stdout: sample_report }
-    expect on_machine(() => unix.FileInfo.get_attribute(io.Folder.open_to_read("job").handle, name))
-      == :ok("the press".bytes)
-  })
-}
-
-test "a folder that can't be replaced is refused, and a new one inside it works" with scenarios {
-  obstacle = each("mount", "closed parent", "link", "dot", "owner")
-  with_tool(() => {
-    owner = if obstacle == "owner" { press_group } else { 0 }
-    make_empty_folder(0o2775, owner)
-    var name = "job"
-    match obstacle {
-      "mount" => main_host().edit_disk(disk => disk.mount("job"))
-      "closed parent" => on_machine(() => file_details.chmod("/here", 0o555))
-      "link" => {
-        name = "link"
-        on_machine(() => file_details.make_symlink("job", "link"))
-      }
-      "dot" => name = "job/."
-      else => {}
-    }
-
-    before = everything()
-    expect run_command(write(folder: name)) == advice_for(name)
-    expect everything() == before
-    expect run_command(write(folder: "{name}/monday")) == CommandResult { stdout: sample_report }
-    expect access_to("job") == (owner, press_group, 0o2775)
-  })
-}
-
-test "where a disk chooses the mode, a folder is only replaced if it has that one" with scenarios {
-  chosen = each(0o775, 0o755)
-  with_tool(() => {
-    make_empty_folder(0o775)
-    main_host().edit_disk(disk => { disk.fixed_mode = chosen })
-    expected = if chosen == 0o775 {
-      CommandResult { stdout: sample_report }
-    } else {
-      advice_for("job")
-    }
-
-    expect run_command(write()) == expected
-    expect access_to("job") == (0, press_group, 0o775)
-  })
-}
-
-test "a full disk isn't blamed on the folder" with scenarios {
-  with_tool(() => {
-    make_empty_folder(0o2775)
-    main_host().edit_disk(disk => { disk.free_bytes = 0 })
-    before = everything()
-    expect run_command(write()) == refusal(2, "can't write job: the disk is full")
-    expect everything() == before
   })
 }
 
@@ -706,11 +547,6 @@ test "a reprint's list follows the order file's separator, and passes in either 
     write_file("torn/reprint.csv", torn_list)
     expect run_command(check_reprint()) == CommandResult { stdout: torn_report }
   }, week.replace(",", ";"))
-}
-
-// The contents of a job's print files and roll list.
-fn job_files(folder: Str = "job") -> List<List<u8>?> {
-  ["run-001.lrn", "run-002.lrn", "rolls.csv"].map(name => read_file_bytes("{folder}/{name}"))
 }
 
 test "wherever a reprint is sent, the job's files stay as they were" with scenarios {
@@ -936,12 +772,6 @@ test "a write that finds another job in its place fails, and leaves both" with s
   })
 }
 
-test "a job is written to a new folder whose name is as long as can be" with scenarios {
-  with_tool(() => {
-    expect run_command(write(folder: "j".repeat(255))) == CommandResult { stdout: sample_report }
-  })
-}
-
 test "a good job stays if its report is lost" with scenarios {
   with_tool(() => {
     expect run_with_lost_report(write()) == CommandResult { exit_code: 141 }
@@ -1021,15 +851,6 @@ fn meddle(meddling: Meddling, folder: Path) {
     io.make_folders(folder)
     for name in names { io.copy_file("sent/{name}", "{folder}/{name}") }
   }
-}
-
-fn is_private(path: Str) -> Bool { path.contains(".partial-tree-") }
-
-// Every file on the machine, apart from a save's private ones and those with no name left.
-fn all_files() -> Map<Text, List<u8>> {
-  var files = main_host().edit_disk(disk => disk.files)
-  files.retain((path, _) => not is_private(path) and not path.starts_with("\0"))
-  files
 }
 
 // Returns the files that this leaves, or none if it did nothing. As README.md says, a change inside
