@@ -2,23 +2,15 @@
 import csv
 import file_details
 import io
-import sim
-import server/scenarios {
-  CommandResult, check_all_or_nothing, check_concurrent, main_host, read_file, read_file_bytes,
-  run_command, start_command, write_file,
-}
+import server/scenarios { CommandResult, read_file, read_file_bytes, run_command, write_file }
 import ./job { Job, make_job }
 import ./labels { Label, Sticker }
 import ./model { gives, keeps_the_rules, labels_needed, labels_on }
-import ./old_module { OldModule, Refused, StoredRun, StoredSticker }
 import ./orders { Order }
 import ./plan { Press }
 import ./roll_list { Kind, damaged_roll_name }
 import ./samples { Drawn, Setup, orders_of }
-import ./scenes/disk {
-  access_to, all_files, everything, is_private, job_files, make_empty_folder, on_machine,
-  press_group,
-}
+import ./scenes/disk { everything, job_files, on_machine }
 
 const header = "order,line,supermarket,product,currency,price,stickers,spares\n"
 
@@ -48,7 +40,7 @@ pub fn check(press: Str = sample_press, folder: Str = "job") -> Text {
   "check orders.csv {folder} {press}"
 }
 
-fn reprint(
+pub fn reprint(
   rolls: Str = torn_rolls,
   folder: Str = "torn",
   press: Str = week_press,
@@ -57,7 +49,11 @@ fn reprint(
   "reprint orders.csv {job} {folder} {press} {rolls}"
 }
 
-fn check_reprint(rolls: Str = torn_rolls, folder: Str = "torn", press: Str = week_press) -> Text {
+pub fn check_reprint(
+  rolls: Str = torn_rolls,
+  folder: Str = "torn",
+  press: Str = week_press,
+) -> Text {
   "check-{reprint(rolls, folder, press)}"
 }
 
@@ -336,43 +332,6 @@ test "the roll list follows the order file's separator, and passes in any form" 
   })
 }
 
-test "whatever fails, an empty folder keeps its access" with scenarios {
-  with_tool(() => {
-    make_empty_folder(0o2775)
-    on_machine(() => io.sync_tree("."))
-    _ = simulate(() => run_command(write()))
-    expect access_to("job") == (0, press_group, 0o2775)
-  })
-}
-
-test "whatever fails, an empty folder gets the whole job or none of it" with scenarios {
-  with_tool(() => {
-    make_empty_folder(0o2775)
-    on_machine(() => io.sync_tree("."))
-    check_all_or_nothing(write(), reads: [check()])
-  })
-}
-
-test "two commands at once never mix their jobs in an empty folder" with scenarios {
-  second = each(write(other_press), check())
-  with_tool(() => {
-    make_empty_folder(0o2775)
-    check_concurrent(write(), second, busy: ["busy"])
-    expect access_to("job") == (0, press_group, 0o2775)
-  })
-}
-
-// The files are compared, and not check's message. That differs for the empty folder that stays if
-// a run is killed while it withdraws.
-test "whatever fails, a new folder has the whole job or none of it" with scenarios {
-  with_tool(() => check_all_or_nothing(write()))
-}
-
-test "two commands at once never mix their jobs" with scenarios {
-  second = each(write(other_press), check())
-  with_tool(() => check_concurrent(write(), second, busy: ["busy"]))
-}
-
 const week = """
   order,line,supermarket,product,currency,price,stickers,spares
   AH-101,north,Albert Heijn,Roses,EUR,4.99,1200,12
@@ -383,10 +342,10 @@ const week = """
   LI-208,west,Lidl,Tulips,EUR,2.99,600,6
   """
 
-const week_press = "--lanes 4 --capacity 1000"
+pub const week_press = "--lanes 4 --capacity 1000"
 const torn_rolls = "--roll west:1+600 --roll North:3+149"
 
-const torn_report = """
+pub const torn_report = """
   line north, roll 3: 533 stickers and 1 divider on 3 rolls
   line west, roll 1: 6 stickers and 0 dividers on 1 roll
   1 print file: every roll unwinds in packing order
@@ -402,7 +361,7 @@ const torn_list = """
 
   """
 
-const week_report = """
+pub const week_report = """
   line north: 3,030 stickers and 1 divider on 5 rolls
   line south: 1,365 stickers and 1 divider on 2 rolls
   line west: 606 stickers and 0 dividers on 1 roll
@@ -410,7 +369,7 @@ const week_report = """
 
   """
 
-fn with_job(scene: fn(), order_file: Str = week, options: Str = "") {
+pub fn with_job(scene: fn(), order_file: Str = week, options: Str = "") {
   with_tool(() => {
     write_file("orders.csv", order_file)
     expect run_command(write("{week_press} {options}")) == CommandResult { stdout: week_report }
@@ -590,349 +549,6 @@ test "a reprint doesn't clear away its own job as a killed save's leftovers" wit
       == refusal(2, "can't write torn: that would change the job's files")
 
     expect job_files(left_over) == before
-  })
-}
-
-// The reprint's folder is new, or is an empty one with the writer's group or the press's.
-type Target = new | own | press
-
-fn with_target(target: Target, scene: fn()) {
-  group = if target == :press { press_group } else { 0 }
-  with_job(() => {
-    if target != :new { make_empty_folder(0o2775, 0, group, "torn") }
-    on_machine(() => io.sync_tree("."))
-    before = job_files()
-    scene()
-    expect job_files() == before
-    if target != :new { expect access_to("torn") == (0, group, 0o2775) }
-  })
-}
-
-fn torn_paths() -> List<Text> { everything().filter(path => path.starts_with("torn")) }
-
-// Saves the week's job, or its reprint, to the folder torn.
-fn save_torn(kind: Kind) -> Text {
-  if kind == :job { write(week_press, "torn") } else { reprint() }
-}
-
-fn check_torn(kind: Kind) -> Text {
-  if kind == :job { check(week_press, "torn") } else { check_reprint() }
-}
-
-fn torn_success(kind: Kind) -> CommandResult {
-  CommandResult { stdout: if kind == :job { week_report } else { torn_report } }
-}
-
-fn torn_files(kind: Kind) -> List<Text> {
-  match kind {
-    :job => ["torn/rolls.csv", "torn/run-001.lrn", "torn/run-002.lrn"]
-    :reprint => ["torn/reprint-001.lrn", "torn/reprint.csv"]
-  }
-}
-
-// Expects that a run which failed has left its folder as it was `before`, or else says that it
-// hasn't. Returns whether it stays.
-fn expect_withdrawn(outcome: CommandResult, kind: Kind, target: Target, before: [Text]) -> Bool {
-  expect outcome.stdout == ""
-
-  // Only taking the files one by one would empty the press's folder, and could leave half of them.
-  warning = "couldn't be removed: access is denied, so it stays whole in torn: don't print it\n"
-  is_stuck = target == :press and outcome.stderr.ends_with(warning)
-  expect torn_paths() == if is_stuck { before + torn_files(kind) } else { before }
-  expect is_stuck or not outcome.stderr.contains("removed")
-  is_stuck
-}
-
-// These tests try a fault at each step of a run, so each bound is a little more than a run takes.
-// A test that reaches its bound fails, since it would otherwise leave the last steps untried.
-const disk_calls_to_save = 170
-const disk_calls_to_save_and_withdraw = 300
-const file_operations_to_save = 170
-const file_operations_to_save_and_withdraw = 220
-const decoder_calls_to_save = 7
-
-// Calls `run` with the given disk call failing, which is one of those below `bound`.
-fn run_failing(call: Int, bound: Int, run: fn() -> CommandResult) -> CommandResult {
-  main_host().edit_disk(disk => { disk.failing_calls = [call] })
-  outcome = run()
-  was_reached = main_host().edit_disk(disk => replace(edit disk.failing_calls, []).is_empty())
-  expect call < bound - 1 or not was_reached
-  outcome
-}
-
-test "a run that fails leaves nothing in its place, whichever disk call fails" with scenarios {
-  set_time_limit(120s)
-  call = each(0..disk_calls_to_save)
-  target = each(Target.all)
-  kind = each(Kind.all)
-  with_target(target, () => {
-    before = torn_paths()
-    outcome = run_failing(call, disk_calls_to_save, () => run_command(save_torn(kind)))
-    expect outcome == torn_success(kind) or outcome.exit_code == 2
-    if outcome.exit_code == 0 or expect_withdrawn(outcome, kind, target, before) {
-      expect run_command(check_torn(kind)) == torn_success(kind)
-    }
-  })
-}
-
-test "whatever fails, the folder has the whole reprint or none of it" with scenarios {
-  set_time_limit(120s)
-  with_target(each(Target.all), () => check_all_or_nothing(reprint()))
-}
-
-test "two commands at once never mix their reprints" with scenarios {
-  second = each(reprint(), reprint("--roll south:1"), check_reprint())
-  with_target(each(Target.all), () => check_concurrent(reprint(), second, busy: ["busy"]))
-}
-
-// Runs a command, and pauses it before its given file operation to call `f`, if it gets that far.
-fn run_pausing<T>(command: Str, operation: Int, f: concurrent fn() -> T) -> (CommandResult, T?) {
-  sim.pause_at_file_operation(operation, 1m, () => run_command(command), _ => f())
-}
-
-// Flips a bit as a bad disk would, leaving no other trace. Returns whether the file was there.
-fn damage_file(path: Str) -> Bool {
-  main_host().edit_disk(disk => {
-    edit bytes = disk.files.get(path) else return false
-    bytes[0] ^= 1
-    true
-  })
-}
-
-// Runs `write`, with a pause as soon as its job is in place. `f` returns false if it isn't yet.
-fn write_pausing(f: concurrent fn() -> Bool) -> CommandResult {
-  for operation in 1..file_operations_to_save {
-    (outcome, was_saved) = run_pausing(write(), operation, f)
-    if was_saved == true { return outcome }
-    on_machine(() => io.remove_tree("job"))
-  }
-
-  panic("a job is in place before its second check")
-}
-
-test "a job that the disk has damaged is removed, and can be written again" with scenarios {
-  with_tool(() => {
-    expect write_pausing(() => damage_file("job/run-002.lrn"))
-      == refusal(1, "nothing was kept: don't print job: run-002.lrn: it isn't a print file")
-
-    expect not on_machine(() => io.exists("job"))
-    expect run_command(write()) == CommandResult { stdout: sample_report }
-  })
-}
-
-test "a run that finds a file damaged leaves nothing, whenever that happened" with scenarios {
-  set_time_limit(120s)
-  target = each(Target.all)
-  kind = each(Kind.all)
-  file = each(torn_files(kind))
-  with_target(target, () => {
-    before = torn_paths()
-    var failures = 0, has_ended = false
-    for operation in 1..file_operations_to_save {
-      (outcome, was_damaged) = run_pausing(save_torn(kind), operation, () => damage_file(file))
-      if outcome.exit_code != 0 {
-        failures += 1
-        expect outcome.exit_code == 1 and was_damaged == true
-        if not expect_withdrawn(outcome, kind, target, before) {
-          expect outcome.stderr.starts_with("stickers: nothing was kept: ")
-          continue
-        }
-      }
-
-      has_ended = was_damaged is none
-      if has_ended { break }
-      on_machine(() => {
-        for name in io.list_names("torn") { io.remove("torn/{name}") }
-        if target == :new { io.remove("torn") }
-      })
-    }
-
-    expect failures > 0 and has_ended
-  })
-}
-
-test "a write that finds another job in its place fails, and leaves both" with scenarios {
-  with_tool(() => {
-    _ = run_command(write(other_press, "other"))
-    outcome = write_pausing(() => on_machine(() => {
-      if not io.exists("job") { return false }
-      io.rename("job", "sent")
-      io.rename("other", "job")
-      true
-    }))
-
-    expect outcome == refusal(
-      1,
-      "don't print job: rolls.csv: the press has no lane 3, and this run's files weren't removed, "
-        + "since job has been moved, replaced or changed, so don't print them",
-    )
-
-    expect run_command(check(folder: "sent")) == CommandResult { stdout: sample_report }
-    expect run_command(check(other_press)).exit_code == 0
-  })
-}
-
-test "a good job stays if its report is lost" with scenarios {
-  with_tool(() => {
-    expect run_with_lost_report(write()) == CommandResult { exit_code: 141 }
-    expect run_command(check()) == CommandResult { stdout: sample_report }
-  })
-}
-
-// Says whether the decoder dies in this call.
-port Fate {
-  is_fatal() readonly -> Bool
-}
-
-shared type Countdown { calls_left: Int = -1 }
-
-Countdown is Fate {
-  fn is_fatal(edit self) -> Bool {
-    @calls_left -= 1
-    @calls_left == -1
-  }
-}
-
-// Passes each call on to the real decoder, or else panics, as a call does whose process dies.
-type MortalDecoder {}
-
-MortalDecoder is OldModule {
-  fn encode(self, lanes: u8, stickers: [StoredSticker], codes: [u32]) -> List<u8> fails Refused {
-    OldModule.encode(lanes, stickers, codes)
-  }
-
-  fn decode(self, bytes: [u8]) -> StoredRun fails Refused {
-    if Fate.is_fatal() { panic("the decoder died") }
-    OldModule.decode(bytes)
-  }
-}
-
-const unchecked = "the check couldn't be made: the decoder died or couldn't start"
-
-test "whichever call the decoder dies in, a command says so and keeps nothing"
-    with Fate = Countdown {}, OldModule = MortalDecoder {}, scenarios {
-  call = each(0..decoder_calls_to_save)
-  target = each(Target.all)
-  kind = each(Kind.all)
-  only_checks = each(false, true)
-  sim.allow_panics(1)
-  with_target(target, () => {
-    if only_checks { _ = run_command(save_torn(kind)) }
-    before = torn_paths()
-    Fate.calls_left = call
-    outcome = run_command(if only_checks { check_torn(kind) } else { save_torn(kind) })
-    if Fate.calls_left >= 0 {
-      expect outcome == torn_success(kind)
-    } else {
-      expect call < decoder_calls_to_save - 1
-      expect outcome.exit_code == 2 and outcome.stderr.contains(unchecked)
-      _ = expect_withdrawn(outcome, kind, target, before)
-    }
-  })
-}
-
-// What someone may do to a folder while its run is still going. Whatever they put there is a copy,
-// so its names and bytes don't give it away.
-type Meddling = move | replace | move_files | replace_files | overwrite | add_file
-
-fn meddle(meddling: Meddling, folder: Path) {
-  names = io.list_names(folder)
-  match meddling {
-    :move | :replace => io.rename(folder, "sent")
-    :move_files | :replace_files => {
-      io.make_folders("sent")
-      for name in names { io.rename("{folder}/{name}", "sent/{name}") }
-    }
-    :overwrite => io.open_to_write("{folder}/{names[0]}").write_at(0, "LRN1")
-    :add_file => io.save("{folder}/note.txt", "for the night shift")
-  }
-
-  if meddling is :replace | :replace_files {
-    io.make_folders(folder)
-    for name in names { io.copy_file("sent/{name}", "{folder}/{name}") }
-  }
-}
-
-// Returns the files that this leaves, or none if it did nothing. As README.md says, a change inside
-// the folder isn't noticed in the last steps of removing it, so none is made during a swap.
-fn meddle_if_saved(meddling: Meddling, folder: Path) -> Map<Text, List<u8>>? {
-  if on_machine(() => not io.exists(folder) or io.list_names(folder).is_empty()) { return none }
-  if meddling is not :move | :replace and everything().any(path => is_private(path)) { return none }
-  main_host().edit_disk(disk => { disk.time += 1 })
-  on_machine(() => meddle(meddling, folder))
-  all_files()
-}
-
-fn run_with_lost_report(command: Str) -> CommandResult {
-  process = start_command(command)
-  process.close_output()
-  exit_code = process.wait_for_exit(1m) else panic("it ends")
-  CommandResult { exit_code, stdout: process.stdout(), stderr: process.stderr() }
-}
-
-test "if the disk fails while a run withdraws, what stays is whole and comes with a warning"
-    with scenarios {
-  set_time_limit(120s)
-  call = each(0..disk_calls_to_save_and_withdraw)
-  target = each(Target.all)
-  with_target(target, () => {
-    outcome =
-      run_failing(call, disk_calls_to_save_and_withdraw, () => run_with_lost_report(reprint()))
-    expect outcome.exit_code == 2
-    if all_files().any((path, _) => path.starts_with("torn")) {
-      expect outcome.stderr.ends_with("so it stays whole in torn: don't print it\n")
-      expect run_command(check_reprint()) == CommandResult { stdout: torn_report }
-    }
-  })
-}
-
-test "a failing run removes the rest of its files if one has been taken out" with scenarios {
-  with_tool(() => {
-    outcome = write_pausing(() => on_machine(() => {
-      if not io.exists("job") { return false }
-      io.rename("job/rolls.csv", "taken.csv")
-      true
-    }))
-
-    expect outcome == refusal(
-      2,
-      "nothing was kept, apart from any files that were moved out of job: "
-        + "can't check job: job/rolls.csv: no such file or folder",
-    )
-
-    expect all_files().keys().sorted() == ["orders.csv", "taken.csv"]
-  })
-}
-
-test "a failing run removes nothing once its folder has been meddled with" with scenarios {
-  set_time_limit(120s)
-  meddling = each(Meddling.all)
-  operation = each(1..=file_operations_to_save_and_withdraw)
-  was_there = each(false, true)
-  with_job(() => {
-    if was_there { make_empty_folder(0o2775, 0, 0, "torn") }
-    (outcome, paused) = sim.pause_at_file_operation(
-      operation,
-      1m,
-      () => run_with_lost_report(reprint()),
-      _ => meddle_if_saved(meddling, "torn"),
-    )
-
-    expect operation < file_operations_to_save_and_withdraw or paused is none
-    expect outcome.exit_code == 2
-    if paused is some(some(files)) {
-      expect all_files() == files
-      expect outcome.stderr.contains(
-        if meddling == :add_file {
-          "couldn't be removed"
-        } else {
-          "this run's files weren't removed"
-        }
-      )
-    } else {
-      expect outcome.stderr.starts_with("stickers: nothing was kept: ")
-      expect all_files().all((path, _) => not path.starts_with("torn"))
-    }
   })
 }
 
