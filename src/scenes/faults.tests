@@ -16,7 +16,7 @@ pub const file_operations_to_save = 170
 pub const file_operations_to_save_and_withdraw = 220
 pub const decoder_calls_to_save = 7
 
-// The reprint's folder is new, or is an empty one with the writer's group or the press's.
+// The folder torn is new, or is an empty one with the writer's group or the press's.
 pub type Target = new | own | press
 
 pub fn with_target(target: Target, scene: fn()) {
