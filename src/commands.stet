@@ -101,9 +101,9 @@ fn describe_withdrawal(withdrawal: Withdrawal, folder: cli.File, problem: Str) -
     :removed => "nothing was kept: {problem}"
     :rest_removed =>
       "nothing was kept, apart from any files that were moved out of {folder}: {problem}"
-    :displaced => "{problem}, and this run's files weren't removed, "
+    :left(:displaced) => "{problem}, and this run's files weren't removed, "
       + "since {folder} has been moved, replaced or changed, so don't print them"
-    :stuck(reason) => "{problem}, and it couldn't be removed: {reason}, "
+    :left(:stuck(reason)) => "{problem}, and it couldn't be removed: {reason}, "
       + "so it stays whole in {folder}: don't print it"
   }
 }

@@ -15,8 +15,14 @@ pub type Saved {
   pub readonly folder: Path,
   pub readonly is_finished: Bool,  // false if the disk failed once the folder had appeared
   was_there: Bool,
-  stamps: Stamps,  // empty if they couldn't be taken
+  stamps: Stamps?,  // none if they couldn't be taken
 }
+
+// How far a save has come, which decides what its failure means.
+type Stage =
+  | waiting  // The library hasn't yet made the private folder.
+  | filling
+  | filled(stamps: Stamps?)  // All that's left is to put that folder in place.
 
 // The folder appears whole or not at all. It mustn't hold anything yet, since the press may be
 // working from an earlier job there.
@@ -24,19 +30,20 @@ pub fn save(folder: Path, job: Job) -> Saved {
   claim if succeeds { result.folder == folder }
 
   was_there = is_empty_folder(folder)
-  var stamps: Stamps? = none, is_finished = true
+  var stage = Stage.waiting, is_finished = true
   {
-    if was_there {
-      replace_empty(folder, job, edit stamps)
-    } else {
-      create(folder, job, edit stamps)
-    }
+    if was_there { replace_empty(folder, job, edit stage) } else { create(folder, job, edit stage) }
   } catch error.Error(failure) {
-    if stamps is none or failure.had_no_effect() or not may_have_files(folder) { fail failure }
+    // If the job may have appeared all the same, the caller has to be able to withdraw it.
+    if stage is not :filled(_) or failure.had_no_effect() or not may_have_files(folder) {
+      fail failure
+    }
+
     is_finished = false
   }
 
-  Saved { folder, is_finished, was_there, stamps: stamps else panic("the files were added") }
+  :filled(stamps) = stage else panic("the files were added")
+  Saved { folder, is_finished, was_there, stamps }
 }
 
 fn may_have_files(folder: Path) -> Bool {
@@ -45,25 +52,26 @@ fn may_have_files(folder: Path) -> Bool {
 }
 
 // The stamps are taken while the files are still private, so they can't be anyone else's.
-fn create(folder: Path, job: Job, edit stamps: Stamps?) {
+fn create(folder: Path, job: Job, edit stage: Stage) {
   file_trees.save_tree_with(folder, tree_options(), (edit tree) => {
+    stage = :filling
+
     // This can't be found if the folder's name is very long, which is no reason to refuse it.
     replacement = some(open_replacement(folder)) catch _ { none }
     add_files(edit tree, job)
-    stamps = if replacement is some(opened) { stamps_in(opened) } else { Stamps() }
+    stage = :filled(if replacement is some(opened) { stamps_in(opened) } else { none })
   })
 }
 
-fn replace_empty(folder: Path, job: Job, edit stamps: Stamps?) {
+fn replace_empty(folder: Path, job: Job, edit stage: Stage) {
   options = system.TreeOptions { ..tree_options(), allow_empty_target: true }
-  var has_begun = false
   file_trees.save_tree_with(folder, options, (edit tree) => {
-    has_begun = true
+    stage = :filling
     replacement = open_replacement(folder)
     copy_access(folder, replacement)  // This comes first, since the files inherit from it.
     add_files(edit tree, job)
     confirm_access(folder, replacement)
-    stamps = stamps_in(replacement)
+    stage = :filled(stamps_in(replacement))
   }) catch e {
     failure = match e {
       error.Error(failure) => failure
@@ -73,7 +81,7 @@ fn replace_empty(folder: Path, job: Job, edit stamps: Stamps?) {
 
     // A folder is busy at first if another `write` has it, and at the end if it's a mount point.
     is_obstacle = match system.fs_error_of(failure) {
-      some(:busy) => has_begun
+      some(:busy) => stage is not :waiting
       some(:full | :other | :too_large | :too_many) => false
       else => true
     }

@@ -8,7 +8,8 @@ import ./folder_access { entries_of }
 pub data Stamp { name: List<u8>, device: Int, inode: Int, changed: FileTime }
 pub type Stamps = Set<Stamp>
 
-pub fn stamps_in(folder: OpenFile) -> Stamps {
+// Returns none if the folder has no files.
+pub fn stamps_in(folder: OpenFile) -> Stamps? {
   var stamps = Stamps()
   for entry in entries_of(folder) {
     file = match FileInfo.stat(folder.entry(entry.name), false) {
@@ -25,5 +26,5 @@ pub fn stamps_in(folder: OpenFile) -> Stamps {
     })
   }
 
-  stamps
+  if stamps.is_empty() { none } else { stamps }
 }
