@@ -13,7 +13,7 @@ import ./report
 import ./roll_list { Form, Kind }
 import ./sequence { Sequences }
 import ./size_limit { check_size }
-import ./unwind { Mismatch, Tally, verify, verify_reprint }
+import ./unwind { Mismatch, Tallies, verify, verify_reprint }
 
 pub fn run(command: Command) {
   claim if succeeds { folder_has_passed(command) }
@@ -66,7 +66,7 @@ fn Demand.make(self, press: Press, form: Form) -> Job {
   }
 }
 
-fn Demand.check(self, job: Job, press: Press) -> Map<Text, Tally> {
+fn Demand.check(self, job: Job, press: Press) -> Tallies {
   match self {
     :orders(wanted) => verify(job, wanted, press)
     :remainders(left) => verify_reprint(job, left, press)
@@ -113,7 +113,7 @@ fn check_and_report(folder: cli.File, demand: Demand, press: Press) {
   report.print(job, tallies)
 }
 
-fn load_checked(folder: cli.File, demand: Demand, press: Press) -> (Job, Map<Text, Tally>) {
+fn load_checked(folder: cli.File, demand: Demand, press: Press) -> (Job, Tallies) {
   job = job_folder.load(folder.path(), demand.kind()) catch e {
     fail unusable("can't check {folder}: {e.unquoted()}")
   }
@@ -144,7 +144,8 @@ fn read_remainders(
   damages = read_damages(named)
   (wanted, form) = read_orders(file)
   (job, tallies) = load_checked(original, :orders(wanted), given.press())
-  left = damage.remainders(job, tallies.keys(), damages) catch BadRoll(e) { fail unusable("{e}") }
+  lines = tallies.map((to, _) => to.line)
+  left = damage.remainders(job, lines, damages) catch BadRoll(e) { fail unusable("{e}") }
   (left, form)
 }
 

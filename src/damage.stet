@@ -1,11 +1,12 @@
 // Finds the rolls that `--roll` names in a job, and what was left on each.
+import ./destination { Destination, damaged_roll }
 import ./job { Job }
 import ./labels { Label, Sheet }
 import ./old_module { Refused }
 import ./orders { appearance }
 import ./print_file
 import ./remainder { left_on }
-import ./roll_list { Entry, damaged_roll_name }
+import ./roll_list { Entry }
 import ./rules { after_first, slit_roll }
 import ./sequence { Sequences, labels_in }
 
@@ -49,16 +50,17 @@ pub fn remainders(job: Job, lines: [Text], damages: [Damage]) -> Sequences {
   claim if succeeds {
     roll_list.decode(job.roll_list) returns listed and every damage in damages {
       any entry in listed {
-        names(damage, entry) and is_left(labels_in(result, name_of(entry)), job, entry, damage.used)
+        names(damage, entry)
+          and is_left(labels_in(result, as_damaged(entry)), job, entry, damage.used)
       }
     }
   }
 
   // No other roll has one.
   claim if succeeds {
-    roll_list.decode(job.roll_list) returns listed and every name, _ in result {
+    roll_list.decode(job.roll_list) returns listed and every to, _ in result {
       any damage in damages {
-        any entry in listed { names(damage, entry) and name == name_of(entry) }
+        any entry in listed { names(damage, entry) and to == as_damaged(entry) }
       }
     }
   }
@@ -68,20 +70,23 @@ pub fn remainders(job: Job, lines: [Text], damages: [Damage]) -> Sequences {
   var left = Sequences(), sheets = Map<Text, Sheet>()
   for done, found in rolls {
     invariant every file, sheet in sheets { was_decoded(sheet, job, file) }
-    invariant every name, _ in left {
-      any one in rolls { name == name_of(one.entry) }
+    invariant every to, _ in left {
+      any one in rolls { to == as_damaged(one.entry) }
     }
 
     invariant every one in rolls[..done] {
-      left.has(name_of(one.entry))
-        and is_left(labels_in(left, name_of(one.entry)), job, one.entry, one.damage.used)
+      left.has(as_damaged(one.entry))
+        and is_left(labels_in(left, as_damaged(one.entry)), job, one.entry, one.damage.used)
     }
 
     Found { damage, entry, .. } = found
-    if left.has(name_of(entry)) { fail damage.refusal("line {name_of(entry)} is named twice") }
+    if left.has(as_damaged(entry)) {
+      fail damage.refusal("line {as_damaged(entry)} is named twice")
+    }
+
     if not sheets.has(entry.file) { sheets[entry.file] = read_sheet(job, entry.file) }
     sheet = sheets.get(entry.file) else panic("it has been read")
-    left[name_of(entry)] = left_on(sheet, entry.lane, damage.used)
+    left[as_damaged(entry)] = left_on(sheet, entry.lane, damage.used)
   }
 
   // This comes last, so that a roll that's named twice is called that whatever its USED.
@@ -114,7 +119,7 @@ spec fn was_decoded(sheet: Sheet, job: Job, file: Text) -> Bool {
   }
 }
 
-fn name_of(entry: Entry) -> Text { damaged_roll_name(entry.line, entry.roll) }
+fn as_damaged(entry: Entry) -> Destination { damaged_roll(entry.line, entry.roll) }
 
 fn find_rolls(listed: [Entry], lines: [Text], damages: [Damage]) -> List<Found> {
   claim if succeeds {

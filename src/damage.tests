@@ -32,7 +32,7 @@ fn outcome(typed: [Text]) -> Text {
   }
 
   left
-    .map((name, roll) => "{name}: {roll.map(one => sketch(one.label).repeat(one.count)).join("")}")
+    .map((to, roll) => "{to}: {roll.map(one => sketch(one.label).repeat(one.count)).join("")}")
     .join("; ")
 }
 

@@ -3,7 +3,7 @@ part of unwind
 
 // Whoever takes a line's labels, and objects to a wrong one.
 type Receiver = packer(Packer) | matcher(Matcher)
-type Receivers = Map<Text, Receiver>
+type Receivers = Map<Destination, Receiver>
 
 spec fn Receiver.needs(self) -> [Label] {
   match self {
@@ -19,8 +19,8 @@ spec fn Receiver.peeled(self) -> [Label] {
   }
 }
 
-spec fn needs_in(receivers: Receivers, name: Text) -> [Label] {
-  if receivers.get(name) is some(receiver) { receiver.needs() } else { [] }
+spec fn needs_in(receivers: Receivers, to: Destination) -> [Label] {
+  if receivers.get(to) is some(receiver) { receiver.needs() } else { [] }
 }
 
 fn Receiver.peel(edit self, label: Label, count: Length) {
@@ -54,51 +54,50 @@ spec fn counts(tally: Tally, labels: [Label]) -> Bool {
 
 // The packing lines, and the entries of the rolls that they've been sent.
 type Floor {
-  kind: Kind,
-  lines: Map<Text, Line>,
+  lines: Map<Destination, Line>,
   start: ProofOnly<Receivers>,
   listed: ProofOnly<List<Entry>>,
   delivered: ProofOnly<List<Entry>> = proof_only([]),
 }
-  claim every name, _ in @start { @lines.has(name) }
-  claim every name, line in @lines {
-    line.receiver.needs() == needs_in(@start, name)
-      and line.listed_rolls == rolls_for(@listed, name)
-      and line.tally.rolls == rolls_for(@delivered, name)
+  claim every to, _ in @start { @lines.has(to) }
+  claim every to, line in @lines {
+    line.receiver.needs() == needs_in(@start, to)
+      and line.listed_rolls == rolls_for(@listed, to)
+      and line.tally.rolls == rolls_for(@delivered, to)
   }
   claim every at, entry in @delivered {
-    entry.roll == rolls_for(@delivered[..at], entry.line) + 1
-      and entry.of == rolls_for(@listed, entry.line)
+    entry.roll == rolls_for(@delivered[..at], entry.destination()) + 1
+      and entry.of == rolls_for(@listed, entry.destination())
   }
 
-spec fn Floor.peeled(self, name: Text) -> [Label] {
-  if @lines.get(name) is some(line) { line.receiver.peeled() } else { [] }
+spec fn Floor.peeled(self, to: Destination) -> [Label] {
+  if @lines.get(to) is some(line) { line.receiver.peeled() } else { [] }
 }
 
-fn Floor.new(kind: Kind, take receivers: Receivers, entries: Places) -> Floor {
+fn Floor.new(take receivers: Receivers, entries: Places) -> Floor {
   proved require every _, receiver in receivers { receiver.peeled().is_empty() }
 
   spec listed = entries.values()
   claim identical(result.start, old receivers)
     and result.listed == listed
     and result.delivered.is_empty()
-  claim every name: Text { result.peeled(name).is_empty() }
+  claim every to: Destination { result.peeled(to).is_empty() }
 
-  var lines = Map<Text, Line>()
+  var lines = Map<Destination, Line>()
   roll_counts = count_listed(entries.values())
-  for name, receiver in take receivers {
-    lines[name] = Line { receiver, listed_rolls: roll_counts.get(name) else 0 }
+  for to, receiver in take receivers {
+    lines[to] = Line { receiver, listed_rolls: roll_counts.get(to) else 0 }
   }
 
-  Floor { kind, lines, start: proof_only(old receivers), listed: proof_only(listed) }
+  Floor { lines, start: proof_only(old receivers), listed: proof_only(listed) }
 }
 
-fn count_listed(listed: [Entry]) -> Map<Text, Int> {
-  claim every line: Text { (result.get(line) else 0) == rolls_for(listed, line) }
+fn count_listed(listed: [Entry]) -> Map<Destination, Int> {
+  claim every to: Destination { (result.get(to) else 0) == rolls_for(listed, to) }
 
-  var by_line = Map<Text, Int>()
-  for entry in listed { by_line.get_or_insert(entry.line, 0) += 1 }
-  by_line
+  var totals = Map<Destination, Int>()
+  for entry in listed { totals.get_or_insert(entry.destination(), 0) += 1 }
+  totals
 }
 
 fn Floor.deliver_sheet(edit self, file: Text, sheet: Sheet, entries: Places, leader: Leader) {
@@ -113,17 +112,17 @@ fn Floor.deliver_sheet(edit self, file: Text, sheet: Sheet, entries: Places, lea
   }
 
   claim if succeeds {
-    every name: Text {
-      @peeled(name) == (old self).peeled(name) + received_from(sheet, own, name)
+    every to: Destination {
+      @peeled(to) == (old self).peeled(to) + received_from(sheet, own, to)
     }
   }
 
   for done in 0..sheet.lanes {
     invariant identical(@start, old @start) and @listed == old @listed
     invariant @delivered == old @delivered + entries_on(file, done, entries)
-    invariant every name: Text {
-      @peeled(name)
-        == (old self).peeled(name) + received_from(sheet, entries_on(file, done, entries), name)
+    invariant every to: Destination {
+      @peeled(to)
+        == (old self).peeled(to) + received_from(sheet, entries_on(file, done, entries), to)
     }
 
     invariant every lane in 1..=done {
@@ -154,8 +153,9 @@ fn Floor.deliver(edit self, roll: [(Label, Length)], entry: (read Entry)?, leade
         and sums_up(listed, labels)
         and listed.blanks == off_the_top(roll).size - labels.size
         and @delivered == old @delivered + [listed]
-        and every name: Text {
-          @peeled(name) == (old self).peeled(name) + if name == listed.line { labels } else { [] }
+        and every to: Destination {
+          @peeled(to)
+            == (old self).peeled(to) + if to == listed.destination() { labels } else { [] }
         }
     } else {
       labels.is_empty() and identical(self, old self)
@@ -176,7 +176,7 @@ fn Floor.deliver(edit self, roll: [(Label, Length)], entry: (read Entry)?, leade
     fail Objection { problem: "the lane is listed, but is all blanks" }
   }
 
-  edit line = @lines.get(listed.line) else fail not_wanted(@kind, listed.line)
+  edit line = @lines.get(listed.destination()) else fail not_wanted(listed.destination())
 
   outer = (roll.find_last_where(((label, _)) => label != :blank) else panic("it has a label")) + 1
   proof blanks_are_at_the_ends(roll, core, outer)
@@ -200,11 +200,14 @@ fn wrong_leader(found: Int, leader: Leader) -> Objection {
   }
 }
 
-fn not_wanted(kind: Kind, line: Str) -> Objection {
-  match kind {
-    :job => Objection { problem: "line {line} has no orders" }
-    :reprint => Objection { problem: "no --roll names line {line}" }
+fn not_wanted(to: Destination) -> Objection {
+  problem = if to.replaces is none {
+    "line {to} has no orders"
+  } else {
+    "no --roll names line {to}"
   }
+
+  Objection { problem }
 }
 
 // Peels every label off a roll, and compares what came off with its entry.
@@ -255,19 +258,19 @@ fn Line.use_roll(edit self, roll: [(Label, Length)], blanks: Int, listed: Entry)
   @tally.rolls += 1
 }
 
-fn Floor.finish(self) -> Map<Text, Tally> {
+fn Floor.finish(self) -> Tallies {
   claim if succeeds {
-    every name: Text { @peeled(name) == needs_in(@start, name) }
+    every to: Destination { @peeled(to) == needs_in(@start, to) }
   }
 
   claim if succeeds {
-    every name, tally in result { counts(tally, @peeled(name)) }
+    every to, tally in result { counts(tally, @peeled(to)) }
   }
 
-  var tallies = Map<Text, Tally>()
-  for name, line in @lines {
-    line.receiver.finish() catch e { fail Mismatch { place: "line {name}", problem: e.problem } }
-    tallies[name] = line.tally
+  var tallies = Tallies()
+  for to, line in @lines {
+    line.receiver.finish() catch e { fail Mismatch { place: "line {to}", problem: e.problem } }
+    tallies[to] = line.tally
   }
 
   tallies

@@ -1,4 +1,5 @@
 // Turns the orders into a job, or damaged rolls into a reprint: its print files and its roll list.
+import ./destination { Destination, packing_line }
 import ./layout { lay_out, slits_into_rolls }
 import ./listing { Numbers, labels_to, list_rolls, rolls_to }
 import ./orders { Order, group_by_line }
@@ -8,7 +9,7 @@ import ./roll_list { Entry, Form, Kind }
 import ./rolls { Roll, cut_rolls, label_count, labels_on }
 import ./rules {
   Printed, Printout, entries_of, fewest_rolls, has_leaders, is_listed_truly, is_numbered_in_turn,
-  is_right, is_right_reprint, is_usable, needed_for, received, rolls_for,
+  is_right, is_right_reprint, is_usable, needed_at, needed_for, received, rolls_for,
 }
 import ./sequence { Sequences, labels_in, packing_sequence, spelled_out }
 
@@ -26,15 +27,12 @@ pub fn make_job(orders: [Order], press: Press, form: Form = :plain) -> Job {
   claim result.kind == :job
 
   var sequences = Sequences()
-  for line, own in group_by_line(orders) { sequences[line] = packing_sequence(own) }
-  prove every line: Text {
-    labels_in(sequences, line) == needed_for(orders.filter(order => order.line == line))
-  }
-
+  for line, own in group_by_line(orders) { sequences[packing_line(line)] = packing_sequence(own) }
+  prove every to: Destination { labels_in(sequences, to) == needed_at(to, orders) }
   print_sequences(sequences, press, form, :job)
 }
 
-// `remainders` has what was left on each damaged roll, by its `roll_list.damaged_roll_name`.
+// `remainders` has what was left on each damaged roll.
 pub fn make_reprint(remainders: Sequences, press: Press, form: Form = :plain) -> Job {
   require remainders.all((_, left) => left.all(stretch => stretch.label != :blank))
 
@@ -48,18 +46,18 @@ pub fn make_reprint(remainders: Sequences, press: Press, form: Form = :plain) ->
 }
 
 fn print_sequences(sequences: Sequences, press: Press, form: Form, kind: Kind) -> Job {
-  proved require every line: Text { not labels_in(sequences, line).has(:blank) }
+  proved require every to: Destination { not labels_in(sequences, to).has(:blank) }
 
   claim any printout: Printout {
     is_usable(printout, press)
-      and (every line: Text { received(printout.files, line) == labels_in(sequences, line) })
+      and (every to: Destination { received(printout.files, to) == labels_in(sequences, to) })
       and encodes(result, printout, form)
   }
 
   claim result.kind == kind
 
-  (lines, runs) = rolls_by_line(sequences, press)
-  var numbers = Numbers(runs, lines)
+  (destinations, runs) = rolls_by_destination(sequences, press)
+  var numbers = Numbers(runs, destinations)
   var print_files = Map<Text, List<u8>>(), entries = List<Entry>()
   spec var files = List<Printed>()
   for done, run in runs {
@@ -76,16 +74,16 @@ fn print_sequences(sequences: Sequences, press: Press, form: Form, kind: Kind) -
         and is_listed_truly(printed)
     }
 
-    invariant every line: Text {
-      received(files, line) == runs[..done].flat_map(one => labels_to(line, one, lines))
+    invariant every to: Destination {
+      received(files, to) == runs[..done].flat_map(one => labels_to(to, one, destinations))
     }
 
-    invariant numbers.given == entries and every line: Text {
-      (numbers.totals.get(line) else 0) == runs.sum(one => rolls_to(line, one, lines))
+    invariant numbers.given == entries and every to: Destination {
+      (numbers.totals.get(to) else 0) == runs.sum(one => rolls_to(to, one, destinations))
     }
 
-    invariant every line: Text {
-      rolls_for(entries, line) == runs[..done].sum(one => rolls_to(line, one, lines))
+    invariant every to: Destination {
+      rolls_for(entries, to) == runs[..done].sum(one => rolls_to(to, one, destinations))
     }
 
     file = print_file_name(kind, done + 1, runs.size)
@@ -94,7 +92,7 @@ fn print_sequences(sequences: Sequences, press: Press, form: Form, kind: Kind) -
 
     prove not print_files.has(file)
     print_files[file] = print_file.encode(sheet)
-    listed = list_rolls(file, sheet, run, lines, edit numbers)
+    listed = list_rolls(file, sheet, run, destinations, edit numbers)
     spec files = files + [Printed { file, sheet, entries: listed }]
     entries.append(listed)
   }
@@ -141,41 +139,44 @@ pub fn rolls_needed(orders: [Order], press: Press) -> Int {
   total
 }
 
-// Returns the lines' names, which a roll's `line` indexes, and the runs of the press.
-fn rolls_by_line(sequences: Sequences, press: Press) -> (List<Text>, List<List<Roll>>) {
-  proved require every line: Text { not labels_in(sequences, line).has(:blank) }
+// Returns the destinations, which a roll's `line` indexes, and the runs of the press.
+fn rolls_by_destination(
+  sequences: Sequences,
+  press: Press,
+) -> (List<Destination>, List<List<Roll>>) {
+  proved require every to: Destination { not labels_in(sequences, to).has(:blank) }
 
-  claim every line: Text {
-    result.1.flat_map(run => labels_to(line, run, result.0)) == labels_in(sequences, line)
+  claim every to: Destination {
+    result.1.flat_map(run => labels_to(to, run, result.0)) == labels_in(sequences, to)
   }
 
   claim every run in result.1 { rolls.fits(run, press) and has_no_blanks(run) }
 
-  lines = sequences.keys()
+  destinations = sequences.keys()
   runs = cut_rolls(sequences.values(), press)
 
-  // `cut_rolls` knows the lines by position. These steps restate its claims by name.
-  prove every n, line in lines {
-    runs.flat_map(run => labels_on(run, n)) == labels_in(sequences, line)
+  // `cut_rolls` knows the destinations by position. These steps restate its claims without that.
+  prove every n, to in destinations {
+    runs.flat_map(run => labels_on(run, n)) == labels_in(sequences, to)
   }
 
-  prove every j in 0..lines.size {
-    every i in 0..j { lines[i] != lines[j] }
+  prove every j in 0..destinations.size {
+    every i in 0..j { destinations[i] != destinations[j] }
   }
 
-  prove every n, line in lines {
-    every run in runs { labels_to(line, run, lines) == labels_on(run, n) }
+  prove every n, to in destinations {
+    every run in runs { labels_to(to, run, destinations) == labels_on(run, n) }
   }
 
   // A roll has no blanks of its own, so it can be told from those at its core.
-  prove every n in 0..lines.size { not runs.flat_map(run => labels_on(run, n)).has(:blank) }
+  prove every n in 0..destinations.size { not runs.flat_map(run => labels_on(run, n)).has(:blank) }
   prove every run in runs { has_no_blanks(run) } by {
     prove every roll in run { not spelled_out(roll.stretches).has(:blank) } by {
       if spelled_out(roll.stretches).has(:blank) { part_has_no_blank(runs, run, roll) }
     }
   }
 
-  (lines, runs)
+  (destinations, runs)
 }
 
 spec fn has_no_blanks(run: [Roll]) -> Bool {

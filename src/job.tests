@@ -1,6 +1,6 @@
+import ./destination { damaged_roll }
 import ./labels { Label }
 import ./model { keeps_the_rules }
-import ./roll_list { damaged_roll_name }
 import ./samples { Drawn, Setup, order, orders_of }
 import ./sequence { Stretch }
 
@@ -51,12 +51,12 @@ test "each line gets what a plain model says" (drawn: List<Drawn>, setup: Setup)
 test "a reprint has its own file names, and says which roll each replaces" {
   a = Label.sticker(Frozen.of(order("a", "north", 499, 9).sticker))
   var remainders = Sequences()
-  remainders[damaged_roll_name("north", 2)] = [
+  remainders[damaged_roll("north", 2)] = [
     Stretch { label: :divider, count: 1 },
     Stretch { label: a, count: 3 },
   ]
 
-  remainders[damaged_roll_name("north", 3)] = [Stretch { label: a, count: 1 }]
+  remainders[damaged_roll("north", 3)] = [Stretch { label: a, count: 1 }]
   reprint = make_reprint(remainders, Press { lanes: 3, capacity: 4 })
   expect reprint.print_files.keys() == ["reprint-001.lrn"]
   expect reprint.roll_list.lines() == [

@@ -1,4 +1,5 @@
 // Writes the roll list's entries for the rolls that were laid out.
+import ./destination { Destination }
 import ./labels { Label, Sheet }
 import ./layout { roll_in }
 import ./roll_list { Entry }
@@ -8,12 +9,12 @@ import ./rules {
 }
 import ./sequence { Stretch, spelled_out }
 
-// Returns an entry for each of a run's rolls, whose `line` is a position in `lines`.
+// Returns an entry for each of a run's rolls, whose `line` is a position in `destinations`.
 pub fn list_rolls(
   file: Text,
   sheet: Sheet,
   run: [Roll],
-  lines: [Text],
+  destinations: [Destination],
   edit numbers: Numbers,
 ) -> List<Entry> {
   proved require run.size <= sheet.lanes
@@ -21,11 +22,11 @@ pub fn list_rolls(
   proved require every lane in 1..=sheet.lanes { slit_roll(sheet, lane) == roll_in(run, lane - 1) }
 
   claim is_listed_truly(Printed { file, sheet, entries: result })
-  claim every line: Text {
-    received_from(sheet, result, line) == labels_to(line, run, lines)
+  claim every to: Destination {
+    received_from(sheet, result, to) == labels_to(to, run, destinations)
   }
 
-  claim every line: Text { rolls_for(result, line) == rolls_to(line, run, lines) }
+  claim every to: Destination { rolls_for(result, to) == rolls_to(to, run, destinations) }
   claim numbers.given == old numbers.given + result
   claim identical(numbers.totals, old numbers.totals)
 
@@ -39,10 +40,12 @@ pub fn list_rolls(
 
     (first_order, last_order) = outer_orders(roll.stretches)
     (stickers, dividers) = stickers_and_dividers(roll.stretches)
+    Destination { line, replaces } = destinations[roll.line]
     var entry = Entry {
       file,
       lane: done + 1,
-      line: lines[roll.line],
+      line,
+      replaces,
       roll: 0,
       of: 0,
       stickers,
@@ -60,12 +63,16 @@ pub fn list_rolls(
   entries
 }
 
-pub spec fn labels_to(line: Text, run: [Roll], lines: [Text]) -> [Label] {
-  run.flat_map(roll => if lines.get(roll.line) == line { spelled_out(roll.stretches) } else { [] })
+pub spec fn labels_to(to: Destination, run: [Roll], destinations: [Destination]) -> [Label] {
+  run.flat_map(roll => if destinations.get(roll.line) == to {
+    spelled_out(roll.stretches)
+  } else {
+    []
+  })
 }
 
-pub spec fn rolls_to(line: Text, run: [Roll], lines: [Text]) -> Int {
-  run.count(roll => lines.get(roll.line) == line)
+pub spec fn rolls_to(to: Destination, run: [Roll], destinations: [Destination]) -> Int {
+  run.count(roll => destinations.get(roll.line) == to)
 }
 
 fn stickers_and_dividers(stretches: [Stretch]) -> (Int, Int) {
@@ -105,33 +112,34 @@ fn outer_orders(stretches: [Stretch]) -> (Text, Text) {
   (ids.first() else "", ids.last() else "")
 }
 
-// Numbers each line's rolls, as in "roll 2 of 5". `given` has the entries that it has numbered.
+// Numbers each destination's rolls, as in "roll 2 of 5". `given` has the entries that it has
+// numbered.
 pub type Numbers {
-  pub readonly totals: Map<Text, Int>,
-  so_far: Map<Text, Int> = Map(),
+  pub readonly totals: Map<Destination, Int>,
+  so_far: Map<Destination, Int> = Map(),
   pub readonly given: ProofOnly<List<Entry>> = proof_only([]),
 }
-  claim every line: Text { (@so_far.get(line) else 0) == rolls_for(@given, line) }
+  claim every to: Destination { (@so_far.get(to) else 0) == rolls_for(@given, to) }
   claim every at, entry in @given {
-    entry.roll == rolls_for(@given[..at], entry.line) + 1
-      and entry.of == (@totals.get(entry.line) else 0)
+    entry.roll == rolls_for(@given[..at], entry.destination()) + 1
+      and entry.of == (@totals.get(entry.destination()) else 0)
   }
 
-pub fn Numbers.new(runs: [List<Roll>], lines: [Text]) -> Numbers {
+pub fn Numbers.new(runs: [List<Roll>], destinations: [Destination]) -> Numbers {
   claim result.given.is_empty()
-  claim every line: Text {
-    (result.totals.get(line) else 0) == runs.sum(run => rolls_to(line, run, lines))
+  claim every to: Destination {
+    (result.totals.get(to) else 0) == runs.sum(run => rolls_to(to, run, destinations))
   }
 
-  var totals = Map<Text, Int>()
+  var totals = Map<Destination, Int>()
   for run in runs {
     spec before = totals
     for at, roll in run {
-      invariant every line: Text {
-        (totals.get(line) else 0) == (before.get(line) else 0) + rolls_to(line, run[..at], lines)
+      invariant every to: Destination {
+        (totals.get(to) else 0) == (before.get(to) else 0) + rolls_to(to, run[..at], destinations)
       }
 
-      totals.get_or_insert(lines[roll.line], 0) += 1
+      totals.get_or_insert(destinations[roll.line], 0) += 1
     }
   }
 
@@ -142,9 +150,9 @@ fn Numbers.fill_in(edit self, edit entry: Entry) {
   claim entry == Entry { ..old entry, roll: entry.roll, of: entry.of }
   claim @given == old @given + [entry] and identical(@totals, old @totals)
 
-  edit count = @so_far.get_or_insert(entry.line, 0)
+  edit count = @so_far.get_or_insert(entry.destination(), 0)
   count += 1
   entry.roll = count
-  entry.of = @totals.get(entry.line) else panic("every roll was counted")
+  entry.of = @totals.get(entry.destination()) else panic("every roll was counted")
   @given = proof_only(@given + [entry])
 }

@@ -1,10 +1,11 @@
 // SPEC.md's rules, one label at a time. It's slow, and shares no code with the writer or the check.
+import ./destination { Destination, damaged_roll, packing_line }
 import ./job { Job }
 import ./labels { Label, Price }
 import ./orders { Order }
 import ./plan { Press }
 import ./print_file
-import ./roll_list { Entry, damaged_roll_name }
+import ./roll_list { Entry }
 
 pub fn labels_needed(orders: [Order], line: Str) -> List<Label> {
   var labels = List<Label>()
@@ -54,16 +55,18 @@ fn spools_of(job: Job) -> List<Spool> {
   spools
 }
 
-fn line_of(spool: Spool, listed: [Entry]) -> Text {
-  listed.first_where(entry => entry.file == spool.file and entry.lane == spool.lane)?.line
-    else damaged_roll_name("nobody", 1)
+fn destination_of(spool: Spool, listed: [Entry]) -> Destination {
+  entry = listed.first_where(one => one.file == spool.file and one.lane == spool.lane)
+    else return damaged_roll("nobody", 1)
+
+  Destination { line: entry.line, replaces: entry.replaces }
 }
 
-// What the roll list should say, if each roll goes to the line that it names now.
+// What the roll list should say, if each roll goes where it says now.
 pub fn true_entries(job: Job) -> List<Entry> {
   spools = spools_of(job)
   listed = roll_list.decode(job.roll_list, job.kind)
-  lines = spools.map(spool => line_of(spool, listed))
+  sent_to = spools.map(spool => destination_of(spool, listed))
   List.filled_by(spools.size, at => {
     spool = spools[at]
     var ids = List<Text>()
@@ -74,9 +77,10 @@ pub fn true_entries(job: Job) -> List<Entry> {
     Entry {
       file: spool.file,
       lane: spool.lane,
-      line: lines[at],
-      roll: lines[..=at].count(line => line == lines[at]),
-      of: lines.count(line => line == lines[at]),
+      line: sent_to[at].line,
+      replaces: sent_to[at].replaces,
+      roll: sent_to[..=at].count(to => to == sent_to[at]),
+      of: sent_to.count(to => to == sent_to[at]),
       stickers: ids.size,
       dividers: spool.labels.count(label => label == :divider),
       blanks: spool.blanks,
@@ -86,20 +90,26 @@ pub fn true_entries(job: Job) -> List<Entry> {
   })
 }
 
-// The labels on a line's roll, without its blanks.
-pub fn labels_on(job: Job, line: Str, roll: Int) -> List<Label> {
+// The labels on one of a destination's rolls, without its blanks.
+pub fn labels_on(job: Job, to: Destination, roll: Int) -> List<Label> {
   listed = roll_list.decode(job.roll_list, job.kind)
-  entry = listed.first_where(one => one.line == line and one.roll == roll) else return []
+  entry = listed.first_where(
+    one => (one.line, one.replaces, one.roll) == (to.line, to.replaces, roll)
+  ) else return []
   spools_of(job).first_where(spool => spool.file == entry.file and spool.lane == entry.lane)?.labels
     else []
 }
 
 pub fn keeps_the_rules(job: Job, orders: [Order], press: Press) -> Bool {
-  gives(job, Map.of(orders, one => (one.line, labels_needed(orders, one.line))), press)
+  gives(
+    job,
+    Map.of(orders, one => (packing_line(one.line), labels_needed(orders, one.line))),
+    press,
+  )
 }
 
 // `needed` has the labels for each packing line of a job, or each damaged roll of a reprint.
-pub fn gives(job: Job, needed: Map<Text, List<Label>>, press: Press) -> Bool {
+pub fn gives(job: Job, needed: Map<Destination, List<Label>>, press: Press) -> Bool {
   for _, bytes in job.print_files {
     sheet = print_file.decode(bytes)
     if sheet.lanes != press.lanes or sheet.rows.sum(row => Int(row.repeat)) > press.capacity {
@@ -111,12 +121,12 @@ pub fn gives(job: Job, needed: Map<Text, List<Label>>, press: Press) -> Bool {
   expected = true_entries(job)
   if listed.size != expected.size or not expected.all(entry => listed.has(entry)) { return false }
 
-  var received = Map<Text, List<Label>>()
-  for line, _ in needed { received[line] = [] }
+  var received = Map<Destination, List<Label>>()
+  for to, _ in needed { received[to] = [] }
   for spool in spools_of(job) {
     if spool.leader != press.leader { return false }
-    received.get_or_insert(line_of(spool, listed), []).extend(spool.labels)
+    received.get_or_insert(destination_of(spool, listed), []).extend(spool.labels)
   }
 
-  received.all((line, labels) => labels == (needed.get(line) else []))
+  received.all((to, labels) => labels == (needed.get(to) else []))
 }

@@ -3,10 +3,10 @@ import io
 import system { Stdout }
 import ./failure { Failure, unusable }
 import ./job { Job }
-import ./unwind { Tally }
+import ./unwind { Tallies, Tally }
 
 // A job is kept if its report is lost, and a reprint isn't, so each needs its own way of printing.
-pub fn print(job: Job, tallies: Map<Text, Tally>) {
+pub fn print(job: Job, tallies: Tallies) {
   lines = lines_of(job, tallies)
   match job.kind {
     // This never fails. A closed pipe ends the program at once, and `flush` finds any other loss.
@@ -28,8 +28,8 @@ pub fn flush() {
   }
 }
 
-fn lines_of(job: Job, tallies: Map<Text, Tally>) -> List<Text> {
-  tallies.map((line, tally) => "line {line}: {describe(tally)}")
+fn lines_of(job: Job, tallies: Tallies) -> List<Text> {
+  tallies.map((to, tally) => "line {to}: {describe(tally)}")
     + ["{job.print_files.size.with_noun("print file")}: every roll unwinds in packing order"]
 }
 

@@ -1,6 +1,7 @@
 // The roll list, which tells whoever slits the sheet where each roll goes.
 import csv
-import unicode
+import ./date_names { looks_like_date }
+import ./destination { Destination }
 
 // A reprint's files have names of their own, so that it can't be taken for a job.
 pub table Kind | list_name: Str | print_file_prefix: Str {
@@ -14,6 +15,7 @@ pub data Entry {
   file: Text,
   lane: Int,
   line: Text,
+  replaces: Int? = none,  // in a reprint, the number of the line's damaged roll
   roll: Int,
   of: Int,
   stickers: Int,
@@ -23,12 +25,14 @@ pub data Entry {
   last_order: Text,
 }
 
-pub Entry is csv.Csv { is_saved = true }
+pub Entry is csv.Csv {
+  is_saved = true
+  skip replaces
+}
 
-// A reprint treats each damaged roll as a packing line of its own, which has this name in an Entry.
-pub fn damaged_roll_name(line: Str, roll: Int) -> Text { "{line}, roll {roll}" }
+pub fn Entry.destination(self) -> Destination { Destination { line: @line, replaces: @replaces } }
 
-// A row of a reprint's list, where that name is split into `line` and `replaces`.
+// An Entry as a reprint's list has it. A job's has no column `replaces`, and this one needs it.
 pub data Replacement {
   file: Text,
   lane: Int,
@@ -46,11 +50,9 @@ pub data Replacement {
 pub Replacement is csv.Csv { is_saved = true }
 
 fn Entry.replacement(self) -> Replacement {
-  Entry { file, lane, line: name, roll, of, stickers, dividers, blanks, first_order, last_order } =
+  Entry { file, lane, line, roll, of, stickers, dividers, blanks, first_order, last_order, .. } =
     self
-  (start, number) = name.cut_last(' ')
-  line = start.strip_suffix(", roll") else panic("a reprint's lines are damaged rolls")
-  replaces = number?.to_int() else panic("a damaged roll's name ends with its number")
+  replaces = @replaces else panic("each of a reprint's rolls replaces one")
   Replacement {
     file,
     lane,
@@ -67,10 +69,21 @@ fn Entry.replacement(self) -> Replacement {
 }
 
 fn Replacement.entry(self) -> Entry {
-  Replacement { file, lane, roll, of, stickers, dividers, blanks, first_order, last_order, .. } =
-    self
-  line = damaged_roll_name(@line, @replaces)
-  Entry { file, lane, line, roll, of, stickers, dividers, blanks, first_order, last_order }
+  Replacement { file, lane, line, replaces, roll, of, stickers, dividers, blanks, .. } = self
+  Replacement { first_order, last_order, .. } = self
+  Entry {
+    file,
+    lane,
+    line,
+    replaces,
+    roll,
+    of,
+    stickers,
+    dividers,
+    blanks,
+    first_order,
+    last_order,
+  }
 }
 
 // A Dutch Excel splits at semicolons, and needs a byte-order mark to show accents.
@@ -84,10 +97,53 @@ pub fn form_for(order_separator: csv.Separator) -> Form {
 }
 
 pub fn encode(entries: [Entry], form: Form = :plain, kind: Kind = :job) -> Text {
-  match kind {
-    :job => encode_rows(entries, form)
-    :reprint => encode_rows(entries.map(entry => entry.replacement()), form)
+  var header = csv.Writer.for_people(form.separator, line_ending: :lf)
+  columns = match kind {
+    :job => write_header<Entry>(edit header)
+    :reprint => write_header<Replacement>(edit header)
   }
+
+  var list = form.start + header.take_text()
+  for entry in entries {
+    // A writer has one format for each column, so each row needs a writer of its own.
+    formats = columns.map(column => entry.format_for(column))
+    var writer = csv.Writer.for_people(form.separator, formats, line_ending: :lf)
+    writer.use_header(columns)
+    {
+      match kind {
+        :job => writer.write_record(entry)
+        :reprint => writer.write_record(entry.replacement())
+      }
+    } catch _ {
+      panic("a row has only texts and numbers")
+    }
+
+    list.add(writer.take_text())
+  }
+
+  list
+}
+
+// Returns the columns' names.
+fn write_header<Row: csv.Csv>(edit writer: csv.Writer) -> List<Text> {
+  writer.write_header<Row>()
+  csv.column_names<Row>()
+}
+
+// People open the list in a spreadsheet, so a name that it would run or change is marked with a '.
+// The other columns hold nothing that anyone typed.
+fn Entry.format_for(self, column: Str) -> csv.ColumnFormat {
+  match column {
+    "line" => format_for_name(@line)
+    "first_order" => format_for_name(@first_order)
+    "last_order" => format_for_name(@last_order)
+    else => :general
+  }
+}
+
+// The library only marks a date among :codes, where it marks every name with a digit.
+fn format_for_name(name: Str) -> csv.ColumnFormat {
+  if looks_like_date(name) { :codes } else { :words }
 }
 
 pub fn decode(text: Str, kind: Kind = :job) -> List<Entry> {
@@ -95,60 +151,6 @@ pub fn decode(text: Str, kind: Kind = :job) -> List<Entry> {
     :job => decode_rows<Entry>(text)
     :reprint => decode_rows<Replacement>(text).map(row => row.entry())
   }
-}
-
-// A row of either list, which has these names in its `name_columns`.
-trait Named { names(self) -> [Str; 3] }
-
-const name_columns: List<Text> = ["line", "first_order", "last_order"]
-
-Entry is Named {
-  fn names(self) -> [Str; 3] { [@line, @first_order, @last_order] }
-}
-
-Replacement is Named {
-  fn names(self) -> [Str; 3] { [@line, @first_order, @last_order] }
-}
-
-// People open the list in a spreadsheet, so a name that it would run or change is marked with a '.
-fn encode_rows<Row: csv.Csv + Named>(rows: [Row], form: Form) -> Text {
-  columns = csv.column_names<Row>()
-  var header = csv.Writer.for_people(form.separator, line_ending: :lf)
-  header.write_header<Row>()
-  var list = form.start + header.take_text()
-  for row in rows {
-    // The library only marks a date among :codes, where it marks every name with a digit. So each
-    // row has a writer of its own.
-    formats = columns.map(column => format_for(column, row.names()))
-    var writer = csv.Writer.for_people(form.separator, formats, line_ending: :lf)
-    writer.use_header(columns)
-    writer.write_record(row) catch _ { panic("a row has only texts and numbers") }
-    list.add(writer.take_text())
-  }
-
-  list
-}
-
-fn format_for(column: Str, names: [Str; 3]) -> csv.ColumnFormat {
-  at = name_columns.find(column) else return if column == "file" { :words } else { :general }
-  if looks_like_date(names[at]) { :codes } else { :words }
-}
-
-const months = """
-  january february march april may june july august september october november december
-  januari februari maart april mei juni juli augustus september oktober november december
-  """
-
-const month_names: Set<Text> =
-  Set.of(months.words().list().flat_map(month => ["{month}", "{month[..3]}"]) + ["mrt", "sept"])
-
-// Whether a name has a digit, and its only letters are one unbroken word that names a month.
-fn looks_like_date(name: Str) -> Bool {
-  if not name.bytes.any(byte => byte.is_digit()) { return false }
-  chars = unicode.nfc(name).char_list()
-  first = chars.find_where(unicode.is_letter) else return false
-  last = chars.find_last_where(unicode.is_letter) else panic("it has a letter")
-  month_names.has(chars[first..=last].map(char => "{char.lower_ascii()}").join(""))
 }
 
 // Reads either form, with or without the mark. The header decides, since names can mislead a guess.

@@ -1,4 +1,5 @@
-test "a list reads back as it was written" (entries: List<Entry>, form: Form) {
+test "a list reads back as it was written" (drawn: List<Entry>, form: Form) {
+  entries = drawn.map(entry => Entry { ..entry, replaces: none })  // as in any job
   expect decode(encode(entries, form)) == entries
 }
 
@@ -34,7 +35,7 @@ test "semicolons in an added heading don't hide that a list has commas" {
 
 test "a reprint's list reads back as it was written" (rows: List<Replacement>, form: Form) {
   entries = rows.map(row => row.entry())
-  expect encode(entries, form, :reprint) == encode_rows(rows, form)
+  expect decode_rows<Replacement>(encode(entries, form, :reprint)) == rows
   expect decode(encode(entries, form, :reprint), :reprint) == entries
 }
 
@@ -43,9 +44,14 @@ test "a line that's named like a damaged roll keeps its name" (row: Replacement)
   expect named.entry().replacement() == named
 }
 
+test "a job's list ignores a column called replaces" {
+  entry = entry_with(["north", "AH-101", "AH-102"], :reprint)
+  expect decode(encode([entry], kind: :reprint)) == [Entry { ..entry, replaces: none }]
+}
+
 expect decode(encode([]), :reprint) fails csv.RecordError { column: "replaces", .. }
 
-// Written out from the ticket's rule, one word at a time.
+// Written out from README.md's rule for dates, one word at a time.
 const month_words = """
   january february march april may june july august september october november december
   januari februari maart mei juni juli augustus oktober
@@ -71,7 +77,8 @@ fn entry_with(names: [Text], kind: Kind) -> Entry {
   Entry {
     file: "run-001.lrn",
     lane: 1,
-    line: if kind == :job { names[0] } else { damaged_roll_name(names[0], 3) },
+    line: names[0],
+    replaces: if kind == :job { none } else { 3 },
     roll: 1,
     of: 1,
     stickers: 0xffff_ffff,

@@ -2,10 +2,11 @@
 // none of the code that it judges.
 part proofs/rules
 
+import ./destination { Destination, damaged_roll, packing_line }
 import ./labels { Label, Leader, Row, Sheet }
 import ./orders { Order, group_by_line }
 import ./plan { Press }
-import ./roll_list { Entry, damaged_roll_name }
+import ./roll_list { Entry }
 import ./sequence { Sequences, labels_in }
 
 // A print file's name, the sheet that it prints, and its entries in the roll list.
@@ -16,16 +17,19 @@ pub spec data Printout { files: List<Printed> }
 
 // The last part is rules 1 to 4 of NOTES.md, for every line, even one that has no orders.
 pub spec fn is_right(printout: Printout, orders: [Order], press: Press) -> Bool {
-  is_usable(printout, press) and every line: Text {
-    received(printout.files, line) == needed_for(orders.filter(order => order.line == line))
-  }
+  is_usable(printout, press)
+    and every to: Destination { received(printout.files, to) == needed_at(to, orders) }
+}
+
+// A packing line needs its own orders, and a job replaces no roll.
+pub spec fn needed_at(to: Destination, orders: [Order]) -> [Label] {
+  if to.replaces is none { needed_for(orders.filter(order => order.line == to.line)) } else { [] }
 }
 
 // Each damaged roll's replacements give just what was left on it, and there are no other rolls.
 pub spec fn is_right_reprint(printout: Printout, remainders: Sequences, press: Press) -> Bool {
-  is_usable(printout, press) and every name: Text {
-    received(printout.files, name) == labels_in(remainders, name)
-  }
+  is_usable(printout, press)
+    and every to: Destination { received(printout.files, to) == labels_in(remainders, to) }
 }
 
 // The sheets fit the press, the rolls have their leaders and the roll list is true, whatever else
@@ -88,22 +92,26 @@ pub spec fn entries_of(files: [Printed]) -> [Entry] { files.flat_map(printed => 
 // A line that uses its rolls by their numbers gets them in the order of `entries`.
 pub spec fn is_numbered_in_turn(entries: [Entry]) -> Bool {
   every at, entry in entries {
-    entry.roll == rolls_for(entries[..at], entry.line) + 1
-      and entry.of == rolls_for(entries, entry.line)
+    entry.roll == rolls_for(entries[..at], entry.destination()) + 1
+      and entry.of == rolls_for(entries, entry.destination())
   }
 }
 
-pub spec fn rolls_for(entries: [Entry], line: Text) -> Int {
-  entries.count(entry => entry.line == line)
+pub spec fn rolls_for(entries: [Entry], to: Destination) -> Int {
+  entries.count(entry => entry.destination() == to)
 }
 
-// All that comes off the rolls that the roll list sends to a line.
-pub spec fn received(files: [Printed], line: Text) -> [Label] {
-  files.flat_map(printed => received_from(printed.sheet, printed.entries, line))
+// All that comes off the rolls that the roll list sends to one place.
+pub spec fn received(files: [Printed], to: Destination) -> [Label] {
+  files.flat_map(printed => received_from(printed.sheet, printed.entries, to))
 }
 
-pub spec fn received_from(sheet: Sheet, entries: [Entry], line: Text) -> [Label] {
-  entries.flat_map(entry => if entry.line == line { slit_roll(sheet, entry.lane) } else { [] })
+pub spec fn received_from(sheet: Sheet, entries: [Entry], to: Destination) -> [Label] {
+  entries.flat_map(entry => if entry.destination() == to {
+    slit_roll(sheet, entry.lane)
+  } else {
+    []
+  })
 }
 
 // The labels that a lane's roll gives, apart from the blanks at either end. Lanes count from 1.
@@ -206,8 +214,8 @@ pub proof fn stickers_reach_their_line(
     printed_label_unwinds(printed.sheet.rows, row, lane - 1)
     ends_are_blank(unwound(printed.sheet.rows, lane - 1), label)
     if printed.entries.first_where(entry => entry.lane == lane) is some(entry) {
-      prove received_from(printed.sheet, printed.entries, entry.line).has(label)
-      prove received(printout.files, entry.line).has(label)
+      prove received_from(printed.sheet, printed.entries, entry.destination()).has(label)
+      prove received(printout.files, entry.destination()).has(label)
       needed_sticker_was_ordered(orders.filter(order => order.line == entry.line), label)
     }
   }
@@ -219,18 +227,17 @@ spec fn threaded(sheet: Sheet, lane: Int, count: Leader) -> [Label] {
   without_core(labels[min(count, labels.size)..])
 }
 
-spec fn received_after_threading(files: [Printed], line: Text, count: Leader) -> [Label] {
+spec fn received_after_threading(files: [Printed], to: Destination, count: Leader) -> [Label] {
   files.flat_map(printed => printed.entries.flat_map(entry => {
-    if entry.line == line { threaded(printed.sheet, entry.lane, count) } else { [] }
+    if entry.destination() == to { threaded(printed.sheet, entry.lane, count) } else { [] }
   }))
 }
 
 // In a job or a reprint, threading spoils no sticker or divider, and leaves none of the leader.
-pub proof fn threading_spoils_only_the_leader(printout: Printout, press: Press, line: Text) {
+pub proof fn threading_spoils_only_the_leader(printout: Printout, press: Press, to: Destination) {
   require is_usable(printout, press)
 
-  claim received_after_threading(printout.files, line, press.leader)
-    == received(printout.files, line)
+  claim received_after_threading(printout.files, to, press.leader) == received(printout.files, to)
 
   prove every printed in printout.files {
     every entry in printed.entries {
@@ -240,8 +247,8 @@ pub proof fn threading_spoils_only_the_leader(printout: Printout, press: Press, 
 
   prove every printed in printout.files {
     printed.entries.flat_map(entry => {
-      if entry.line == line { threaded(printed.sheet, entry.lane, press.leader) } else { [] }
-    }) == received_from(printed.sheet, printed.entries, line)
+      if entry.destination() == to { threaded(printed.sheet, entry.lane, press.leader) } else { [] }
+    }) == received_from(printed.sheet, printed.entries, to)
   }
 }
 
@@ -249,10 +256,10 @@ pub proof fn threading_spoils_only_the_leader(printout: Printout, press: Press, 
 pub proof fn threading_costs_nothing(job: Printout, orders: [Order], press: Press, line: Text) {
   require is_right(job, orders, press)
 
-  spec packed = received_after_threading(job.files, line, press.leader)
+  spec packed = received_after_threading(job.files, packing_line(line), press.leader)
   claim packed == needed_for(orders.filter(order => order.line == line)) and not packed.has(:blank)
 
-  threading_spoils_only_the_leader(job, press, line)
+  threading_spoils_only_the_leader(job, press, packing_line(line))
 }
 
 // What a line packs if it takes only `used` labels from each damaged roll, and then uses that
@@ -260,19 +267,28 @@ pub proof fn threading_costs_nothing(job: Printout, orders: [Order], press: Pres
 spec fn received_with_swaps(
   files: [Printed],
   reprint: Printout,
-  used: Map<Text, Size>,
+  used: Map<Destination, Size>,
   line: Text,
 ) -> [Label] {
   files.flat_map(printed => printed.entries.flat_map(entry => {
-    if entry.line == line { swapped(printed.sheet, entry, reprint, used) } else { [] }
+    if entry.destination() == packing_line(line) {
+      swapped(printed.sheet, entry, reprint, used)
+    } else {
+      []
+    }
   }))
 }
 
-spec fn swapped(sheet: Sheet, entry: Entry, reprint: Printout, used: Map<Text, Size>) -> [Label] {
+spec fn swapped(
+  sheet: Sheet,
+  entry: Entry,
+  reprint: Printout,
+  used: Map<Destination, Size>,
+) -> [Label] {
   roll = slit_roll(sheet, entry.lane)
-  name = damaged_roll_name(entry.line, entry.roll)
-  count = used.get(name) else return roll
-  roll[..min(count, roll.size)] + received(reprint.files, name)
+  damaged = damaged_roll(entry.line, entry.roll)
+  count = used.get(damaged) else return roll
+  roll[..min(count, roll.size)] + received(reprint.files, damaged)
 }
 
 // A line that swaps its damaged rolls for their replacements still packs just what was ordered.
@@ -281,16 +297,16 @@ pub proof fn swaps_change_nothing(
   orders: [Order],
   reprint: Printout,
   remainders: Sequences,
-  used: Map<Text, Size>,
+  used: Map<Destination, Size>,
   press: Press,
   line: Text,
 ) {
   require is_right(job, orders, press), is_right_reprint(reprint, remainders, press)
   require every printed in job.files {
     every entry in printed.entries {
-      name = damaged_roll_name(entry.line, entry.roll)
-      if used.get(name) is some(count) {
-        labels_in(remainders, name) == after_first(slit_roll(printed.sheet, entry.lane), count)
+      damaged = damaged_roll(entry.line, entry.roll)
+      if used.get(damaged) is some(count) {
+        labels_in(remainders, damaged) == after_first(slit_roll(printed.sheet, entry.lane), count)
       }
     }
   }
@@ -306,9 +322,14 @@ pub proof fn swaps_change_nothing(
 
   prove every printed in job.files {
     printed.entries.flat_map(entry => {
-      if entry.line == line { swapped(printed.sheet, entry, reprint, used) } else { [] }
-    }) == received_from(printed.sheet, printed.entries, line)
+      if entry.destination() == packing_line(line) {
+        swapped(printed.sheet, entry, reprint, used)
+      } else {
+        []
+      }
+    }) == received_from(printed.sheet, printed.entries, packing_line(line))
   }
 
-  prove received_with_swaps(job.files, reprint, used, line) == received(job.files, line)
+  prove received_with_swaps(job.files, reprint, used, line)
+    == received(job.files, packing_line(line))
 }

@@ -1,4 +1,5 @@
 // The labels that one packing line needs, in the order that it uses them.
+import ./destination { Destination }
 import ./labels { Label, Price }
 import ./orders { Order }
 import ./rules { needed_for, prices_differ }
@@ -6,8 +7,8 @@ import ./rules { needed_for, prices_differ }
 // `count` equal labels, one after another.
 pub data Stretch { label: Label, count: Int } where count >= 1
 
-// The labels for each line, by its name.
-pub type Sequences = Map<Text, List<Stretch>>
+// The labels for each packing line of a job, or each damaged roll of a reprint.
+pub type Sequences = Map<Destination, List<Stretch>>
 
 // `orders` are the line's own, in packing order.
 pub fn packing_sequence(orders: [Order]) -> List<Stretch> {
@@ -54,8 +55,8 @@ pub spec fn spelled_out(stretches: [Stretch]) -> [Label] {
   stretches.flat_map(stretch => [stretch.label].repeat(stretch.count))
 }
 
-pub spec fn labels_in(sequences: Sequences, line: Text) -> [Label] {
-  if sequences.get(line) is some(sequence) { spelled_out(sequence) } else { [] }
+pub spec fn labels_in(sequences: Sequences, to: Destination) -> [Label] {
+  if sequences.get(to) is some(sequence) { spelled_out(sequence) } else { [] }
 }
 
 spec fn to_print(orders: [Order]) -> [Order] {

@@ -1,8 +1,9 @@
 // Checks a job by acting it out. The old decoder reads each print file, the sheet is slit, and each
 // roll is unwound on the packing line that the roll list sends it to. None of the code that made
-// the sheets is used. A reprint is checked in the same way, with each damaged roll as a line.
+// the sheets is used. A reprint is checked in the same way, against each damaged roll.
 part floor, proofs/unwind
 
+import ./destination { Destination, packing_line }
 import ./job { Job }
 import ./labels { Label, Leader, Length, Sheet }
 import ./matcher { Matcher }
@@ -11,10 +12,10 @@ import ./orders { Order, group_by_line }
 import ./packer { Objection, Packer }
 import ./plan { Press }
 import ./print_file
-import ./roll_list { Entry, Kind }
+import ./roll_list { Entry }
 import ./rules {
   Printed, Printout, describes, entries_of, fits, has_leaders, is_listed_truly, is_right,
-  is_right_reprint, is_usable, leading_blanks, needed_for, orders_on, received, received_from,
+  is_right_reprint, is_usable, leading_blanks, needed_at, orders_on, received, received_from,
   rolls_for, sheet_length, slit_roll, sums_up, trimmed, unwound,
 }
 import ./sequence { Sequences, labels_in }
@@ -26,14 +27,15 @@ pub Mismatch is Shown {
   fn text(self) -> Text { "{@place}: {@problem}" }
 }
 
-// What a packing line received.
+// What a destination received.
 pub data Tally { rolls: Int = 0, stickers: Int = 0, dividers: Int = 0 }
+pub type Tallies = Map<Destination, Tally>
 
 // The roll list's entries by their file and lane.
 type Places = Map<(Text, Int), Entry>
 
 // Returns what each packing line received, or fails with the first thing that's wrong.
-pub fn verify(job: Job, orders: [Order], press: Press) -> Map<Text, Tally> {
+pub fn verify(job: Job, orders: [Order], press: Press) -> Tallies {
   require job.kind == :job
 
   // A job only passes if the sheets and the roll list that were read from it keep every rule.
@@ -45,22 +47,17 @@ pub fn verify(job: Job, orders: [Order], press: Press) -> Map<Text, Tally> {
 
   // The tallies count the stickers and dividers that the orders call for.
   claim if succeeds {
-    every line, tally in result {
-      counts(tally, needed_for(orders.filter(order => order.line == line)))
-    }
+    every to, tally in result { counts(tally, needed_at(to, orders)) }
   }
 
   var receivers = Receivers()
-  for line, own in group_by_line(orders) { receivers[line] = :packer(Packer(own)) }
-  prove every line: Text {
-    needs_in(receivers, line) == needed_for(orders.filter(order => order.line == line))
-  }
-
+  for line, own in group_by_line(orders) { receivers[packing_line(line)] = :packer(Packer(own)) }
+  prove every to: Destination { needs_in(receivers, to) == needed_at(to, orders) }
   act_out(job, receivers, press)
 }
 
 // Returns what replaces each damaged roll, or fails with the first thing that's wrong.
-pub fn verify_reprint(reprint: Job, remainders: Sequences, press: Press) -> Map<Text, Tally> {
+pub fn verify_reprint(reprint: Job, remainders: Sequences, press: Press) -> Tallies {
   require reprint.kind == :reprint
 
   claim if succeeds {
@@ -70,35 +67,33 @@ pub fn verify_reprint(reprint: Job, remainders: Sequences, press: Press) -> Map<
   }
 
   claim if succeeds {
-    every name, tally in result { counts(tally, labels_in(remainders, name)) }
+    every to, tally in result { counts(tally, labels_in(remainders, to)) }
   }
 
   var receivers = Receivers()
-  for name, remainder in remainders { receivers[name] = :matcher(Matcher(remainder)) }
-  prove every name: Text { needs_in(receivers, name) == labels_in(remainders, name) }
+  for to, remainder in remainders { receivers[to] = :matcher(Matcher(remainder)) }
+  prove every to: Destination { needs_in(receivers, to) == labels_in(remainders, to) }
   act_out(reprint, receivers, press)
 }
 
-fn act_out(job: Job, take receivers: Receivers, press: Press) -> Map<Text, Tally> {
+fn act_out(job: Job, take receivers: Receivers, press: Press) -> Tallies {
   proved require every _, receiver in receivers { receiver.peeled().is_empty() }
 
   claim if succeeds {
     any printout: Printout {
       is_usable(printout, press)
-        and (every line: Text {
-          received(printout.files, line) == needs_in(old receivers, line)
-        })
+        and (every to: Destination { received(printout.files, to) == needs_in(old receivers, to) })
         and was_read(job, printout)
     }
   }
 
   claim if succeeds {
-    every line, tally in result { counts(tally, needs_in(old receivers, line)) }
+    every to, tally in result { counts(tally, needs_in(old receivers, to)) }
   }
 
   entries = read_entries(job, press)
   spec listed = entries.values()
-  var floor = Floor(job.kind, receivers, entries)
+  var floor = Floor(receivers, entries)
   spec var files = List<Printed>()
   for file, bytes in job.print_files {
     invariant were_decoded(job, files)
@@ -111,7 +106,7 @@ fn act_out(job: Job, take receivers: Receivers, press: Press) -> Map<Text, Tally
     invariant floor.delivered == entries_of(files)
       and floor.listed == listed
       and identical(floor.start, old receivers)
-    invariant every line: Text { floor.peeled(line) == received(files, line) }
+    invariant every to: Destination { floor.peeled(to) == received(files, to) }
     invariant every entry: Entry {
       floor.delivered.count_of(entry)
         == if _rest.has(entry.file) { 0 } else { listed.count_of(entry) }

@@ -1,8 +1,8 @@
 import ./damage { Damage }
+import ./destination { damaged_roll }
 import ./job { make_job, make_reprint }
 import ./labels { Row }
 import ./model { gives, keeps_the_rules, labels_on, true_entries }
-import ./roll_list { damaged_roll_name }
 import ./samples { Drawn, Setup, order, orders_of }
 
 type Small = Int where 1 <= it <= 9
@@ -11,10 +11,10 @@ test "every job that's made passes" (drawn: List<Drawn>, setup: Setup) {
   orders = orders_of(drawn)
   press = setup.press()
   job = make_job(orders, press)
-  for line, tally in verify(job, orders, press) {
-    own = orders.filter(one => one.line == line)
+  for to, tally in verify(job, orders, press) {
+    own = orders.filter(one => packing_line(one.line) == to)
     expect tally.stickers == own.sum(one => Int(one.stickers) + one.spares)
-    expect tally.rolls == roll_list.decode(job.roll_list).count(entry => entry.line == line)
+    expect tally.rolls == roll_list.decode(job.roll_list).count(entry => entry.line == to.line)
   }
 }
 
@@ -218,7 +218,10 @@ fn edit_list(job: Job, pick: Pick, change: EntryEdit, orders: [Order]) -> Text {
     :drop => entries.remove(at)
     :repeat => entries.push(entries[at])
     :swap_with(other) => entries.swap(at, other % entries.size)
-    :send_to(order) => entries[at].line = orders[order % orders.size].line
+    :send_to(order) => {
+      entries[at].line = orders[order % orders.size].line
+      if job.kind == :reprint { entries[at].replaces = 1 }
+    }
     :number(roll) => entries[at].roll = roll
     :lane(lane) => entries[at].lane = lane
   }
@@ -313,13 +316,13 @@ test "an edited reprint passes just when a plain model says that it's right" (
   job = make_job(orders, press)
   listed = roll_list.decode(job.roll_list)
   if listed.is_empty() { return }
-  var damages = List<Damage>(), needed = Map<Text, List<Label>>()
+  var damages = List<Damage>(), needed = Map<Destination, List<Label>>()
   for (pick, taken) in tears {
     Entry { line, roll, .. } = listed[pick % listed.size]
-    if needed.has(damaged_roll_name(line, roll)) { continue }
-    labels = labels_on(job, line, roll)
+    if needed.has(damaged_roll(line, roll)) { continue }
+    labels = labels_on(job, packing_line(line), roll)
     used = taken % labels.size
-    needed[damaged_roll_name(line, roll)] = copy labels[used..]
+    needed[damaged_roll(line, roll)] = copy labels[used..]
     damages.push(damage.parse("{line}:{roll}+{used}"))
   }
 
@@ -328,7 +331,7 @@ test "an edited reprint passes just when a plain model says that it's right" (
   expect gives(reprint, needed, press)
 
   // The edits draw their stickers and lines from these.
-  var sources = orders.map(one => Order { ..one, line: damaged_roll_name(one.line, 1) })
+  var sources = orders
   for change in edits { apply(change, edit reprint, edit sources) }
   if is_relisted {
     reprint.roll_list = roll_list.encode(true_entries(reprint), kind: :reprint)

@@ -2,6 +2,7 @@
 import file_details
 import io
 import server/scenarios { CommandResult, read_file, read_file_bytes, run_command, write_file }
+import ../destination { Destination, damaged_roll, packing_line }
 import ../labels { Label }
 import ../main {
   Orders, check, check_reprint, header, mixed_report, one_lane, options_for, order_file_of, refusal,
@@ -9,7 +10,7 @@ import ../main {
   with_mixed_job, with_tool, write,
 }
 import ../model { gives, labels_needed, labels_on }
-import ../roll_list { damaged_roll_name }
+import ../roll_list
 import ../samples { Setup, orders_of }
 import ./disk { everything, job_files, on_machine }
 
@@ -94,16 +95,16 @@ test "a line that swaps in the replacements packs just what was ordered" (
     expect saved.print_files.size == used.size.ceil_div(setup.lanes)
 
     replacements = roll_list.decode(saved.roll_list, :reprint)
-    var packed = Map<Text, List<Label>>(), left = Map<Text, List<Label>>()
+    var packed = Map<Text, List<Label>>(), left = Map<Destination, List<Label>>()
     for entry in listed {
-      labels = labels_on(job, entry.line, entry.roll)
+      labels = labels_on(job, packing_line(entry.line), entry.roll)
       count = used.get((entry.line, entry.roll)) else labels.size
-      name = damaged_roll_name(entry.line, entry.roll)
-      left[name] = copy labels[count..]
+      damaged = damaged_roll(entry.line, entry.roll)
+      left[damaged] = copy labels[count..]
       edit line = packed.get_or_insert(entry.line, [])
       line.extend(labels[..count])
-      for number in 1..=replacements.count(one => one.line == name) {
-        line.extend(labels_on(saved, name, number))
+      for number in 1..=replacements.count(one => one.destination() == damaged) {
+        line.extend(labels_on(saved, damaged, number))
       }
     }
 
