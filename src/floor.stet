@@ -1,7 +1,7 @@
-// The simulated packing floor, where each roll is unwound on the line that it's sent to.
+// The simulated packing floor, where each roll is unwound at the station that it's sent to.
 part of unwind
 
-// Whoever takes a line's labels, and objects to a wrong one.
+// Whoever takes a station's labels, and objects to a wrong one.
 type Receiver = packer(Packer) | matcher(Matcher)
 type Receivers = Map<Destination, Receiver>
 
@@ -44,7 +44,8 @@ fn Receiver.finish(self) {
   }
 }
 
-type Line { receiver: Receiver, listed_rolls: Int, tally: Tally = Tally {} }
+// A destination's place on the floor: a packing line, or in a reprint a damaged roll.
+type Station { receiver: Receiver, listed_rolls: Int, tally: Tally = Tally {} }
   claim counts(@tally, @receiver.peeled())
 
 spec fn counts(tally: Tally, labels: [Label]) -> Bool {
@@ -52,18 +53,18 @@ spec fn counts(tally: Tally, labels: [Label]) -> Bool {
     and tally.dividers == labels.count(label => label is :divider)
 }
 
-// The packing lines, and the entries of the rolls that they've been sent.
+// The stations, and the entries of the rolls that they've been sent.
 type Floor {
-  lines: Map<Destination, Line>,
+  stations: Map<Destination, Station>,
   start: ProofOnly<Receivers>,
   listed: ProofOnly<List<Entry>>,
   delivered: ProofOnly<List<Entry>> = proof_only([]),
 }
-  claim every to, _ in @start { @lines.has(to) }
-  claim every to, line in @lines {
-    line.receiver.needs() == needs_in(@start, to)
-      and line.listed_rolls == rolls_for(@listed, to)
-      and line.tally.rolls == rolls_for(@delivered, to)
+  claim every to, _ in @start { @stations.has(to) }
+  claim every to, station in @stations {
+    station.receiver.needs() == needs_in(@start, to)
+      and station.listed_rolls == rolls_for(@listed, to)
+      and station.tally.rolls == rolls_for(@delivered, to)
   }
   claim every at, entry in @delivered {
     entry.roll == rolls_for(@delivered[..at], entry.destination()) + 1
@@ -71,7 +72,7 @@ type Floor {
   }
 
 spec fn Floor.peeled(self, to: Destination) -> [Label] {
-  if @lines.get(to) is some(line) { line.receiver.peeled() } else { [] }
+  if @stations.get(to) is some(station) { station.receiver.peeled() } else { [] }
 }
 
 fn Floor.new(take receivers: Receivers, entries: Places) -> Floor {
@@ -83,13 +84,13 @@ fn Floor.new(take receivers: Receivers, entries: Places) -> Floor {
     and result.delivered.is_empty()
   claim every to: Destination { result.peeled(to).is_empty() }
 
-  var lines = Map<Destination, Line>()
+  var stations = Map<Destination, Station>()
   roll_counts = count_listed(entries.values())
   for to, receiver in take receivers {
-    lines[to] = Line { receiver, listed_rolls: roll_counts.get(to) else 0 }
+    stations[to] = Station { receiver, listed_rolls: roll_counts.get(to) else 0 }
   }
 
-  Floor { lines, start: proof_only(old receivers), listed: proof_only(listed) }
+  Floor { stations, start: proof_only(old receivers), listed: proof_only(listed) }
 }
 
 fn count_listed(listed: [Entry]) -> Map<Destination, Int> {
@@ -142,7 +143,7 @@ fn Floor.deliver_sheet(edit self, file: Text, sheet: Sheet, entries: Places, lea
   proof entries_go_by_lane(file, sheet.lanes, entries)
 }
 
-// Unwinds a roll on the line that its entry names.
+// Unwinds a roll at the station that its entry names.
 fn Floor.deliver(edit self, roll: [(Label, Length)], entry: (read Entry)?, leader: Leader) {
   spec labels = trimmed(off_the_top(roll))
   claim identical(@start, old @start) and @listed == old @listed
@@ -176,14 +177,14 @@ fn Floor.deliver(edit self, roll: [(Label, Length)], entry: (read Entry)?, leade
     fail Objection { problem: "the lane is listed, but is all blanks" }
   }
 
-  edit line = @lines.get(listed.destination()) else fail not_wanted(listed.destination())
+  edit station = @stations.get(listed.destination()) else fail not_wanted(listed.destination())
 
   outer = (roll.find_last_where(((label, _)) => label != :blank) else panic("it has a label")) + 1
   proof blanks_are_at_the_ends(roll, core, outer)
   found = length_of(roll[outer..])
   if found != leader { fail wrong_leader(found, leader) }
 
-  line.use_roll(roll[core..outer], found + length_of(roll[..core]), listed)
+  station.use_roll(roll[core..outer], found + length_of(roll[..core]), listed)
   @delivered = proof_only(@delivered + [listed])
 }
 
@@ -211,7 +212,7 @@ fn not_wanted(to: Destination) -> Objection {
 }
 
 // Peels every label off a roll, and compares what came off with its entry.
-fn Line.use_roll(edit self, roll: [(Label, Length)], blanks: Int, listed: Entry) {
+fn Station.use_roll(edit self, roll: [(Label, Length)], blanks: Int, listed: Entry) {
   claim @receiver.needs() == old @receiver.needs() and @listed_rolls == old @listed_rolls
   claim @tally.rolls == old @tally.rolls + if succeeds { 1 } else { 0 }
   claim if succeeds {
@@ -268,9 +269,9 @@ fn Floor.finish(self) -> Tallies {
   }
 
   var tallies = Tallies()
-  for to, line in @lines {
-    line.receiver.finish() catch e { fail Mismatch { place: "line {to}", problem: e.problem } }
-    tallies[to] = line.tally
+  for to, station in @stations {
+    station.receiver.finish() catch e { fail Mismatch { place: "line {to}", problem: e.problem } }
+    tallies[to] = station.tally
   }
 
   tallies

@@ -22,13 +22,13 @@ pub fn open_replacement(folder: Path) -> OpenFile {
   }
 
   var private = open_in(parent, private_name)
-  while entries_of(private).any(entry => entry.name == private_name) {
+  while contents_of(private).any(entry => entry.name == private_name) {
     private = open_in(private, private_name)
   }
 
-  [only] = entries_of(private).filter(entry => entry.kind is :folder) else fail FsError.exists
+  [only] = contents_of(private).filter(entry => entry.kind is :folder) else fail FsError.exists
   replacement = open_in(private, only.name)
-  if not entries_of(replacement).is_empty() { fail FsError.exists }
+  if not contents_of(replacement).is_empty() { fail FsError.exists }
   replacement
 }
 
@@ -53,7 +53,7 @@ pub fn copy_access(folder: Path, to: OpenFile) {
 
 // Call this once the files have been added, since getting them shows that it's the right folder.
 pub fn confirm_access(folder: Path, replacement: OpenFile) {
-  if entries_of(replacement).is_empty() { fail FsError.missing }
+  if contents_of(replacement).is_empty() { fail FsError.missing }
   if access_to(replacement) != access_to(io.Folder.open_to_read(folder).handle) {
     fail FsError.denied
   }
@@ -81,7 +81,7 @@ fn open_in(folder: OpenFile, name: [u8]) -> OpenFile {
   }
 }
 
-pub fn entries_of(folder: OpenFile) -> List<unix.Entry> {
+pub fn contents_of(folder: OpenFile) -> List<unix.Entry> {
   match FileInfo.read_folder(folder) {
     :ok(entries) => entries
     :failed(reason) => fail reason

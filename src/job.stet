@@ -122,7 +122,7 @@ spec fn encodes_files(print_files: Map<Text, List<u8>>, files: [Printed]) -> Boo
 
 // Returns how many rolls the job would have if each were filled, without making any. `make_job` may
 // add a few, in lanes that would be blank.
-pub fn rolls_needed(orders: [Order], press: Press) -> Int {
+pub fn rolls_if_full(orders: [Order], press: Press) -> Int {
   require press.leader < press.capacity
 
   claim result == fewest_rolls(orders, press)

@@ -70,14 +70,17 @@ fn fill_lanes(edit left: [Size], lanes: Lanes, limit: Length) -> List<Cut> {
 fn shortest_roll_limit(left: [Size], press: Press) -> Length {
   claim press.leader + result <= press.capacity
 
-  available = rolls_needed(left, press.room()).round_up(press.lanes)
+  available = rolls_of_length(left, press.room()).round_up(press.lanes)
   var low: Length = 1, high = press.room()
   while low < high {
     middle = (low + high) / 2
-    if rolls_needed(left, middle) <= available { high = middle } else { low = middle + 1 }
+    if rolls_of_length(left, middle) <= available { high = middle } else { low = middle + 1 }
   }
 
   high
 }
 
-fn rolls_needed(needs: [Size], length: Length) -> Int { needs.sum(need => need.ceil_div(length)) }
+// How many rolls the lines take, if none holds more than `length`.
+fn rolls_of_length(needs: [Size], length: Length) -> Int {
+  needs.sum(need => need.ceil_div(length))
+}

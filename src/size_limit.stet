@@ -1,6 +1,6 @@
 // Refuses a job that's too large to begin, which usually means a mistyped count.
 import ./failure { unusable }
-import ./job { rolls_needed }
+import ./job { rolls_if_full }
 import ./orders { Order }
 import ./plan { Press }
 import ./rules { fewest_rolls, ordered }
@@ -15,7 +15,7 @@ pub fn check_size(wanted: [Order], press: Press) {
     fail unusable("--leader must be less than --capacity, to leave room for a sticker")
   }
 
-  rolls = rolls_needed(wanted, press)
+  rolls = rolls_if_full(wanted, press)
   if rolls > max_rolls {
     limit = max_rolls.with_commas()
     fail unusable("the job needs at least {rolls.with_commas()} rolls, and the limit is {limit}")
