@@ -192,10 +192,7 @@ fn length_of(roll: [(Label, Length)]) -> Int { roll.sum(((_, count)) => Int(coun
 
 // Without a leader, a blank at the outer end is like any other that's out of place.
 fn wrong_leader(found: Int, leader: Leader) -> Objection {
-  if leader == 0 {
-    return Objection { problem: "there's a blank before the roll's last label" }
-  }
-
+  if leader == 0 { return stray_blank() }
   Objection {
     problem: "the roll begins with {found.with_noun("blank")}, not {leader.with_commas()}",
   }

@@ -1,7 +1,7 @@
 // Compares a damaged roll's replacements with what was left on it. A Packer can't, since a roll may
 // begin or end in the middle of an order, or with a divider.
 import ./labels { Label, Length }
-import ./packer { Objection }
+import ./objection { Objection, stray_blank }
 import ./sequence { Stretch, spelled_out }
 
 pub type Matcher {
@@ -28,9 +28,7 @@ pub fn Matcher.peel(edit self, label: Label, count: Length) {
     label != :blank and @peeled == old @peeled + [label].repeat(count)
   }
 
-  if label is :blank {
-    fail Objection { problem: "there's a blank before the roll's last label" }
-  }
+  if label is :blank { fail stray_blank() }
 
   next = @left.first()
     else fail Objection { problem: "{describe(label)} comes after the damaged roll's last label" }

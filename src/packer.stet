@@ -1,10 +1,9 @@
 // A simulated packing line, which works through its orders and objects to any label that isn't the
 // one it needs next. It checks sequence.stet, and so shares no code with it.
 import ./labels { Label, Length, Sticker }
+import ./objection { Objection, stray_blank }
 import ./orders { Order }
 import ./rules { needed_for, ordered, sticker_of }
-
-pub data Objection { problem: Text }
 
 pub type Packer {
   orders: List<Order>,
@@ -53,7 +52,7 @@ pub fn Packer.peel(edit self, label: Label, count: Length) {
   }
 
   match label {
-    :blank => fail Objection { problem: "there's a blank before the roll's last label" }
+    :blank => fail stray_blank()
     :sticker(sticker) => @use_stickers(sticker.value, count)
     :divider => {
       if not @is_divider_due or count > 1 {

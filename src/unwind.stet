@@ -7,9 +7,10 @@ import ./destination { Destination, packing_line }
 import ./job { Job }
 import ./labels { Label, Leader, Length, Sheet }
 import ./matcher { Matcher }
+import ./objection { Objection, stray_blank }
 import ./old_module { Refused }
 import ./orders { Order, group_by_line }
-import ./packer { Objection, Packer }
+import ./packer { Packer }
 import ./plan { Press }
 import ./print_file
 import ./roll_list { Entry }
