@@ -27,7 +27,15 @@ pub fn make_job(orders: [Order], press: Press, form: Form = :plain) -> Job {
   claim result.kind == :job
 
   var sequences = Sequences()
-  for line, own in group_by_line(orders) { sequences[packing_line(line)] = packing_sequence(own) }
+  lines = group_by_line(orders)
+  for line, own in lines {
+    invariant every to: Destination {
+      labels_in(sequences, to) == if _rest.has(to.line) { [] } else { needed_at(to, orders) }
+    }
+
+    sequences[packing_line(line)] = packing_sequence(own)
+  }
+
   prove every to: Destination { labels_in(sequences, to) == needed_at(to, orders) }
   print_sequences(sequences, press, form, :job)
 }

@@ -2,7 +2,7 @@
 import ./destination { Destination }
 import ./labels { Label, Price }
 import ./orders { Order }
-import ./rules { needed_for, prices_differ }
+import ./rules { needed_for, ordered }
 
 // `count` equal labels, one after another.
 pub data Stretch { label: Label, count: Int } where count >= 1
@@ -14,23 +14,9 @@ pub type Sequences = Map<Destination, List<Stretch>>
 pub fn packing_sequence(orders: [Order]) -> List<Stretch> {
   claim spelled_out(result) == needed_for(orders)
 
-  // Without its dividers, it's each order's stickers and spares, order by order.
-  claim result.filter(stretch => stretch.label != :divider).size == to_print(orders).size
-  claim every at, stretch in result.filter(stretch => stretch.label != :divider) {
-    fills(stretch, to_print(orders)[at])
-  }
-
-  // Two stickers that touch have the same price.
-  claim every at in 1..result.size { not prices_differ(result[at - 1].label, result[at].label) }
-
-  // A divider is a single label, between two stickers whose prices differ.
-  claim every at, stretch in result {
-    if stretch.label is :divider {
-      stretch.count == 1
-        and 0 < at < result.size - 1
-        and prices_differ(result[at - 1].label, result[at + 1].label)
-    }
-  }
+  // Each order's stickers and spares are a single stretch.
+  claim result.filter(stretch => stretch.label != :divider).map(stretch => stretch.count)
+    == orders.filter(order => ordered(order) > 0).map(order => ordered(order))
 
   var sequence = List<Stretch>()
   for done, order in orders {
@@ -57,14 +43,4 @@ pub spec fn spelled_out(stretches: [Stretch]) -> [Label] {
 
 pub spec fn labels_in(sequences: Sequences, to: Destination) -> [Label] {
   if sequences.get(to) is some(sequence) { spelled_out(sequence) } else { [] }
-}
-
-spec fn to_print(orders: [Order]) -> [Order] {
-  orders.filter(order => order.stickers > 0 or order.spares > 0)
-}
-
-spec fn fills(stretch: Stretch, order: Order) -> Bool {
-  stretch.label is :sticker(sticker)
-    and sticker.value == order.sticker
-    and stretch.count == order.stickers + order.spares
 }

@@ -52,7 +52,15 @@ pub fn verify(job: Job, orders: [Order], press: Press) -> Tallies {
   }
 
   var receivers = Receivers()
-  for line, own in group_by_line(orders) { receivers[packing_line(line)] = :packer(Packer(own)) }
+  lines = group_by_line(orders)
+  for line, own in lines {
+    invariant every to: Destination {
+      needs_in(receivers, to) == if _rest.has(to.line) { [] } else { needed_at(to, orders) }
+    }
+
+    receivers[packing_line(line)] = :packer(Packer(own))
+  }
+
   prove every to: Destination { needs_in(receivers, to) == needed_at(to, orders) }
   act_out(job, receivers, press)
 }

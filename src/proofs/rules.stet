@@ -31,12 +31,6 @@ pub proof fn adding_labels(roll: [Label], label: Label, count: Int) {
     == roll.count(one => one is :divider) + if label is :divider { count } else { 0 }
 }
 
-pub proof fn core_comes_off(roll: [Label], blanks: Int) {
-  require blanks >= 0, roll.last() is not some(:blank)
-
-  claim without_core(roll + [Label.blank].repeat(blanks)) == roll
-}
-
 pub proof fn leader_comes_off(leader: [Label], rest: [Label]) {
   require every label in leader { label == :blank }
   require rest.first() is not some(:blank)
