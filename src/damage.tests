@@ -1,6 +1,6 @@
 import ./job { make_job }
 import ./plan { Press }
-import ./samples { order, sketch }
+import ./samples { order, sketch_stretches }
 
 fn parts(typed: Str) -> (Text, Int, Int) {
   damage = parse(typed)
@@ -31,9 +31,7 @@ fn outcome(typed: [Text]) -> Text {
     return "{e}"
   }
 
-  left
-    .map((to, roll) => "{to}: {roll.map(one => sketch(one.label).repeat(one.count)).join("")}")
-    .join("; ")
+  left.map((to, roll) => "{to}: {sketch_stretches(roll)}").join("; ")
 }
 
 test "rolls are taken by line and then by number, and shown as the orders have them" {

@@ -1,7 +1,6 @@
 import ./destination { damaged_roll }
-import ./labels { Label }
 import ./model { keeps_the_rules }
-import ./samples { Drawn, Setup, order, orders_of }
+import ./samples { Drawn, Setup, order, orders_of, sticker_label }
 import ./sequence { Stretch }
 
 test "the roll list says where each roll goes and what's on it" {
@@ -49,7 +48,7 @@ test "each line gets what a plain model says" (drawn: List<Drawn>, setup: Setup)
 }
 
 test "a reprint has its own file names, and says which roll each replaces" {
-  a = Label.sticker(Frozen.of(order("a", "north", 499, 9).sticker))
+  a = sticker_label("a")
   var remainders = Sequences()
   remainders[damaged_roll("north", 2)] = [
     Stretch { label: :divider, count: 1 },

@@ -1,12 +1,12 @@
-import ./samples { order }
+import ./samples { sticker_label }
 
 // $ is order a at the wrong price.
 fn stretch_of(word: Str) -> Stretch {
   label: Label = match word[..1] {
     "." => :blank
     "|" => :divider
-    "$" => :sticker(Frozen.of(order("a", "north", 1, 1).sticker))
-    else => :sticker(Frozen.of(order(word[..1], "north", 499, 1).sticker))
+    "$" => sticker_label("a", cents: 1)
+    else => sticker_label(word[..1])
   }
 
   Stretch { label, count: word.size }

@@ -1,13 +1,13 @@
-import ./samples { order }
+import ./samples { order, sticker_label }
 
 // $ is order a at the wrong price, and x is another line's.
 fn label_of(symbol: Char) -> Label {
   match symbol {
     '.' => :blank
     '|' => :divider
-    '$' => :sticker(Frozen.of(order("a", "north", 1, 1).sticker))
-    'c' => :sticker(Frozen.of(order("c", "north", 299, 1).sticker))
-    else => :sticker(Frozen.of(order("{symbol}", "north", 499, 1).sticker))
+    '$' => sticker_label("a", cents: 1)
+    'c' => sticker_label("c", cents: 299)
+    else => sticker_label("{symbol}")
   }
 }
 

@@ -36,9 +36,14 @@ test "a line that needs nothing gets no roll" {
 }
 
 type Need = Int where 0 <= it <= 60
-type Small = Int where 1 <= it <= 12
+type UpToTwelve = Int where 1 <= it <= 12
 
-test "no plan could have fewer runs" (needs: List<Need>, lanes: Small, room: Small, leader: Need) {
+test "no plan could have fewer runs" (
+  needs: List<Need>,
+  lanes: UpToTwelve,
+  room: UpToTwelve,
+  leader: Need,
+) {
   // A roll serves one line, so the fewest rolls come from filling each before starting the next.
   var rolls = 0
   for need in needs {

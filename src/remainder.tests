@@ -1,10 +1,10 @@
 import ./labels { Row }
-import ./samples { order, sketch }
+import ./samples { sketch_stretches, sticker_label }
 
 // The first lane unwinds as its leader, |aaab| and then two blanks. The second is all blanks.
 fn left_after(used: Size, lane: Int = 1, leader: Size = 0) -> Text {
-  a = Label.sticker(Frozen.of(order("a", "north", 499, 3).sticker))
-  b = Label.sticker(Frozen.of(order("b", "north", 499, 1).sticker))
+  a = sticker_label("a")
+  b = sticker_label("b")
   printed: List<(Label, Int)> = [
     (:blank, 1),
     (:blank, 1),
@@ -20,8 +20,7 @@ fn left_after(used: Size, lane: Int = 1, leader: Size = 0) -> Text {
     labels: [label, :blank],
   })
 
-  stretches = left_on(Sheet { lanes: 2, rows }, lane, used)
-  stretches.map(stretch => sketch(stretch.label).repeat(stretch.count)).join(" ")
+  sketch_stretches(left_on(Sheet { lanes: 2, rows }, lane, used), between: " ")
 }
 
 expect left_after(0) == "| aaa b |"

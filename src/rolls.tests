@@ -1,10 +1,8 @@
-import ./samples { order, sketch }
+import ./samples { order, sketch_stretches }
 import ./sequence { packing_sequence }
 
 fn sketches(runs: [List<Roll>]) -> List<List<Text>> {
-  runs.map(run => run.map(roll => {
-    roll.stretches.map(stretch => sketch(stretch.label).repeat(stretch.count)).join("")
-  }))
+  runs.map(run => run.map(roll => sketch_stretches(roll.stretches)))
 }
 
 test "an order carries on from one roll to the next" {

@@ -1,7 +1,8 @@
-// Orders and presses for the tests of several modules.
+// Orders, labels and presses for the tests of several modules.
 import ./labels { Label, Price, Sticker }
 import ./orders { Order }
 import ./plan { Press }
+import ./sequence { Stretch }
 
 pub fn order(
   id: Str,
@@ -16,6 +17,11 @@ pub fn order(
   Order { line, sticker, stickers, spares }
 }
 
+// The label that `order` prints for this id and price.
+pub fn sticker_label(id: Str, cents: u32 = 499) -> Label {
+  :sticker(Frozen.of(order(id, "north", cents, 1).sticker))
+}
+
 // Shows a sticker as its order, a divider as | and a blank as a dot.
 pub fn sketch(label: Label) -> Text {
   match label {
@@ -23,6 +29,11 @@ pub fn sketch(label: Label) -> Text {
     :divider => "|"
     :sticker(sticker) => sticker.order
   }
+}
+
+// Shows every label, with `between` where one stretch meets the next.
+pub fn sketch_stretches(stretches: [Stretch], between: Str = "") -> Text {
+  stretches.map(stretch => sketch(stretch.label).repeat(stretch.count)).join(between)
 }
 
 type Few = Int where 0 <= it <= 2
@@ -39,7 +50,7 @@ pub fn orders_of(drawn: [Drawn]) -> List<Order> {
   })
 }
 
-type Small = Int where 1 <= it <= 9
+pub type Small = Int where 1 <= it <= 9
 type ShortLeader = Int where 0 <= it <= 3
 
 // A generated press, whose rolls have `room` for some labels after their leader.

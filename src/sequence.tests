@@ -1,8 +1,6 @@
-import ./samples { order, sketch }
+import ./samples { order, sketch_stretches }
 
-fn sketch_of(orders: [Order]) -> Text {
-  packing_sequence(orders).map(stretch => sketch(stretch.label).repeat(stretch.count)).join("")
-}
+fn sketch_of(orders: [Order]) -> Text { sketch_stretches(packing_sequence(orders)) }
 
 test "spares follow their order, and only a change of price gets a divider" {
   orders = [order("a", "1", 499, 2, spares: 1), order("b", "1", 499, 1), order("c", "1", 299, 2)]

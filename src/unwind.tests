@@ -3,9 +3,7 @@ import ./destination { damaged_roll }
 import ./job { make_job, make_reprint }
 import ./labels { Row }
 import ./model { gives, keeps_the_rules, labels_on, true_entries }
-import ./samples { Drawn, Setup, order, orders_of }
-
-type Small = Int where 1 <= it <= 9
+import ./samples { Drawn, Setup, Small, order, orders_of }
 
 test "every job that's made passes" (drawn: List<Drawn>, setup: Setup) {
   orders = orders_of(drawn)
