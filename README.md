@@ -1,94 +1,55 @@
 # Bouquet Sticker Lane Writer
 
-`stickers` turns supermarket orders into print files for a press that prints several stickers
+`stickers` turns supermarket orders into print files for a press that prints several price stickers
 abreast. Once the sheet is slit, each roll belongs to one packing line and unwinds in that line's
 order, with a divider wherever the price changes. It replaces the old C writer in legacy/, and
 checks its own work by unwinding what the old C decoder reads from the files.
 
-## Running it
-Build it with `stet build -o tmp/stickers`, which needs a C compiler. Keep the folder
-stickers.foreign beside the program.
+## Writing a job
+The orders are a UTF-8 CSV file with commas or semicolons, and each line packs its own from the top
+down. The file needs these columns, and others are ignored. This is how example/orders.csv begins:
 
+    order,line,supermarket,product,currency,price,stickers,spares
+    AH-101,north,Albert Heijn,Roses,EUR,4.99,1200,12
+    TE-550,south,Tesco,Tulips,GBP,3.50,900,10
+
+A price may be `4.99` or `4,99`. An order may appear only once, and a line has to be typed the same
+way each time, so a file with both `north` and `North` is refused.
+
+Build the program, which takes a C compiler, and keep the folder stickers.foreign beside it. Then
+tell `write` how many lanes the press has, and how many labels fit on a roll:
+
+    $ stet build -o tmp/stickers
     $ tmp/stickers write example/orders.csv tmp/job --lanes 4 --capacity 1000
     line north: 3,030 stickers and 1 divider on 5 rolls
     line south: 1,365 stickers and 1 divider on 2 rolls
     line west: 606 stickers and 0 dividers on 1 roll
     2 print files: every roll unwinds in packing order
 
-`--capacity` is the most labels that fit on a roll. The folder has to be new or empty, inside one
-that exists. An empty one keeps its group and permissions. Where that can't be done while the job
-appears all at once, as when the folder is another user's, `write` refuses and leaves it as it was.
-Name a new folder inside it then.
-
-To check a job again later, as after copying it to the press or changing an order:
-
-    $ tmp/stickers check example/orders.csv tmp/job --lanes 4 --capacity 1000
-
-The exit code is 0 if the job is right, 1 if it fails the check, and 2 for bad input or a file that
-can't be read or written. If the report can't be printed, it's 101, or 141 for a closed pipe, and
-`write` has saved its job by then.
-
-If the decoder dies or can't start, every command exits with 2 and says that the check couldn't be
-made. The exception is a decoder that can't even be launched, as when stickers.foreign is missing.
-That's also exit 2, but comes before the program has begun, so the message is the runtime's: "the
-foreign module src/old_module can't start".
-
-**A leader** is a stretch of blanks that comes off a roll first, so that threading the labeler
-spoils no stickers. With `--leader N`, every roll begins with exactly N blanks. Without it, N is 0.
-
-    $ tmp/stickers write example/orders.csv tmp/led --lanes 4 --capacity 1000 --leader 10
-
-The leader counts toward the capacity, so these rolls hold up to 990 stickers and dividers, and
-`write` refuses a leader that leaves no room for them. Give the same `--leader` to all four
-commands, since a roll that begins with more or fewer blanks fails the check. If you leave it out,
-the check says that "there's a blank before the roll's last label".
-
-**The orders** are a UTF-8 CSV file, with commas or semicolons. Each line packs its orders from the
-top down. These columns are required, and others are ignored. A price may be `4.99` or `4,99`.
-
-    order,line,supermarket,product,currency,price,stickers,spares
-    AH-101,north,Albert Heijn,Roses,EUR,4.99,1200,12
-
-An order may appear only once, and a packing line has to be typed the same way each time. A file
-with both `north` and `North` is refused.
-
-Two mistakes can't be told from a good order file, so no command notices them:
-- A file that's cut off at a row's end, or inside its last number, loses what came after.
-- In a file with commas, an unquoted `4,50` in a row that also omits its last, ignored cell is read
-  as two cells, and shifts those after it. Write `4.50` or `"4,50"` there. The same goes for a
-  count: `1,200,12` gives 1 sticker and 200 spares, so write `1200`.
-
-**The job** has a print file for each run of the press, from run-001.lrn on, in the format that
-legacy/lanerun.h describes. Its roll list, rolls.csv, says where each lane's roll goes. A line uses
-its rolls by their numbers, `stickers` includes the spares, and `blanks` includes the leader.
+The folder has to be new or empty, inside one that exists. It gets a print file for each run of the
+press, from run-001.lrn on, in the format of legacy/lanerun.h. It also gets a roll list, rolls.csv,
+which says where each lane's roll goes. A line uses its rolls by their numbers. The column
+`stickers` includes the spares, and `blanks` includes any leader.
 
     file,lane,line,roll,of,stickers,dividers,blanks,first_order,last_order
     run-001.lrn,3,north,3,5,682,1,0,AH-102,ED-731
 
-If the order file has semicolons, so does the roll list, which then begins with a byte-order mark
-for Excel. `check` reads either form, with or without the mark, whatever the order file has.
+You can check a job again later, as after copying it to the press or changing an order:
 
-So that a spreadsheet won't show it as a date, a line or order gets a `'` before it if it has a
-digit, and its only letters are one unbroken word that names a month, in any case. That's an English
-or Dutch month in full, its first three letters, `mrt` or `sept`. So `MAR12` and `12 mei` get one,
-and `AH-101`, `MARKT12` and `mei` don't. A reprint's list does the same, and both checks accept such
-a name marked or unmarked. A spreadsheet may still change other names, such as `WAAR`, `3 PM` or a
-month in another language, and a list that it has saved with such a change fails the check.
+    $ tmp/stickers check example/orders.csv tmp/job --lanes 4 --capacity 1000
 
-`write` refuses a job that needs more than 20,000 rolls, which catches a badly mistyped count. For
-that, each line's stickers, spares and dividers are divided by the capacity less the leader, and
-rounded up. A job may get a few more rolls than it needs, in lanes that would be blank. `check` has
-no such limit.
+The exit code is 0 if the job is right, 1 if it fails the check, and 2 for bad input or a file that
+can't be read or written.
 
-The format allows 255 lanes, and 4,294,967,295 labels on a roll. A job is held in memory. These are
-examples from one machine, and not limits: 100,000 orders took under a second and 140 MB on 8 lanes,
-and 4 seconds and 500 MB on 255. With more varied counts, they took 10 seconds and 1.1 GB there.
-Planning takes time for each packing line in each print file, which shows from about 10,000 lines.
+Add `--leader N` to begin every roll with exactly N blanks, so that threading the labeler spoils no
+stickers. The default is 0. A leader counts toward the capacity, and `write` refuses one that leaves
+no room for a sticker. Give every command the same `--leader`, or the job fails its check. If you
+leave it out, the check says that "there's a blank before the roll's last label".
 
 ## Reprinting a damaged roll
-Give `--roll LINE:NUMBER` for each damaged roll, with its number from the job's roll list. If labels
-had already been taken off it, add `+USED`, counting dividers too. The job has to pass `check`
-first, and is left as it is. The new folder follows the same rules as `write`'s.
+Give `--roll LINE:NUMBER` for each damaged roll, and add `+USED` if labels had already been taken
+off it. USED counts stickers and dividers, but never the leader. The job has to pass its check, and
+is left as it is. The reprint goes to a folder of its own, which has to be new or empty.
 
     $ tmp/stickers reprint example/orders.csv tmp/job tmp/torn --lanes 4 --capacity 1000 \
         --roll north:3+149 --roll west:1+600
@@ -97,129 +58,107 @@ first, and is left as it is. The new folder follows the same rules as `write`'s.
     1 print file: every roll unwinds in packing order
 
 The print files begin with reprint-001.lrn, and the list is reprint.csv. In place of the roll that
-`replaces` names, the line uses its replacements by their numbers, and then goes on with the job.
+its column `replaces` names, the line uses the replacements by their numbers, and then goes on with
+the job. Each replacement gets a whole leader.
 
-    file,lane,line,replaces,roll,of,stickers,dividers,blanks,first_order,last_order
-    reprint-001.lrn,1,north,3,1,3,177,1,0,ED-731,ED-731
+If a replacement tears, throw away what's left of that roll's replacements, and name the original
+roll again with another folder. Add to USED all that was taken off them: 198 labels turn
+`north:3+149` into `north:3+347`.
 
-**With a leader,** USED counts only the stickers and dividers that were taken off, never the leader.
-So if a roll with `--leader 10` tears after 159 labels in all, give `+149`, and if it tears within
-its leader, give no USED. One `--leader` serves both the job and the reprint, and each replacement
-gets a whole leader.
+`check-reprint` takes the same arguments, and checks a reprint again. Both commands exit with 2 for
+a `--roll` that's malformed, isn't in the job, is named twice or has nothing left.
 
-**If a replacement tears,** name the original roll again, with a larger USED and another folder. Add
-every sticker and divider that was taken off its replacements, and throw away what's left of them.
-So if the line used the 178 labels of the first replacement above and 20 of the second, give
-`--roll north:3+347`.
-
-`check-reprint` takes the same arguments, and checks a reprint again without writing anything. Both
-commands have the exit codes above, with 2 for a `--roll` that's malformed, isn't in the job, is
-named twice or has nothing left. They also exit with 2 if the report can't be printed. A `reprint`
-then keeps nothing.
-
-Each damaged roll takes as long to plan as a packing line. For example, reprinting every roll of the
-4-second job above took 7 seconds, and 20,000 rolls on one lane took 2.
-
-## When a run fails after saving
-If a saved job or reprint fails its check or can't be checked, or the disk fails in the save's last
-step, it's removed all at once, and the message says that nothing was kept. A folder that was there
-before is left empty, with its access unchanged. If someone has taken some of the files out, the run
-removes the rest, and says so.
-
-In these cases the files stay, and the message says not to print them. Remove them by hand.
-- The disk is full or failing, or the folder is shared with a group that a new folder there wouldn't
-  get, so the files can't go all at once.
-- The folder was moved or replaced, even by a copy, or someone has added, written to, renamed or
-  changed the permissions of a file in it. A run knows its own files by their inodes and times of
-  last change.
-- The folder is new and has a name of over 238 bytes, where the run can't tell its own files.
-
-One change can't be noticed. A file that's put into the run's folder, or over one of its files,
-between its last look and the removal goes with the rest. A run that's killed removes nothing, or
-may leave an empty folder, so `check` whatever it has left.
-
-## How sure it is
-src/rules.stet says what makes a job right, one label at a time:
-- The rolls that the roll list sends to a line, taken by their numbers and unwound last label first,
-  give exactly its orders' stickers and spares, in its packing order. There's one divider between
-  different prices, and none elsewhere. Blanks are only in the leader and at the core.
-- Each listed roll begins with exactly the leader's blanks. So a line that throws away that many
-  labels from every roll loses no sticker or divider, and meets no blank before a roll's core.
-- So each sticker that's printed is on a roll that goes to a line that ordered it.
-- Every sheet has the press's lanes, and no roll is over capacity, counting its leader.
+## What is proved, and what is only tested
+A job is *right* if it keeps these rules, which src/rules.stet spells out:
+- A line's rolls, taken by their numbers, give exactly its orders' stickers and spares in packing
+  order. There's one divider between different prices, and none elsewhere.
+- Each roll begins with exactly the leader's blanks, and its other blanks are at the core.
+- Every sheet has the press's lanes, and no roll is over capacity.
 - Each lane that isn't all blanks is in the roll list once, and every column there is true.
 
-**Proved, of a job:**
-- Every job that's made is right for its orders and press (src/job.stet).
-- The check passes only a job that's right, and counts each line's stickers and dividers correctly
-  (src/unwind.stet).
-- Only `write` saves a job, to the folder that it names. The job has first passed the check, against
-  the order file, `--lanes`, `--capacity` and `--leader` that were given (src/main.stet).
-- Apart from `--help`, `write` and `check` exit with 0 only if the job that they loaded from the
-  folder has passed that check (src/main.stet). Every `.lrn` file there is loaded, each under its
-  own name (src/job_folder.stet).
+A reprint is right on the same terms, but has to give exactly what was left of each damaged roll.
+
+**The compiler proves these things:**
+- Every job or reprint that's made is right. The check passes only one that's right, and counts its
+  stickers and dividers correctly.
+- What's left of a damaged roll is what follows its first USED labels. So a line that swaps in the
+  replacements packs just what was ordered, provided that the job's files decode the same way twice.
+- Only `write` and `reprint` save, to the folder that they were given, and only what has passed the
+  check. Apart from `--help`, a command exits with 0 only if what it loaded from that folder has
+  passed too, and it loads every `.lrn` file there.
+- A run whose check fails after it has saved tries to undo that save, and no other.
 - No job is begun that needs more than 20,000 rolls, or whose leader leaves no room for its
-  stickers, and those limits refuse no other job (src/main.stet).
+  stickers, and those limits refuse no other job.
+- In an order file that's accepted, each row below the header that isn't blank gives one order, with
+  the values under its headings. No two orders look the same, and lines that look the same are typed
+  the same. This doesn't rule out the two mistakes under "Limits".
 
-**Proved, of an order file that's accepted** (src/orders.stet):
-- Each row below the header that isn't blank has a cell for each heading, and gives one order, in
-  its place. Each field comes from the cell under its heading, and counts and prices are the numbers
-  written there. Rows and cells are as the csv library defines them, so this doesn't rule out the
-  two mistakes under "The orders".
-- No two orders look the same, and packing lines that look the same are typed the same.
+The proofs know the sheets and the lists as they are in memory. That they're still right as files
+is **checked on every run**, before saving and again from what was saved. That check can't notice a
+mistake in reading the orders or in finding what's left of a roll, since the writer uses the same
+code for those. An empty folder's replacement is also checked for its owner and permissions.
 
-**Proved, of a reprint:**
-- What's left of a damaged roll is its stickers and dividers after the first USED, in the file and
-  lane that the job's list gives for it. That's found for each named roll and no other
-  (src/damage.stet).
-- In every reprint that's made, and every one that passes its check, each damaged roll's
-  replacements give exactly what was left of it, and there are no other rolls. Each begins with
-  exactly the leader, the sheets fit the press, and the list is true (src/job.stet,
-  src/unwind.stet).
-- A line that swaps in those replacements packs just what was ordered, in order (src/rules.stet).
-  This assumes that what's left is read from the same sheets that passed the job's check. The
-  program gets them by decoding the same bytes a second time.
-- Only `reprint` saves a reprint, to the folder that it names, after the job has passed its check
-  and the reprint its own. Apart from `--help`, both reprint commands exit with 0 only if those
-  checks passed on what they loaded (src/main.stet).
+**The rest is only tested:**
+- The check accepts a right job whose rolls are numbered in the order of printing.
+- A valid order file is accepted, and one whose stray quotes hide orders is refused. The options are
+  read as typed, and names such as `north` and `North` are found to look the same.
+- The files are encoded, saved and loaded correctly. Print files have the same bytes as the old
+  writer's, the lists mark the right names, and reprint.csv names the right damaged rolls.
+- A crash, a failing disk, a dead decoder or a second run never leaves half a job. A run removes
+  only its own files, and a reprint leaves the job's alone.
+- An empty folder's permissions can be copied. Other users and mount points are only tried on a
+  simulated disk, and access lists only on Linux.
+- The report is printed correctly, and a job takes the fewest print files. Its blanks are kept low,
+  but aren't always the fewest possible.
 
-**Proved, of both** (src/main.stet): a run whose check fails after it has saved tries to undo that
-save, and no run tries to undo any other. The removal itself, and telling the run's own files from
-others in that folder, are only tested.
+It isn't proved that the program never panics, or that it always ends.
 
-The proofs know the sheets and the roll list as they are in memory. Turning those into files, and
-reading them back, is checked and tested as below. It also isn't proved that the program never
-panics, or always ends.
+## Limits
+The format allows 255 lanes, and 4,294,967,295 labels on a roll. To catch a mistyped count, `write`
+refuses a job that needs more than 20,000 rolls. For that, each line's stickers, spares and dividers
+are divided by the capacity less the leader, and rounded up. A job may get a few more rolls, in
+lanes that would be blank, and `check` has no such limit.
 
-**Checked on every run:** that the job or reprint is still right once it has been encoded, read by
-the old decoder, and saved and loaded again. `write` and `check` read the orders by the same code,
-so this can't notice a mistake in reading the order file. The same goes for what's left of a damaged
-roll. Before an empty folder is replaced, the program also checks that the new one has its owner,
-group, mode and access lists.
+A job is held in memory. As examples from one machine, 100,000 orders took under a second and 140 MB
+on 8 lanes, and 4 seconds and 500 MB on 255, or 10 seconds and 1.1 GB with more varied counts.
+Planning slows from about 10,000 lines or damaged rolls: reprinting all of the 4-second job took 7
+seconds, and 20,000 rolls on one lane took 2.
 
-**Only tested:**
-- Finding the separator, giving the roll list the form that suits it, and that a valid order file
-  is accepted. The tests write files of many orders, in many styles, without the csv library.
-- That a file is refused if two stray quotes have turned some of its orders into one cell.
-- Which names look the same, such as `north` and `North`. That also decides which line a `--roll`
-  names.
-- That the check accepts every right job whose rolls are numbered in the order of printing. It's
-  compared with a plain model (src/model.tests) on generated jobs and edits, and so are the files
-  that the whole command saves.
-- Encoding and decoding print files and the roll list, the C module (which runs in a sandbox), and
-  that the new writer's bytes equal the old one's.
-- Which names get a `'` in the lists, and that they read back as typed.
-- Saving the files, which names count as `.lrn`, that they're loaded in the order of printing, and
-  that a crash or a second run never leaves half a job in the folder.
-- That an empty folder's permissions can be copied, and that a refused `write` leaves nothing. Other
-  users and mount points are only tried on a simulated disk, and access lists only on Linux.
-- Reading LINE, NUMBER and USED from `--roll`, its refusals, and the order of the damaged rolls.
-- That `line` and `replaces` in reprint.csv name the right damaged roll. The saved replacements are
-  swapped into generated jobs, and compared with the plain model.
-- That a reprint leaves the job's files alone.
-- That a run which fails leaves nothing or says so, whichever disk call fails or file is damaged.
-- What happens when the decoder dies, in any of its calls, or can't start.
-- That a failing run removes nothing once its folder has been moved, replaced or changed.
-- Reading N from `--leader`, and that a leader of 0 changes no file or report.
-- The printed report, and that a job takes the fewest print files. The number of blanks is kept
-  low, but isn't always the least possible.
+No command can notice these two mistakes in an order file:
+- A file that's cut off at a row's end, or inside its last number, loses what came after.
+- In a file with commas, an unquoted `4,50` or `1,200` is read as two cells. If the row also omits
+  its last, ignored cell, the others shift. Write `4.50`, `"4,50"` or `1200`.
+
+An order file with semicolons gets lists with semicolons, and a byte-order mark for Excel. The
+checks read either form, with or without the mark.
+
+In both lists, a name that a spreadsheet would show as a date gets a `'` before it. That's a name
+with a digit, whose only letters are one unbroken word, in any case: an English or Dutch month, its
+first three letters, `mrt` or `sept`. So `MAR12` and `12 mei` get one, and `MARKT12` and `mei`
+don't. The checks accept such names marked or unmarked. A spreadsheet may still change others, such
+as `WAAR`, `3 PM` or a month in another language, and a list that's saved that way fails the check.
+
+An empty folder keeps its group and permissions. Where that can't be done while the job appears all
+at once, as when the folder is another user's, it's refused. Name a new folder inside it then.
+
+## Rare failures
+If a job's report can't be printed, the exit code is 101, or 141 for a closed pipe, and `write` has
+saved its job by then. The reprint commands exit with 2 instead, and `reprint` keeps nothing.
+
+If the decoder dies or can't start, a command exits with 2 and says that the check couldn't be made.
+If it can't even be launched, as when stickers.foreign is missing, that's also exit 2, but the
+message is "the foreign module src/old_module can't start".
+
+If what was saved fails its check or can't be checked, or the disk fails in the save's last step,
+it's removed all at once, and the message says that nothing was kept. A folder that was there before
+is left empty. If someone has taken some files out, the run removes the rest and says so. But in
+these cases the files stay, and the message says not to print them, so remove them by hand:
+- The disk is full or failing, or the folder is shared with a group that a new folder there wouldn't
+  get.
+- The folder was moved or replaced, even by a copy, or someone has added, written to, renamed or
+  changed the permissions of a file in it.
+- The folder is new and has a name of over 238 bytes.
+
+A file that's put into the folder, or over one of its files, between the run's last look and the
+removal goes with the rest. A run that's killed removes nothing, or may leave an empty folder, so
+`check` whatever it has left.
